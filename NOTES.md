@@ -1,0 +1,44 @@
+# Notes
+
+## Open questions about the spec
+- **Who is a resident?** Anyone who joins with an email address that they've confirmed. Nothing checks where they live, and someone with two addresses can answer twice. A town that minds can have editors invite everyone (share/joining.stet).
+- **Do squares that meet only at a corner connect?** We say no. They have to share a side.
+- **Who are "those who answered"?** The people who drew a patch for that name. Someone who skipped it, or said that they don't know it, doesn't count toward the half.
+- **When do answers "fall into groups that don't overlap"?** When they can be divided so that no square is in two groups. We take that literally: one stray answer is a group and brings the warning, and one answer that spans two camps joins them and takes it away. The warning gives each group's size, so that a reader can judge.
+- **What may be seen after closing?** Totals for each square, and never who drew what. But if a name or a group has only one answer, its totals are that person's patch, without their name.
+
+## Rules that always hold
+Who may do what:
+- A visitor sees no survey until they sign in.
+- A resident sees the open and closed surveys, and gives, changes or takes back their own answers. They can't tell that a draft exists.
+- An editor is a resident who can also set up, open, close and delete surveys, including another editor's, and invite or disable residents. They see no more of anyone's answers than a resident does.
+- An admin is an editor who also gives out roles.
+
+Answers:
+- Nobody sees anyone else's squares before closing, not even an editor or an admin.
+- Each resident counts once per square for a name. Answering again replaces their answer.
+- An answer is one connected patch, on the survey's grid, for one of its names.
+- Nobody can give, change or remove someone else's answer.
+- Answers change only while the survey is open, and before its closing time.
+
+Surveys:
+- Only an editor sets up, opens or closes a survey, though one closes by itself at its closing time.
+- Once a survey has opened, its map and its names never change.
+- A closed survey never opens again, so nobody answers after seeing the results.
+- A survey that someone has taken part in can't be deleted.
+
+Results:
+- The core holds exactly the squares chosen by more than half of those who answered. Exactly half isn't enough.
+- The fringe holds every other square that anyone chose.
+- There's a warning exactly when the answers fall into groups that don't overlap.
+
+## Other rules that a user would notice
+- A grid has 3 to 12 columns and 3 to 12 rows, so that a finger can hit a square on a phone.
+- A survey has up to 12 names and 20 landmarks, with at most one landmark on a square. It needs a name and a landmark to open.
+- Two names that differ only in case or spacing are the same name.
+- Parks and water only help people find their way. They can be ticked like any other square.
+- A grid shrinks from the right and the bottom, and can't shrink past a landmark.
+- The title and the introduction can be corrected at any time.
+- A closing time is optional, has to be in the future, and can be moved or removed until it comes.
+- Everyone can see how many people have taken part in an open survey, but not who.
+- Disabling an account doesn't take away its answers.
