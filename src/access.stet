@@ -5,7 +5,7 @@ import ./roles { Role }
 import ./state { State, Survey }
 
 fn may_see(user: User, survey: Survey) -> Bool {
-  survey.stage is not :draft or user.role >= Role.staff.rank()
+  survey.stage is not :draft or user.role >= Role.editor.rank()
 }
 
 // The surveys that the user may see, with their ids, newest first.

@@ -12,13 +12,13 @@ fn is_allowed(user_id: Str, role: Int = 0, make_edit: fn(edit State)) -> Bool {
   tx.broken_rule is none  // It's an Error, whose text() is the rule's message, or else its name.
 }
 
-test "only staff can set someone else's name" {
+test "only an editor can set someone else's name" {
   expect is_allowed("ann", current => current.names.put("ann", "Ann"))
   expect not is_allowed("bo", current => current.names.put("ann", "Ann"))
-  expect is_allowed("bo", Role.staff.rank(), current => current.names.put("ann", "Ann"))
+  expect is_allowed("bo", Role.editor.rank(), current => current.names.put("ann", "Ann"))
 }
 
 test "only an editor changes a survey" {
-  expect is_allowed("ed", Role.staff.rank(), current => current.surveys.remove("1"))
+  expect is_allowed("ed", Role.editor.rank(), current => current.surveys.remove("1"))
   expect not is_allowed("bo", current => current.surveys.remove("1"))
 }
