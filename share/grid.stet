@@ -1,0 +1,59 @@
+// A town is a small grid of squares, which are named as in a street atlas, from A1 at the top left.
+
+pub const min_side = 3
+pub const max_side = 12
+
+pub type Coordinate = Int where 0 <= it < max_side, "That square isn't on the map."
+pub type Side = Int where min_side <= it <= max_side, "Choose a number from 3 to 12."
+
+pub data Square { column: Coordinate, row: Coordinate }
+pub data Grid { columns: Side, rows: Side }
+
+pub fn column_name(column: Coordinate) -> Text { "{Char(u8('A' + u8(column)))}" }
+
+pub fn Square.name(self) -> Text { "{column_name(@column)}{@row + 1}" }
+
+pub fn Square.at(column: Int, row: Int) -> Square? {
+  Square { column: try Coordinate.of(column), row: try Coordinate.of(row) }
+}
+
+// Squares that meet only at a corner don't touch.
+pub fn Square.touches(self, other: Square) -> Bool {
+  claim result
+    == ((@row == other.row and (@column == other.column + 1 or @column + 1 == other.column))
+      or (@column == other.column and (@row == other.row + 1 or @row + 1 == other.row)))
+
+  (@column - other.column).abs() + (@row - other.row).abs() == 1
+}
+
+pub fn Grid.has(self, square: Square) -> Bool { square.column < @columns and square.row < @rows }
+
+// Every square, in reading order.
+pub fn Grid.squares(self) -> List<Square> {
+  var squares = List<Square>()
+  for row in 0..@rows {
+    for column in 0..@columns { squares.push(Square { column, row }) }
+  }
+
+  squares
+}
+
+// Reads a name that's written in the source, such as "B3".
+pub fn square(name: Str) -> Square {
+  row = name[1..].to_int() else panic("a square's name ends in its row")
+  Square.at(Int(name[0]) - Int(u8('A')), row - 1) else panic("no grid has that square")
+}
+
+// Reads names and rectangles that are written in the source, such as "A1 B1:C3".
+pub fn squares(names: Str) -> Set<Square> {
+  var found = Set<Square>()
+  for word in names.words() {
+    (first, last) = word.cut(':')
+    (from, to) = (square(first), square(last else first))
+    for row in from.row..=to.row {
+      for column in from.column..=to.column { found.add(Square { column, row }) }
+    }
+  }
+
+  found
+}

@@ -1,0 +1,66 @@
+// An answer is one connected patch of squares.
+import ./grid { Square }
+
+// Since it's a set, a resident can't choose a square twice.
+pub type Patch = Set<Square>
+  where is_connected(it), "An answer has to be one patch, with its squares joined side to side."
+
+// Whether a line can be drawn round `part` without passing between two of `squares` that touch.
+spec fn is_sealed(squares: Set<Square>, part: Set<Square>) -> Bool {
+  every inside in squares {
+    every other in squares {
+      if part.has(inside) and inside.touches(other) { part.has(other) }
+    }
+  }
+}
+
+// Whether such a line has some of the squares on each side of it.
+spec fn splits(squares: Set<Square>, part: Set<Square>) -> Bool {
+  is_sealed(squares, part)
+    and (any inside in squares { part.has(inside) })
+    and (any outside in squares { not part.has(outside) })
+}
+
+// Whether every such line has all of `piece` on the same side as `start`.
+spec fn stays_with(squares: Set<Square>, piece: Set<Square>, start: Square) -> Bool {
+  every part: Set<Square> {
+    if is_sealed(squares, part) {
+      every reached in piece { part.has(reached) == part.has(start) }
+    }
+  }
+}
+
+pub fn is_connected(squares: Set<Square>) -> Bool {
+  claim result == (not squares.is_empty() and every part: Set<Square> { not splits(squares, part) })
+
+  if squares.is_empty() { return false }
+  piece = piece_at(squares, squares.key_at(0))
+  piece.has_all(squares)
+}
+
+// All the squares that can be reached from `start` without leaving `squares`.
+fn piece_at(squares: Set<Square>, start: Square) -> Set<Square> {
+  require squares.has(start)
+  claim result.has(start) and is_sealed(squares, result) and stays_with(squares, result, start)
+
+  var piece = Set.of([start])
+  loop {
+    invariant stays_with(squares, piece, start)
+
+    next = squares.filter(it => not piece.has(it) and piece.any(reached => reached.touches(it)))
+    if next.is_empty() { return piece }
+    piece.add_all(next)
+  }
+}
+
+// The squares that are cut off from the largest piece, which the page points out.
+pub fn strays(squares: Set<Square>) -> Set<Square> {
+  var left = copy squares, largest = Set<Square>()
+  while not left.is_empty() {
+    piece = piece_at(left, left.key_at(0))
+    left.remove_all(piece)
+    if piece.size > largest.size { largest = piece }
+  }
+
+  squares.difference(largest)
+}
