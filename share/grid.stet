@@ -9,6 +9,8 @@ pub type Side = Int where min_side <= it <= max_side, "Choose a number from 3 to
 pub data Square { column: Coordinate, row: Coordinate }
 pub data Grid { columns: Side, rows: Side }
 
+pub const largest = Grid { columns: max_side, rows: max_side }
+
 pub fn column_name(column: Coordinate) -> Text { "{Char(u8('A' + u8(column)))}" }
 
 pub fn Square.name(self) -> Text { "{column_name(@column)}{@row + 1}" }
@@ -30,6 +32,8 @@ pub fn Grid.has(self, square: Square) -> Bool { square.column < @columns and squ
 
 // Every square, in reading order.
 pub fn Grid.squares(self) -> List<Square> {
+  claim every square: Square { result.has(square) == @has(square) }
+
   var squares = List<Square>()
   for row in 0..@rows {
     for column in 0..@columns { squares.push(Square { column, row }) }

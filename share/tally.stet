@@ -1,0 +1,62 @@
+// Counts the answers for one name, and says which squares are its core and its fringe.
+import ./grid { Square }
+import ./patch { Patch }
+
+pub type Zone = core | fringe | outside
+
+// `counts` has just the squares that someone chose.
+pub data Tally { answered: Size, counts: Map<Square, Size> }
+
+pub fn Tally.of(patches: [Patch]) -> Tally {
+  claim result.answered == patches.size
+  claim every square: Square { result.count(square) == patches.count(it => it.has(square)) }
+
+  // A Map remembers the order in which it was filled. Going patch by patch would therefore show
+  // everyone which squares the first person chose.
+  var counts = Map<Square, Size>()
+  squares = grid.largest.squares()
+  for at, square in squares {
+    invariant every other: Square {
+      (counts.get(other) else 0)
+        == if squares[..at].has(other) { patches.count(it => it.has(other)) } else { 0 }
+    }
+
+    count = patches.count(it => it.has(square))
+    if count > 0 { counts[square] = count }
+  }
+
+  Tally { answered: patches.size, counts }
+}
+
+pub fn Tally.count(self, square: Square) -> Size { @counts.get(square) else 0 }
+
+// The fewest people who can put a square in the core.
+pub fn Tally.majority(self) -> Int { @answered / 2 + 1 }
+
+pub fn Tally.zone(self, square: Square) -> Zone {
+  count = @count(square)
+  if count >= @majority() { :core } else if count > 0 { :fringe } else { :outside }
+}
+
+pub fn Tally.core(self) -> List<Square> { @counts.keys().filter(it => @zone(it) is :core) }
+pub fn Tally.fringe(self) -> List<Square> { @counts.keys().filter(it => @zone(it) is :fringe) }
+
+pub proof fn core_is_what_more_than_half_chose(patches: [Patch], square: Square) {
+  spec choosers = patches.count(it => it.has(square))
+  claim Tally.of(patches).core().has(square) == (2 * choosers > patches.size)
+  claim Tally.of(patches).fringe().has(square) == (choosers > 0 and 2 * choosers <= patches.size)
+}
+
+// A square is never called agreed when as many people left it out as chose it.
+pub proof fn core_outnumbers_the_rest(patches: [Patch], square: Square) {
+  claim if Tally.of(patches).zone(square) is :core {
+    patches.count(it => it.has(square)) > patches.count(it => not it.has(square))
+  }
+}
+
+// No square that a resident chose is left off the diagram.
+pub proof fn no_choice_is_lost(patches: [Patch], square: Square) {
+  claim every patch in patches {
+    if patch.has(square) { Tally.of(patches).zone(square) is not :outside }
+  }
+}
