@@ -1,8 +1,11 @@
 // Who may see and do what. Queries and mutations get their rows from these functions, and don't
 // test the user themselves. An export that's only for editors takes `Staff` in place of `User`.
-import server/backend { User }
+import calls
+import server/backend { Staff, User }
 import ./roles { Role }
 import ./state { State, Survey }
+
+const no_such_survey = "There's no such survey. It may have been deleted."
 
 fn may_see(user: User, survey: Survey) -> Bool {
   survey.stage is not :draft or user.role >= Role.editor.rank()
@@ -11,4 +14,22 @@ fn may_see(user: User, survey: Survey) -> Bool {
 // The surveys that the user may see, with their ids, newest first.
 pub fn surveys(db: State, user: User) -> List<(Text, Survey)> {
   db.surveys.all().reversed().to_list().filter(((_, survey)) => may_see(user, survey))
+}
+
+pub fn survey(db: State, user: User, id: Str) -> Survey {
+  if db.surveys.get(id) is some(saved) and may_see(user, saved) { return saved }
+  fail calls.not_found(no_such_survey)
+}
+
+pub fn survey_to_edit(db: State, _editor: Staff, id: Str) -> Survey {
+  db.surveys.get(id) else fail calls.not_found(no_such_survey)
+}
+
+pub fn draft(db: State, editor: Staff, id: Str) -> Survey {
+  saved = survey_to_edit(db, editor, id)
+  if saved.stage is not :draft {
+    fail calls.invalid("This survey has already been opened, so its map and its names are fixed.")
+  }
+
+  saved
 }

@@ -3,6 +3,7 @@
 import server/members
 import server/saved_state
 import server/store
+import ../share/plan { Plan }
 import ../share/survey { Heading, Stage }
 import ./roles { Role }
 
@@ -10,7 +11,7 @@ import ./roles { Role }
 pub type UserName = Text
   where not it.is_blank() and it.char_count() <= 100, "Enter a name of up to 100 characters."
 
-pub data Survey { heading: Heading, stage: Stage = :draft }
+pub data Survey { heading: Heading, plan: Plan = Plan {}, stage: Stage = :draft }
 
 pub type State {
   // By user id. Show these to others, and not email addresses.

@@ -1,0 +1,78 @@
+import tasks
+import server/scenarios { TestClient }
+import ../share/grid { square, squares }
+import ./account { signed_in }
+import ./main { play }
+import ./surveys
+
+with scenarios
+
+fn new_draft() -> (TestClient, Text) {
+  editor = signed_in("admin")
+  id = editor.send(Server.surveys.create("Millbrook"))
+  (editor, id)
+}
+
+fn plan_of(editor: TestClient, id: Str) -> Plan { copy editor.send(Server.surveys.get(id)).plan }
+
+fn add_landmark(editor: TestClient, id: Str, at: Square, label: plan.Label) {
+  editor.send(Server.setup.set_landmark(id, at, Seen.of(none), Landmark { label }))
+}
+
+test "a name can't be listed twice, however it's spelled" {
+  play(() => {
+    (editor, id) = new_draft()
+    editor.send(Server.setup.add_name(id, "Île Verte"))
+    expect editor.send(Server.setup.add_name(id, " îleverte")) fails e
+      and e.message == "That name is already on the list."
+    editor.send(Server.setup.remove_name(id, "Île Verte"))
+    expect plan_of(editor, id).names.is_empty()
+  })
+}
+
+test "of fourteen names that are added at once, twelve are kept" {
+  play(() => {
+    (editor, id) = new_draft()
+    replies = tasks.map_index(14, i => editor.post_call(Server.setup.add_name(id, "Ward {i}")))
+    expect replies.count(reply => reply.contains("up to 12 names")) == 2
+    expect plan_of(editor, id).names.size == 12
+  })
+}
+
+test "a full map takes no more landmarks, but one of them can be renamed" {
+  play(() => {
+    (editor, id) = new_draft()
+    for at in squares("A1:E4") { add_landmark(editor, id, at, "Well") }
+    expect add_landmark(editor, id, square("F1"), "Inn") fails e
+      and e.message == "A map can have up to 20 landmarks."
+    well = Seen.of(some(Landmark { label: "Well" }))
+    editor.send(Server.setup.set_landmark(id, square("A1"), well, Landmark { label: "Inn" }))
+    expect plan_of(editor, id).landmarks.get(square("A1"))?.label == "Inn"
+  })
+}
+
+test "an editor can't replace a landmark that they haven't seen" {
+  play(() => {
+    (editor, id) = new_draft()
+    add_landmark(editor, id, square("A1"), "Well")
+    expect add_landmark(editor, id, square("A1"), "Inn") fails e and e.code == "changed_elsewhere"
+  })
+}
+
+test "a grid shrinks past water, but not past a landmark" {
+  play(() => {
+    (editor, id) = new_draft()
+    add_landmark(editor, id, square("D2"), "Well")
+    editor.send(Server.setup.paint(id, squares("D1:E1"), :water))
+    was = Grid { columns: 8, rows: 6 }
+    expect editor.send(Server.setup.resize(id, Edit.of(was, Grid { columns: 3, rows: 3 }))) fails e
+      and e.message == "Well, at D2, would be off the map. Remove it first."
+    _ = editor.send(Server.setup.resize(id, Edit.of(was, Grid { columns: 4, rows: 3 })))
+    expect plan_of(editor, id).ground.keys() == [square("D1")]
+
+    expect add_landmark(editor, id, square("E1"), "Inn") fails e
+      and e.message.starts_with("E1 isn't on the map.")
+    expect editor.send(Server.setup.paint(id, squares("A3:A4"), :park)) fails e
+      and e.message.starts_with("A4 isn't on the map.")
+  })
+}
