@@ -9,3 +9,17 @@ pub type Introduction = Text
 pub data Heading { title: Title, introduction: Introduction = "" }
 
 pub type Stage = draft | open(closes_at: Moment?) | closed(at: Moment)
+
+pub fn Stage.closes_at(self) -> Moment? {
+  if self is :open(time) { time } else { none }
+}
+
+pub fn Stage.takes_answers(self, now: Moment) -> Bool {
+  // The rules and the code both call this, so only this claim would notice a mistake in it.
+  claim result == (self is :open(none) or (self is :open(some(end)) and now < end))
+
+  match self {
+    :open(time) => time.map(it => now < it) else true
+    :draft | :closed(_) => false
+  }
+}

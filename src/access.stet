@@ -33,3 +33,10 @@ pub fn draft(db: State, editor: Staff, id: Str) -> Survey {
 
   saved
 }
+
+pub fn check_is_open(saved: Survey, now: Moment) {
+  if saved.stage is :draft { fail calls.invalid("This survey hasn't opened yet.") }
+  if not saved.stage.takes_answers(now) {
+    fail calls.invalid("This survey has closed, so nothing was changed.")
+  }
+}

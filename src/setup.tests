@@ -9,7 +9,7 @@ with scenarios
 
 fn new_draft() -> (TestClient, Text) {
   editor = signed_in("admin")
-  id = editor.send(Server.surveys.create("Millbrook"))
+  id = editor.send(Server.surveys.create(:blank, "Millbrook"))
   (editor, id)
 }
 

@@ -13,10 +13,16 @@ pub type UserName = Text
 
 pub data Survey { heading: Heading, plan: Plan = Plan {}, stage: Stage = :draft }
 
+pub data SurveyIndexes { closes: store.Due }
+
+pub SurveyIndexes is store.Indexes<Text, Survey> {
+  fn add_keys(edit self, _id: Text, saved: Survey) { @closes.add(saved.stage.closes_at()) }
+}
+
 pub type State {
   // By user id. Show these to others, and not email addresses.
   pub names: store.Table<Text, UserName> = store.Table(),
-  pub surveys: store.Table<Text, Survey> = store.Table(),  // by id
+  pub surveys: store.Table<Text, Survey, store.InMemory, SurveyIndexes> = store.Table(),  // by id
 }
 
 pub State is store.Tables
@@ -40,19 +46,43 @@ pub State is saved_state.Stored {
   staff_role = Role.editor.rank()  // The lowest rank for an export that takes `Staff`.
 
   // This runs after every change, whichever mutation, job or sign-up made it. If a rule is broken,
-  // nothing is saved. To add a rule, copy one of these, and test it in state.tests.
+  // nothing is saved. state.tests breaks each of them on purpose.
   fn rules(before: State, after: State, edit tx: saved_state.Tx) {
     // A new table won't compile until it's listed here. Give it a rule, or write `name: _`.
     State { names, surveys } = after
+    is_editor = tx.role >= Role.editor.rank()
 
     only_own_name = names.all_changes(before.names, (member_id, _, _) => member_id == tx.user_id)
-    tx.guard_rule(
-      "only an editor can set someone else's name",
-      only_own_name or tx.role >= Role.editor.rank(),
-    )
+    tx.guard_rule("only an editor can set someone else's name", only_own_name or is_editor)
 
-    only_editors = surveys.all_changes(before.surveys, (_, _, _) => tx.role >= Role.editor.rank())
+    only_editors = surveys.all_changes(before.surveys, (_, was, now) => {
+      is_editor or is_closed_on_time(was, now, tx.now)
+    })
+
     kept_only_editors = tx.keeps_rule("only an editor changes a survey", only_editors)
     proved require kept_only_editors
+
+    plan_is_fixed = surveys.all_changes(before.surveys, (_, was, now) => {
+      (some(earlier), some(later)) = (was, now) else return true
+      earlier.stage is :draft or (later.stage is not :draft and later.plan == earlier.plan)
+    })
+
+    kept_plan = tx.keeps_rule("an opened survey's map and names never change", plan_is_fixed)
+    proved require kept_plan
+
+    stays_closed = surveys.all_changes(before.surveys, (_, was, now) => {
+      (some(earlier), some(later)) = (was, now) else return true
+      earlier.stage is not :closed(_) or later.stage == earlier.stage
+    })
+
+    kept_closed = tx.keeps_rule("a closed survey never opens again", stays_closed)
+    proved require kept_closed
   }
+}
+
+// Whether all that has happened to a survey is that its closing time has come.
+fn is_closed_on_time(was: Survey?, now: Survey?, time: Moment) -> Bool {
+  earlier = was else return false
+  due = earlier.stage.closes_at() else return false
+  due <= time and now == Survey { ..earlier, stage: :closed(due) }
 }

@@ -1,17 +1,29 @@
 import test_tabs { css, open_tab }
-import server/scenarios { anonymous, kill, start }
+import server/scenarios { TestClient, anonymous, kill, start }
 import ./account { join_by_form, joined, signed_in }
 import ./main { play }
+import ./setup
 
 with scenarios
+
+// Opens a survey of the example town, and returns its id.
+pub fn open_example(
+  editor: TestClient,
+  closes_at: Moment? = none,
+  title: Title = "Millbrook",
+) -> Text {
+  id = editor.send(Server.surveys.create(:example, title))
+  editor.send(Server.surveys.open(id, Seen.of(example.town()), closes_at))
+  id
+}
 
 test "only an editor can start a survey, or see it while it's a draft" {
   play(() => {
     (editor, ann) = (signed_in("admin"), joined("ann"))
-    _ = editor.send(Server.surveys.create("Millbrook"))
+    _ = editor.send(Server.surveys.create(:blank, "Millbrook"))
     expect editor.send(Server.surveys.list()).map(it => it.heading.title) == ["Millbrook"]
     expect ann.send(Server.surveys.list()).is_empty()
-    expect ann.send(Server.surveys.create("Mine")) fails e and e.kind is :forbidden
+    expect ann.send(Server.surveys.create(:blank, "Mine")) fails e and e.kind is :forbidden
     expect anonymous().send(Server.surveys.list()) fails e and e.kind is :signed_out
   })
 }
@@ -20,11 +32,49 @@ test "a survey is started once, even if that's sent again after the server is ki
   play(() => {
     editor = signed_in("admin")
     same_call = editor.with_header("idempotency-key", "k1")
-    _ = same_call.send(Server.surveys.create("Millbrook"))
+    _ = same_call.send(Server.surveys.create(:blank, "Millbrook"))
     kill()
     start([])
-    _ = same_call.send(Server.surveys.create("Millbrook"))
+    _ = same_call.send(Server.surveys.create(:blank, "Millbrook"))
     expect editor.send(Server.surveys.list()).size == 1
+  })
+}
+
+test "a draft doesn't open if it's empty, has changed unseen, or would close in the past" {
+  play(() => {
+    editor = signed_in("admin")
+    blank = editor.send(Server.surveys.create(:blank, "Nowhere"))
+    expect editor.send(Server.surveys.open(blank, Seen.of(Plan {}), none)) fails e
+      and e.message.starts_with("Add at least one name")
+    editor.send(Server.setup.add_name(blank, "Uptown"))
+    expect editor.send(
+      Server.surveys.open(blank, Seen.of(Plan { names: ["Uptown"] }), none)
+    ) fails e and e.message.starts_with("Add at least one landmark")
+
+    (id, seen) =
+      (editor.send(Server.surveys.create(:example, "Millbrook")), Seen.of(example.town()))
+    expect editor.send(Server.surveys.open(id, seen, Clock.now() - 1m)) fails e
+      and e.message.starts_with("That time has already passed.")
+    editor.send(Server.setup.add_name(id, "Uptown"))
+    expect editor.send(Server.surveys.open(id, seen, none)) fails e
+      and e.code == "changed_elsewhere"
+    expect joined("ann").send(Server.surveys.get(id)) fails e and e.kind is :not_found
+  })
+}
+
+test "an open survey's plan is fixed, but its title isn't, and nor is a copy's plan" {
+  play(() => {
+    editor = signed_in("admin")
+    id = open_example(editor)
+    expect editor.send(Server.setup.remove_name(id, "Old Town")) fails e
+      and e.message.ends_with("its map and its names are fixed.")
+    change = Edit.of(Heading { title: "Millbrook" }, Heading { title: "Millbrook 2027" })
+    _ = editor.send(Server.surveys.reword(id, change))
+
+    copy_id = editor.send(Server.surveys.create(:copy_of(id), "Again"))
+    editor.send(Server.setup.remove_name(copy_id, "Old Town"))
+    expect editor.send(Server.surveys.list()).map(it => "{it.heading.title}: {it.plan.names.size}")
+      == ["Again: 2", "Millbrook 2027: 3"]
   })
 }
 

@@ -1,0 +1,31 @@
+// A made-up town, which an editor can start from to try the app.
+import ./grid { Grid, Square, square, squares }
+import ./plan { Ground, Landmark, Plan }
+
+pub fn town() -> Plan {
+  Plan {
+    grid: Grid { columns: 10, rows: 7 },
+    ground: ground(),
+    landmarks: landmarks(),
+    names: ["Old Town", "The Flats", "Riverside"],
+  }
+}
+
+fn ground() -> Map<Square, Ground> {
+  var painted = Map<Square, Ground>()
+  for at in squares("G1:G3 F3:F5 E5:E7") { painted[at] = :water }
+  for at in squares("A1:B2 I4:J4") { painted[at] = :park }
+  painted
+}
+
+fn landmarks() -> Map<Square, Landmark> {
+  var placed = Map<Square, Landmark>()
+  placed[square("A1")] = Landmark { label: "The Green", symbol: :trees }
+  placed[square("D2")] = Landmark { label: "St. Anne's", symbol: :worship }
+  placed[square("I2")] = Landmark { label: "Station", symbol: :station }
+  placed[square("C3")] = Landmark { label: "Market", symbol: :shop }
+  placed[square("D4")] = Landmark { label: "Town Hall", symbol: :civic }
+  placed[square("B6")] = Landmark { label: "High School", symbol: :school }
+  placed[square("H6")] = Landmark { label: "Old Mill", symbol: :works }
+  placed
+}
