@@ -5,6 +5,54 @@ import ./grid { Square }
 pub type Patch = Set<Square>
   where is_connected(it), "An answer has to be one patch, with its squares joined side to side."
 
+pub fn is_connected(squares: Set<Square>) -> Bool {
+  start = squares.keys().first() else return false
+  piece_at(squares, start).has_all(squares)
+}
+
+// All the squares that can be reached from `start` without leaving `squares`.
+fn piece_at(squares: Set<Square>, start: Square) -> Set<Square> {
+  require squares.has(start)
+  claim result.has(start) and is_sealed(squares, result) and stays_with(squares, result, start)
+
+  var piece = Set.of([start]), left = copy squares
+  left.swap_remove(start)
+  loop {
+    decreases left.size
+    invariant stays_with(squares, piece, start)
+    invariant every square: Square {
+      left.has(square) == (squares.has(square) and not piece.has(square))
+    }
+
+    invariant piece.has(start) and squares.has_all(piece)
+
+    next =
+      left.keys().first_where(it => piece.any(reached => reached.touches(it))) else return piece
+    piece.add(next)
+    left.swap_remove(next)
+  }
+}
+
+// The squares that are cut off from the largest piece, which the page points out.
+pub fn strays(squares: Set<Square>) -> Set<Square> {
+  var left = copy squares, largest = Set<Square>()
+  while left.keys().first() is some(start) {
+    piece = piece_at(left, start)
+    left.remove_all(piece)
+    if piece.size > largest.size { largest = piece }
+  }
+
+  squares.difference(largest)
+}
+
+// ## What's proved
+
+// Squares are connected just when there are some, and no line splits them.
+pub proof fn connected_means_unsplit(squares: Set<Square>) {
+  claim is_connected(squares)
+    == (not squares.is_empty() and every part: Set<Square> { not splits(squares, part) })
+}
+
 // Whether a line can be drawn round `part` without passing between two of `squares` that touch.
 spec fn is_sealed(squares: Set<Square>, part: Set<Square>) -> Bool {
   every inside in squares {
@@ -28,39 +76,4 @@ spec fn stays_with(squares: Set<Square>, piece: Set<Square>, start: Square) -> B
       every reached in piece { part.has(reached) == part.has(start) }
     }
   }
-}
-
-pub fn is_connected(squares: Set<Square>) -> Bool {
-  claim result == (not squares.is_empty() and every part: Set<Square> { not splits(squares, part) })
-
-  if squares.is_empty() { return false }
-  piece = piece_at(squares, squares.key_at(0))
-  piece.has_all(squares)
-}
-
-// All the squares that can be reached from `start` without leaving `squares`.
-fn piece_at(squares: Set<Square>, start: Square) -> Set<Square> {
-  require squares.has(start)
-  claim result.has(start) and is_sealed(squares, result) and stays_with(squares, result, start)
-
-  var piece = Set.of([start])
-  loop {
-    invariant stays_with(squares, piece, start)
-
-    next = squares.filter(it => not piece.has(it) and piece.any(reached => reached.touches(it)))
-    if next.is_empty() { return piece }
-    piece.add_all(next)
-  }
-}
-
-// The squares that are cut off from the largest piece, which the page points out.
-pub fn strays(squares: Set<Square>) -> Set<Square> {
-  var left = copy squares, largest = Set<Square>()
-  while not left.is_empty() {
-    piece = piece_at(left, left.key_at(0))
-    left.remove_all(piece)
-    if piece.size > largest.size { largest = piece }
-  }
-
-  squares.difference(largest)
 }

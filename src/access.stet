@@ -2,6 +2,8 @@
 // test the user themselves. An export that's only for editors takes `Staff` in place of `User`.
 import calls
 import server/backend { Staff, User }
+import server/private_rows
+import ../share/sheet { Sheet }
 import ./roles { Role }
 import ./state { State, Survey }
 
@@ -40,3 +42,16 @@ pub fn check_is_open(saved: Survey, now: Moment) {
     fail calls.invalid("This survey has closed, so nothing was changed.")
   }
 }
+
+// ## Answers
+// main.stet claims that only the functions below can look inside a sheet.
+
+// It's blank if the user hasn't taken part.
+pub fn own_sheet(db: State, user: User, survey_id: Str) -> Sheet {
+  claim before private_rows.read_as(owner) { owner == user.id }
+
+  stored = db.sheets.get((survey_id, user.id)) else return Sheet {}
+  stored.read(private_rows.read_as(user.id)) else panic("a sheet is kept under its owner's id")
+}
+
+pub fn participants(db: State, survey_id: Str) -> Int { db.sheets.count_under(survey_id) }

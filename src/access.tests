@@ -14,6 +14,7 @@ test "each route keeps users apart" with scenarios {
     :shared("/_calls/account/join"),
     :shared("/_calls/reset/*"),
     :shared("/_calls/surveys/list /_calls/surveys/get"),
+    :shared_input("/_calls/answers/*", "id"),  // Everyone answers the same surveys.
   ])
 }
 

@@ -1,9 +1,11 @@
 // What the server saves, and the rules that it follows. Rows are held in memory, and each change is
 // synced to a log on disk before the reply is sent.
 import server/members
+import server/private_rows { Private }
 import server/saved_state
 import server/store
 import ../share/plan { Plan }
+import ../share/sheet { Sheet }
 import ../share/survey { Heading, Stage }
 import ./roles { Role }
 
@@ -23,6 +25,9 @@ pub type State {
   // By user id. Show these to others, and not email addresses.
   pub names: store.Table<Text, UserName> = store.Table(),
   pub surveys: store.Table<Text, Survey, store.InMemory, SurveyIndexes> = store.Table(),  // by id
+
+  // The key is the survey's id and the resident's, so nobody can have two sheets in one survey.
+  pub sheets: store.Table<(Text, Text), Private<Sheet>> = store.Table(),
 }
 
 pub State is store.Tables
@@ -49,7 +54,7 @@ pub State is saved_state.Stored {
   // nothing is saved. state.tests breaks each of them on purpose.
   fn rules(before: State, after: State, edit tx: saved_state.Tx) {
     // A new table won't compile until it's listed here. Give it a rule, or write `name: _`.
-    State { names, surveys } = after
+    State { names, surveys, sheets } = after
     is_editor = tx.role >= Role.editor.rank()
 
     only_own_name = names.all_changes(before.names, (member_id, _, _) => member_id == tx.user_id)
@@ -77,6 +82,37 @@ pub State is saved_state.Stored {
 
     kept_closed = tx.keeps_rule("a closed survey never opens again", stays_closed)
     proved require kept_closed
+
+    keeps_answers = surveys.all_changes(before.surveys, (id, _, _) => {
+      surveys.has(id) or sheets.count_under(id) == 0
+    })
+
+    kept_answers = tx.keeps_rule("a survey that has answers isn't deleted", keeps_answers)
+    proved require kept_answers
+
+    only_own = sheets.all_changes(before.sheets, ((_, resident_id), _, now) => {
+      resident_id == tx.user_id and (now is none or now?.owner == resident_id)
+    })
+
+    kept_only_own = tx.keeps_rule("nobody answers for someone else", only_own)
+    proved require kept_only_own
+
+    is_in_time = sheets.all_changes(before.sheets, ((survey_id, _), _, _) => {
+      before.surveys.get(survey_id) is some(asked) and asked.stage.takes_answers(tx.now)
+    })
+
+    kept_in_time = tx.keeps_rule("answers change only while the survey is open", is_in_time)
+    proved require kept_in_time
+
+    fits = sheets.all_changes(before.sheets, ((survey_id, _), _, now) => {
+      stored = now else return true
+      surveys.get(survey_id) is some(asked)
+        and stored.read(private_rows.read_as(stored.owner)) is some(filled)
+        and filled.fits(asked.plan)
+    })
+
+    kept_fits = tx.keeps_rule("an answer fits its survey's map and names", fits)
+    proved require kept_fits
   }
 }
 

@@ -4,7 +4,8 @@
 const noon = Moment.epoch() + 12h
 const editor = Role.editor.rank()
 
-// Its three surveys have their stages as ids. The open one closes at noon.
+// Its three surveys have their stages as ids. The open one closes at noon, and Ann has taken part
+// in it.
 fn sample_state() -> State {
   var sample = State {}
   heading = Heading { title: "Millbrook" }
@@ -17,7 +18,14 @@ fn sample_state() -> State {
     sample.surveys.insert(id, Survey { heading, plan: Plan { names: ["Uptown"] }, stage })
   }
 
+  reply(edit sample, "open", "ann")
   sample
+}
+
+fn reply(edit db: State, survey_id: Str, resident_id: Str, name: plan.PlaceName = "Uptown") {
+  var filled = Sheet {}
+  filled.replies[name] = :unknown
+  db.sheets.put((survey_id, resident_id), Private(resident_id, filled))
 }
 
 // Returns whether the rules let `user_id` make this edit to the sample.
@@ -64,4 +72,26 @@ test "an opened survey's map and names never change" {
 
 test "a closed survey never opens again" {
   expect not is_allowed("ed", editor, db => set_stage(edit db, "closed", :open(none)))
+}
+
+test "a survey that has answers isn't deleted" {
+  expect not is_allowed("ed", editor, db => db.surveys.remove("open"))
+}
+
+test "nobody answers for someone else" {
+  expect is_allowed("ann", db => db.sheets.remove(("open", "ann")))
+  expect not is_allowed("ed", editor, db => db.sheets.remove(("open", "ann")))
+  expect not is_allowed("bo", db => reply(edit db, "open", "cy"))
+  expect not is_allowed("bo", db => db.sheets.put(("open", "bo"), Private("cy", Sheet {})))
+}
+
+test "answers change only while the survey is open" {
+  expect is_allowed("bo", db => reply(edit db, "open", "bo"))
+  expect not is_allowed("bo", db => reply(edit db, each("draft", "closed", "missing"), "bo"))
+  expect not is_allowed("bo", at: noon, db => reply(edit db, "open", "bo"))
+  expect not is_allowed("ann", at: noon, db => db.sheets.remove(("open", "ann")))
+}
+
+test "an answer fits its survey's map and names" {
+  expect not is_allowed("bo", db => reply(edit db, "open", "bo", "Downtown"))
 }

@@ -9,18 +9,25 @@ import ./closing
 import ./state { State }
 
 // A survey as the page gets it.
-pub data Survey { key id: Text, heading: Heading, plan: Plan, stage: Stage }
+pub data Survey { key id: Text, heading: Heading, plan: Plan, stage: Stage, participants: Int }
 
-fn shown(id: Str, saved: state.Survey) -> Survey {
-  Survey { id, heading: saved.heading, plan: saved.plan, stage: saved.stage }
+// `replied` is how many of its names the user has replied to.
+pub data Listing { survey: Survey, replied: Int }
+
+fn shown(db: State, id: Str, saved: state.Survey) -> Survey {
+  state.Survey { heading, plan, stage } = saved
+  Survey { id, heading, plan, stage, participants: access.participants(db, id) }
 }
 
-export query list(user: User, db: State) -> List<Survey> {
-  access.surveys(db, user).map(((id, saved)) => shown(id, saved))
+export query list(user: User, db: State) -> List<Listing> {
+  access.surveys(db, user).map(((id, saved)) => Listing {
+    survey: shown(db, id, saved),
+    replied: access.own_sheet(db, user, id).replies.size,
+  })
 }
 
 export query get(user: User, db: State, id: Text) -> Survey {
-  shown(id, access.survey(db, user, id))
+  shown(db, id, access.survey(db, user, id))
 }
 
 pub type Start = blank | example | copy_of(Text)
@@ -70,6 +77,11 @@ export mutation open(
 
 export mutation delete(editor: Staff, edit db: State, seen: Seen<Survey>) {
   id = seen.value.id
-  seen.check_unchanged(shown(id, access.survey_to_edit(db, editor, id)))
+  current = shown(db, id, access.survey_to_edit(db, editor, id))
+  if current.participants > 0 {
+    fail calls.invalid("Someone has taken part in this survey, so it can't be deleted.")
+  }
+
+  seen.check_unchanged(current)
   db.surveys.remove(id)
 }

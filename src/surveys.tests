@@ -21,7 +21,7 @@ test "only an editor can start a survey, or see it while it's a draft" {
   play(() => {
     (editor, ann) = (signed_in("admin"), joined("ann"))
     _ = editor.send(Server.surveys.create(:blank, "Millbrook"))
-    expect editor.send(Server.surveys.list()).map(it => it.heading.title) == ["Millbrook"]
+    expect editor.send(Server.surveys.list()).map(it => it.survey.heading.title) == ["Millbrook"]
     expect ann.send(Server.surveys.list()).is_empty()
     expect ann.send(Server.surveys.create(:blank, "Mine")) fails e and e.kind is :forbidden
     expect anonymous().send(Server.surveys.list()) fails e and e.kind is :signed_out
@@ -73,7 +73,8 @@ test "an open survey's plan is fixed, but its title isn't, and nor is a copy's p
 
     copy_id = editor.send(Server.surveys.create(:copy_of(id), "Again"))
     editor.send(Server.setup.remove_name(copy_id, "Old Town"))
-    expect editor.send(Server.surveys.list()).map(it => "{it.heading.title}: {it.plan.names.size}")
+    expect editor.send(Server.surveys.list())
+        .map(it => "{it.survey.heading.title}: {it.survey.plan.names.size}")
       == ["Again: 2", "Millbrook 2027: 3"]
   })
 }

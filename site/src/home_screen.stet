@@ -8,6 +8,6 @@ view HomeScreen() at "/" in Shell {
   <h1>"Surveys"</h1>
   if @listed.is_empty() { <p class="empty">"No surveys yet"</p> }
   <ul class="list">
-    for survey in @listed { <li>{survey.heading.title}</li> }
+    for listing in @listed key listing.survey.id { <li>{listing.survey.heading.title}</li> }
   </ul>
 }
