@@ -43,6 +43,8 @@ pub fn check_is_open(saved: Survey, now: Moment) {
   }
 }
 
+pub fn participants(db: State, survey_id: Str) -> Int { db.sheets.count_under(survey_id) }
+
 // ## Answers
 // main.stet claims that only the functions below can look inside a sheet.
 
@@ -54,4 +56,14 @@ pub fn own_sheet(db: State, user: User, survey_id: Str) -> Sheet {
   stored.read(private_rows.read_as(user.id)) else panic("a sheet is kept under its owner's id")
 }
 
-pub fn participants(db: State, survey_id: Str) -> Int { db.sheets.count_under(survey_id) }
+// Everyone's sheets, without their names.
+pub fn sheets_after_closing(db: State, survey_id: Str) -> List<Sheet> {
+  claim succeeds == (db.surveys.row(survey_id) is some(asked) and asked.stage is :closed(_))
+
+  if db.surveys.get(survey_id)?.stage is not some(:closed(_)) {
+    fail calls.forbidden("The answers stay hidden until the survey closes.")
+  }
+
+  stored = db.sheets.all().under(survey_id).values()
+  stored.filter_map(it => copy it.read(private_rows.read_as(it.owner)))
+}

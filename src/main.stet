@@ -18,7 +18,11 @@ import ./routes
 import ./state { database }
 
 // No other code can look inside a resident's sheet.
-claim never uses private_rows.read_as except [access.own_sheet, state.State.rules]
+claim never uses private_rows.read_as except [
+  access.own_sheet,
+  access.sheets_after_closing,
+  state.State.rules,
+]
 
 fn main() {
   system.private_file_modes()  // so that this machine's other users can't read what it saves

@@ -7,6 +7,7 @@ import ./answers
 import ./closing
 import ./people
 import ./reset
+import ./results
 import ./setup
 import ./state { database }
 import ./surveys
@@ -25,6 +26,7 @@ pub fn add(edit router: backend.Router) {
   closing.add_routes(edit router)
   people.add_routes(edit router)
   reset.add_routes(edit router)
+  results.add_routes(edit router)
   setup.add_routes(edit router)
   surveys.add_routes(edit router)
   backend.add_sign_out(edit router, database)
