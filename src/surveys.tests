@@ -1,6 +1,8 @@
 import test_tabs { css, open_tab }
 import server/scenarios { TestClient, anonymous, kill, start }
 import ./account { join_by_form, joined, signed_in }
+import ./answers { answer }
+import ./closing { close_now }
 import ./main { play }
 import ./setup
 
@@ -87,5 +89,34 @@ test "a newcomer is told that there are no surveys, and a sign-out clears every 
     expect tab.has_text(css(".empty"), "No surveys yet")
     open_tab("/").click("Sign out")
     expect tab.is_visible("Sign in")
+  })
+}
+
+test "the first screen sorts surveys by stage, and says what's left to do" with test_tabs {
+  play(() => {
+    (editor, ann) = (signed_in("admin"), joined("ann"))
+    id = open_example(editor)
+    close_now(editor, open_example(editor, title: "Last year"))
+    _ = editor.send(Server.surveys.create(:blank, "Next year"))
+    answer(ann, id, :unknown)
+
+    tab = ann.open_tab("/")
+    expect tab.texts(css("h2, h3")) == ["Open for answers", "Millbrook", "Results", "Last year"]
+    expect tab.texts(css(".next-step")) == ["2 names for you to draw", "See the results"]
+    expect tab.is_visible("1 participant") and not tab.is_visible("New survey")
+    expect editor.open_tab("/").texts(css("h3")) == ["Millbrook", "Next year", "Last year"]
+  })
+}
+
+test "an editor starts a draft from the example town, and sees its map" with test_tabs {
+  play(() => {
+    tab = signed_in("admin").open_tab("/")
+    tab.click("New survey")
+    tab.type("Title", "Millbrook")
+    tab.click("Start from the example town")
+    tab.click("Create draft")
+    expect tab.texts(css("h1")) == ["Millbrook"] and tab.count(css(".square")) == 70
+    expect tab.texts(css("[data-square=I2]")) == ["Station"]
+    expect tab.attribute(css("[data-square=G1]"), "data-ground") == "water"
   })
 }

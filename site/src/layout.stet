@@ -62,3 +62,12 @@ pub view Narrow(children: view()) in Layout { <main class="flow narrow">children
 // An input and its label. If what's typed is refused, Stet puts the reason after the label, inside
 // the div.
 pub view Field(label: Str, ...input) {<div><label>{label} <input .../></label></div>}
+
+// The end of a form that's in a dialog.
+pub view DialogButtons(accept: Str, on.cancel, children: view()) {
+  <footer>
+    <button class="primary">{accept}</button>
+    <button type="button" on.click={on.cancel()}>"Cancel"</button>
+    children()
+  </footer>
+}

@@ -1,0 +1,23 @@
+// One survey.
+import ../../src/surveys
+import ./layout { Shell }
+import ./survey_status { SurveyStatus }
+import ./town_map { TownMap }
+
+view SurveyScreen(id: Text) at "/surveys/{id}" in Shell {
+  live survey = await Server.surveys.get(id)
+
+  task live { await Server.follow_changes() }
+
+  <title>{@survey.heading.title}</title>
+  <header>
+    <hgroup>
+      <h1>{@survey.heading.title}</h1>
+      <SurveyStatus survey={@survey}/>
+      if not @survey.heading.introduction.is_blank() {
+        <p class="introduction">{@survey.heading.introduction}</p>
+      }
+    </hgroup>
+  </header>
+  <TownMap town={@survey.plan} label="The map"/>
+}
