@@ -30,6 +30,11 @@ pub fn Square.touches(self, other: Square) -> Bool {
 
 pub fn Grid.has(self, square: Square) -> Bool { square.column < @columns and square.row < @rows }
 
+// The square at that place, or else the nearest one on the grid's edge.
+pub fn Grid.nearest(self, column: Int, row: Int) -> Square {
+  Square { column: column.clamp(0, @columns - 1), row: row.clamp(0, @rows - 1) }
+}
+
 // Every square, in reading order.
 pub fn Grid.squares(self) -> List<Square> {
   claim every square: Square { result.has(square) == @has(square) }
@@ -40,6 +45,18 @@ pub fn Grid.squares(self) -> List<Square> {
   }
 
   squares
+}
+
+// The squares between two opposite corners, including those.
+pub fn rectangle(from: Square, to: Square) -> Set<Square> {
+  var found = Set<Square>()
+  for row in min(from.row, to.row)..=max(from.row, to.row) {
+    for column in min(from.column, to.column)..=max(from.column, to.column) {
+      found.add(Square { column, row })
+    }
+  }
+
+  found
 }
 
 // Reads a name that's written in the source, such as "B3".
@@ -53,10 +70,7 @@ pub fn squares(names: Str) -> Set<Square> {
   var found = Set<Square>()
   for word in names.words() {
     (first, last) = word.cut(':')
-    (from, to) = (square(first), square(last else first))
-    for row in from.row..=to.row {
-      for column in from.column..=to.column { found.add(Square { column, row }) }
-    }
+    found.add_all(rectangle(square(first), square(last else first)))
   }
 
   found

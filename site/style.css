@@ -15,19 +15,38 @@
   --curb: 5%;
 }
 
-h1, h2, h3 { overflow-wrap: anywhere }
+h1, h2, h3 { font-family: var(--font-heading); overflow-wrap: anywhere }
 
 /* A card's one link or button covers all of it. */
 .cards { display: grid; grid-template-columns: repeat(auto-fill, minmax(min(100%, 18rem), 1fr)); gap: 1rem; padding: 0; list-style: none }
 .cards > li { position: relative; display: flex; flex-direction: column; gap: .5rem; margin: 0; overflow-wrap: anywhere }
 .cards > li:hover { border-color: var(--primary) }
-.cards h3 { margin-top: .5rem; font-size: 1.2rem }
+.cards p { margin: 0 }
+.cards h3 { margin: .5rem 0 0; font-size: 1.2rem }
 .cards h3 > * { color: inherit; font: inherit; text-decoration: none }
 .cards h3 > *::after { content: ""; position: absolute; inset: 0 }
 .next-step { display: flex; align-items: center; gap: .35rem; margin-top: auto; color: var(--primary-text); font-weight: 600 }
 
-.survey-status { display: flex; flex-wrap: wrap; align-items: center; gap: .25rem .5rem }
+.survey-status { display: flex; flex-wrap: wrap; align-items: center; gap: .25rem .5rem; color: var(--muted-foreground) }
 .introduction { max-width: 70ch; white-space: pre-line; overflow-wrap: anywhere }
+
+/* A board is a heading, a map and a panel. On a wide screen, the map is beside the other two. */
+.board { display: grid; grid-template-columns: minmax(0, 1fr); gap: 1rem 2rem; align-items: start }
+.board h2 { font-size: 1.5rem }
+.board h2 em { color: var(--primary-text) }
+
+@media (width >= 60rem) {
+  .board { grid-template: auto 1fr / minmax(0, 1fr) 20rem }
+  .board > figure { grid-area: 1 / 1 / span 2 }
+}
+
+.aside-note { display: flex; gap: .5rem; font-size: .85rem; color: var(--muted-foreground) }
+.aside-note svg { flex: none; margin-top: .15rem }
+
+.tick { position: absolute; inset: var(--curb); border-radius: 9%; background: var(--ink) }
+.tick:not(.stray) ~ .landmark { color: white }
+.tick.stray { background: repeating-linear-gradient(135deg, #e8a31799 0 5px, transparent 5px 10px) }
+
 .short-form { max-width: 28rem }
 
 .sign-in { width: 100%; max-width: 24rem; margin-inline: auto }

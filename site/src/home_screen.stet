@@ -20,7 +20,9 @@ view HomeScreen() at "/" in Shell {
       <p>"Plenty of places have a name but no border. Where would you draw it?"</p>
     </hgroup>
     if @is_editor {
-      <button class="primary" on.click={@is_adding = true}><Icon name={icons.plus}/>"New survey"</button>
+      <button class="primary" on.click={@is_adding = true}>
+        <Icon name={icons.plus}/>"New survey"
+      </button>
     }
   </header>
   if @listed.is_empty() {

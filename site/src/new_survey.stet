@@ -20,9 +20,17 @@ pub view NewSurveyDialog(original_id: Text? = none, on.close) {
       }
     >
       <h2>"New survey"</h2>
-      <Field label="Title" name="title" placeholder="The neighborhoods of Millbrook" required autofocus/>
+      <Field
+        label="Title"
+        name="title"
+        placeholder="The neighborhoods of Millbrook"
+        required
+        autofocus
+      />
       if original_id is none {
-        <label><input type="checkbox" checked={edit @is_example}/>"Start from the example town"</label>
+        <label>
+          <input type="checkbox" checked={edit @is_example}/>"Start from the example town"
+        </label>
       } else {
         <p class="muted">"It starts with this survey's map and names, and none of its answers."</p>
       }

@@ -1,11 +1,14 @@
 // One survey.
+import ../../src/answers
 import ../../src/surveys
+import ./answering { Answering }
 import ./layout { Shell }
 import ./survey_status { SurveyStatus }
 import ./town_map { TownMap }
 
 view SurveyScreen(id: Text) at "/surveys/{id}" in Shell {
   live survey = await Server.surveys.get(id)
+  live replies = await Server.answers.mine(id)
 
   task live { await Server.follow_changes() }
 
@@ -19,5 +22,8 @@ view SurveyScreen(id: Text) at "/surveys/{id}" in Shell {
       }
     </hgroup>
   </header>
-  <TownMap town={@survey.plan} label="The map"/>
+  match @survey.stage {
+    :open(_) => <Answering key={id} survey={@survey} replies={@replies}/>
+    else => <TownMap town={@survey.plan} label="The map"/>
+  }
 }

@@ -44,7 +44,7 @@ figure { container: map / inline-size; display: grid; gap: .75rem; width: 100%; 
 }
 
 .landmark :global(svg) { flex: none; width: 32cqw; height: 32cqw }
-.landmark span { max-width: 88%; font-size: min(.75rem, 17cqw); font-weight: 600; line-height: 1; text-align: center; overflow-wrap: anywhere }
+.landmark span { max-width: 88%; font-size: min(.75rem, 16cqw); font-weight: 600; line-height: 1; text-align: center; overflow-wrap: anywhere }
 
 /* When the squares are too small for labels, the key under the map has them. A screen reader always gets it. */
 .key { display: flex; height: 0; overflow: hidden; flex-wrap: wrap; justify-content: center; gap: .25rem 1rem; margin: 0; padding: 0; font-size: .8rem }

@@ -17,7 +17,9 @@ pub view TownMap(town: Plan, label: Str, layer: view(Square)) {
     </div>
     <ul class="key" aria-label="Landmarks">
       for (square, landmark) in town.landmarks_in_reading_order() key square.name() {
-        <li><SymbolIcon symbol={landmark.symbol}/>{landmark.label}<small>{square.name()}</small></li>
+        <li>
+          <SymbolIcon symbol={landmark.symbol}/>{landmark.label}<small>{square.name()}</small>
+        </li>
       }
     </ul>
   </figure>
@@ -25,7 +27,12 @@ pub view TownMap(town: Plan, label: Str, layer: view(Square)) {
 
 // A small picture of the map, with no words.
 pub view Thumbnail(town: Plan, layer: view(Square)) {
-  <div class="thumbnail" aria-hidden="true" style.--columns="{town.grid.columns}" style.--rows="{town.grid.rows}">
+  <div
+    class="thumbnail"
+    aria-hidden="true"
+    style.--columns="{town.grid.columns}"
+    style.--rows="{town.grid.rows}"
+  >
     <Squares town={town} layer={layer}/>
   </div>
 }

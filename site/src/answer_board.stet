@@ -1,0 +1,116 @@
+// Where a resident ticks the squares for one name.
+import calls
+import icons { Icon }
+import ../../share/grid { Square }
+import ../../share/patch { Patch }
+import ../../share/plan { PlaceName }
+import ../../share/sheet { Reply }
+import ../../src/answers
+import ../../src/surveys { Survey }
+import ./picker { Picker }
+import ./sketch { Sketch }
+import ./town_map { Outline }
+
+pub view AnswerBoard(
+  survey: Survey,
+  name: PlaceName,
+  saved: Reply?,
+  drawing: Sketch,
+  on.draw: Sketch,
+  on.save: Reply?,
+) {
+  var dragged = Set<Square>()
+  live decision = calls.deciding_on(saved)
+  live shown = sketch.after_picking(drawing.squares, @dragged)
+  live strays = patch.strays(@shown)
+
+  // Nothing is drawn during a save, since the sketch is put away when that ends.
+  fn change(make_change: fn(edit Sketch)) -> Sketch {
+    var changed = copy drawing
+    if not save.running { make_change(edit changed) }
+    changed
+  }
+
+  action save(reply: Reply?) {
+    skip if running
+
+    await Server.answers.save(survey.id, name, @decision.seen, reply)
+    await on.save(reply)
+  }
+
+  <div class="board">
+    <hgroup>
+      <h2>"Where is " <em>{name}</em> ", to you?"</h2>
+      <p>"Tick each square that it covers, or drag across several. Tick one again to remove it."</p>
+    </hgroup>
+    <Picker
+      town={survey.plan}
+      label="Your squares for {name}"
+      ticked={@shown}
+      dragged={edit @dragged}
+      on.pick={on.draw(change(it => it.pick(value)))}
+    >
+      view layer(square) {
+        if @shown.has(square) {
+          <span class="tick" class.stray={@strays.has(square)}></span>
+        }
+        if not @strays.has(square) { <Outline square={square} area={@shown}/> }
+      }
+    </Picker>
+    <aside class="stack">
+      <div role="status"><Advice ticked={@shown} strays={@strays} saved={saved}/></div>
+      <div class="row">
+        <button
+          class="primary"
+          disabled={@shown.is_empty() or not @strays.is_empty() or not drawing.differs_from(saved)}
+          on.click={if Patch.of(drawing.squares) is some(whole) { save(Reply.drawn(whole)) }}
+        >
+          "Save answer"
+        </button>
+        <button
+          class="ghost"
+          disabled={not drawing.can_undo()}
+          on.click={on.draw(change(it => it.undo()))}
+        >
+          "Undo"
+        </button>
+        <button
+          class="ghost"
+          disabled={@shown.is_empty()}
+          on.click={on.draw(change(it => it.pick(drawing.squares)))}
+        >
+          "Clear"
+        </button>
+      </div>
+      <div class="row">
+        if saved is none {
+          <button on.click={save(Reply.unknown)}>"I don't know this name"</button>
+        } else {
+          <button on.click={save(none)}>"Take back my reply"</button>
+        }
+      </div>
+      <p class="aside-note">
+        <Icon name={icons.lock}/>
+        "Nobody else sees your squares before the survey closes, not even an editor. After that, everyone sees the totals, with no names."
+      </p>
+    </aside>
+  </div>
+}
+
+view Advice(ticked: Set<Square>, strays: Set<Square>, saved: Reply?) {
+  live count = ticked.size.with_noun("square", "squares")
+
+  if strays.keys().first() is some(stray) {
+    <p class="alert warning">
+      "An answer has to be one patch, and the striped part at {stray.name()} is cut off. Join it up side to side, or untick it."
+    </p>
+  } else if ticked.is_empty() and saved is some(:unknown) {
+    <p class="alert">"You've said that you don't know this name."</p>
+  } else if ticked.is_empty() {
+    <p class="alert">"No squares are ticked."</p>
+  } else if ticked == sketch.squares_of(saved) {
+    <p class="alert success">"Your answer is saved: {@count}."</p>
+  } else {
+    <p class="alert">"{@count} in one patch, ready to save."</p>
+  }
+}

@@ -1,0 +1,71 @@
+// An open survey, with a tab for each name.
+import icons { Icon }
+import router
+import widgets/tabs
+import widgets/toasts
+import ../../share/plan { PlaceName }
+import ../../share/sheet { Replies }
+import ../../src/surveys { Survey }
+import ./answer_board { AnswerBoard }
+import ./sketch { Sketch }
+
+pub view Answering(survey: Survey, replies: Replies) {
+  live names = survey.plan.names
+  live waiting = @names.filter(it => not replies.has(it))
+  var current: PlaceName =
+    survey.plan.names.first_where(it => not replies.has(it)) else survey.plan.names[0]
+
+  // These are kept here, so that a look at another name loses nothing.
+  var sketches = Map<PlaceName, Sketch>()
+  live unsaved = @names.filter(it => @sketches.get(it)?.differs_from(replies.get(it)) == true)
+
+  task warn_of_unsaved {
+    run while not @unsaved.is_empty()
+
+    await router.ask_before_leaving("You have squares that aren't saved. Leave anyway?")
+  }
+
+  // The person may have chosen another tab while `name` was being saved.
+  fn move_on(name: PlaceName) {
+    toasts.show("Saved your reply for {name}.", kind: :success)
+    if @current == name and @waiting.first_where(it => it != name) is some(next) { @current = next }
+  }
+
+  if @waiting.is_empty() {
+    <p class="alert success">
+      "Thank you, that's every name. You can change your answers until the survey closes, and the results will be here then."
+    </p>
+  }
+  <tabs.Tabs
+    id="names"
+    aria-label="Names"
+    items={@names}
+    selected={@current}
+    on.select={@current = value}
+  >
+    view label(name) {
+      {name}
+      if @unsaved.has(name) {
+        <span class="badge warning">"Not saved"</span>
+      } else if replies.has(name) {
+        <Icon name={icons.circle_check} class="success"/>
+        <span class="sr-only">" (saved)"</span>
+      }
+    }
+  </tabs.Tabs>
+  <tabs.Panel id="names">
+    for name in @names if name == @current {
+      <AnswerBoard
+        survey={survey}
+        name={name}
+        saved={copy replies.get(name)}
+        drawing={@sketches.get(name) else Sketch.of(replies.get(name))}
+        on.draw={@sketches[name] = value}
+        on.save={
+          _ = @sketches.swap_remove(name)
+          if value is not none { move_on(name) }
+        }
+      />
+    }
+  </tabs.Panel>
+}

@@ -1,0 +1,115 @@
+// A resident answers through the page.
+import test_tabs { BrowserTab, css }
+import server/scenarios { TestClient, becomes_true, wait }
+import ./account { joined, signed_in }
+import ./answers { answer, drawn, saved_reply }
+import ./main { play }
+import ./surveys { open_example }
+
+with scenarios, test_tabs
+
+fn ann_at_a_survey() -> (TestClient, Text, BrowserTab) {
+  (id, ann) = (open_example(signed_in("admin")), joined("ann"))
+  tab = ann.open_tab("/surveys/{id}")
+  (ann, id, tab)
+}
+
+fn tick(tab: BrowserTab, names: Str) {
+  for name in names.words() { tab.click(css("#square-{name}")) }
+}
+
+test "a resident goes through every name, and then takes one back" {
+  play(() => {
+    (ann, id, tab) = ann_at_a_survey()
+    expect tab.is_disabled("Save answer")
+    tick(tab, "C3 C4 D4")
+    expect tab.is_checked("C3, Market") and tab.is_visible("3 squares in one patch, ready to save.")
+    tab.click("Save answer")
+    expect tab.is_visible("Where is The Flats, to you?") and tab.count(css(".tick")) == 0
+    tab.click("I don't know this name")
+    tick(tab, "G1")
+    tab.click("Save answer")
+    expect tab.has_text(css("main"), "Thank you, that's every name.")
+    expect ann.send(Server.answers.mine(id)).values() == [drawn("C3 C4 D4"), :unknown, drawn("G1")]
+
+    tab.reload()
+    expect tab.is_visible("Your answer is saved: 3 squares.")
+    tab.click("Take back my reply")
+    expect saved_reply(ann, id) is none and tab.count(css(".tick")) == 0
+  })
+}
+
+test "squares that meet at a corner are pointed out, and can't be saved until they're joined" {
+  play(() => {
+    (_, _, tab) = ann_at_a_survey()
+    tick(tab, "D2 B1 C1")
+    expect tab.has_text(css("main"), "the striped part at D2 is cut off")
+    expect tab.count(css(".stray")) == 1 and tab.is_disabled("Save answer")
+    tick(tab, "D1")
+    expect tab.count(css(".stray")) == 0 and not tab.is_disabled("Save answer")
+    tab.click("Clear")
+    tab.click("Undo")
+    expect tab.count(css(".tick")) == 4
+  })
+}
+
+test "unsaved squares outlast a look at another name, and a link asks first" {
+  play(() => {
+    (_, id, tab) = ann_at_a_survey()
+    tick(tab, "C1")
+    tab.click("Riverside")
+    expect not tab.is_checked("C1") and tab.is_visible("Not saved")
+    tab.click("Account")
+    expect tab.address() == "/surveys/{id}"
+    tab.click(css("[role=tab]:first-child"))
+    expect tab.is_checked("C1")
+  })
+}
+
+test "the keyboard can tick squares, and stops at the map's edge" {
+  play(() => {
+    (ann, id, tab) = ann_at_a_survey()
+    tab.focus("I7")
+    for key in ["enter", "right", "right", "down", "enter", "up", "enter"] { tab.press(key) }
+    tab.click("Save answer")
+    expect saved_reply(ann, id) == drawn("I7 J7 J6")
+  })
+}
+
+test "a drag ticks a rectangle, or unticks one that's all ticked" {
+  play(() => {
+    (ann, id, tab) = ann_at_a_survey()
+    tab.drag("E3", "C1")
+    tab.drag("C1", "D1")
+    tick(tab, "F1")
+    tab.click("Save answer")
+    expect saved_reply(ann, id) == drawn("E1:F1 C2:E3")
+  })
+}
+
+test "an answer is saved, whatever the network does" {
+  play(() => {
+    (ann, id, tab) = ann_at_a_survey()
+    tick(tab, "C1")
+    tab.set_network(each(:lost_request(1), :lost_reply(1), :repeat(5s)))
+    tab.click("Save answer")
+    wait(45s)
+    expect saved_reply(ann, id) == drawn("C1") and tab.is_visible("Where is The Flats, to you?")
+  })
+}
+
+test "a late save doesn't replace an answer from another device until it's tried again" {
+  play(() => {
+    (ann, id, tab) = ann_at_a_survey()
+    tick(tab, "C1")
+    tab.set_network(:late_request(2s))
+    tab.click("Save answer")
+    answer(ann, id, drawn("J7"))
+    expect becomes_true(10s, () => tab.has_text(css("body"), "in another window"))
+    tab.set_network(:ok)
+    wait(5s)
+    expect saved_reply(ann, id) == drawn("J7")
+    tab.click("Save answer")
+    expect saved_reply(ann, id) == drawn("C1")
+  })
+}
