@@ -1,4 +1,4 @@
-import calls { Seen }
+import calls { Edit, Seen }
 import server/access_test { Customer }
 import server/scenarios { TestClient, anonymous }
 import server/two_worlds
@@ -63,9 +63,10 @@ test "before closing, not even an admin can tell what a resident drew, or for wh
 fn try_hard_writes(outsiders: [TestClient], editor: TestClient, open_id: Str) {
   (draft_id, spare_id) = (editor.send(Server.surveys.create(:blank, "Draft")), open_example(editor))
   for outsider in outsiders {
-    well = Landmark { label: "Well" }
+    (at, well) = (square("A1"), some(Landmark { label: "Well" }))
     _ = outsider.post_call(Server.setup.paint(draft_id, squares("A1"), :park))
-    _ = outsider.post_call(Server.setup.set_landmark(draft_id, square("A1"), Seen.of(none), well))
+    _ = outsider.post_call(Server.setup.set_landmark(draft_id, at, Edit.of(none, well)))
+    _ = outsider.post_call(Server.setup.remove_landmark(draft_id, at, Seen.of(well)))
     _ = outsider.post_call(Server.answers.save(open_id, "Riverside", Seen.of(none), drawn("H7")))
     _ = outsider.post_call(Server.closing.close(spare_id, Seen.of(Stage.open(none))))
   }

@@ -61,18 +61,17 @@ export mutation paint(
   db.surveys.put(id, draft)
 }
 
-// Adds, changes or removes a square's landmark. `seen` is what the editor was shown there.
+// The change begins from none if the square had no landmark.
 export mutation set_landmark(
   editor: Staff,
   edit db: State,
   id: Text,
   square: Square,
-  seen: Seen<Landmark?>,
-  landmark: Landmark?,
-) {
+  change: Edit<Landmark?>,
+) -> Landmark? {
   var draft = access.draft(db, editor, id)
   check_on_map(draft.plan, square)
-  seen.check_unchanged(draft.plan.landmarks.swap_remove(square))
+  landmark = change.over(draft.plan.landmarks.swap_remove(square))
   if landmark is some(placed) {
     if draft.plan.landmarks.size >= max_landmarks {
       fail calls.invalid("A map can have up to {max_landmarks} landmarks.")
@@ -81,6 +80,19 @@ export mutation set_landmark(
     draft.plan.landmarks[square] = placed
   }
 
+  db.surveys.put(id, draft)
+  landmark
+}
+
+export mutation remove_landmark(
+  editor: Staff,
+  edit db: State,
+  id: Text,
+  square: Square,
+  seen: Seen<Landmark?>,
+) {
+  var draft = access.draft(db, editor, id)
+  seen.check_unchanged(draft.plan.landmarks.swap_remove(square))
   db.surveys.put(id, draft)
 }
 

@@ -16,7 +16,7 @@ fn new_draft() -> (TestClient, Text) {
 fn plan_of(editor: TestClient, id: Str) -> Plan { copy editor.send(Server.surveys.get(id)).plan }
 
 fn add_landmark(editor: TestClient, id: Str, at: Square, label: plan.Label) {
-  editor.send(Server.setup.set_landmark(id, at, Seen.of(none), Landmark { label }))
+  _ = editor.send(Server.setup.set_landmark(id, at, Edit.of(none, some(Landmark { label }))))
 }
 
 test "a name can't be listed twice, however it's spelled" {
@@ -45,8 +45,8 @@ test "a full map takes no more landmarks, but one of them can be renamed" {
     for at in squares("A1:E4") { add_landmark(editor, id, at, "Well") }
     expect add_landmark(editor, id, square("F1"), "Inn") fails e
       and e.message == "A map can have up to 20 landmarks."
-    well = Seen.of(some(Landmark { label: "Well" }))
-    editor.send(Server.setup.set_landmark(id, square("A1"), well, Landmark { label: "Inn" }))
+    renaming = Edit.of(some(Landmark { label: "Well" }), some(Landmark { label: "Inn" }))
+    _ = editor.send(Server.setup.set_landmark(id, square("A1"), renaming))
     expect plan_of(editor, id).landmarks.get(square("A1"))?.label == "Inn"
   })
 }

@@ -3,6 +3,7 @@ import ../../src/answers
 import ../../src/surveys
 import ./answering { Answering }
 import ./layout { Shell }
+import ./setup_board { SetupBoard }
 import ./survey_status { SurveyStatus }
 import ./town_map { TownMap }
 
@@ -23,6 +24,7 @@ view SurveyScreen(id: Text) at "/surveys/{id}" in Shell {
     </hgroup>
   </header>
   match @survey.stage {
+    :draft => <SetupBoard survey={@survey}/>
     :open(_) => <Answering key={id} survey={@survey} replies={@replies}/>
     else => <TownMap town={@survey.plan} label="The map"/>
   }

@@ -1,0 +1,10 @@
+.grid-form { display: grid; grid-template-columns: 1fr 1fr auto; gap: .5rem; align-items: end }
+
+/* A refusal comes after the button, and gets a line of its own. */
+.grid-form > button ~ :global(*) { grid-column: 1 / -1 }
+
+h2 { margin-top: 1rem }
+li p { overflow-wrap: anywhere }
+
+.symbols { display: grid; grid-template-columns: 1fr 1fr; gap: .5rem }
+.symbols label { display: flex; align-items: center; gap: .5rem }
