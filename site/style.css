@@ -47,6 +47,8 @@ h1, h2, h3 { font-family: var(--font-heading); overflow-wrap: anywhere }
 .tick:not(.stray) ~ .landmark { color: white }
 .tick.stray { background: repeating-linear-gradient(135deg, #e8a31799 0 5px, transparent 5px 10px) }
 
+@media print { .no-print { display: none } }
+
 .short-form { max-width: 28rem }
 
 .sign-in { width: 100%; max-width: 24rem; margin-inline: auto }

@@ -1,7 +1,9 @@
 // One survey.
+import ../../src/account
 import ../../src/answers
 import ../../src/surveys
 import ./answering { Answering }
+import ./editor_actions { EditorActions }
 import ./layout { Shell }
 import ./setup_board { SetupBoard }
 import ./survey_status { SurveyStatus }
@@ -10,6 +12,7 @@ import ./town_map { TownMap }
 view SurveyScreen(id: Text) at "/surveys/{id}" in Shell {
   live survey = await Server.surveys.get(id)
   live replies = await Server.answers.mine(id)
+  live is_editor = await Server.account.is_staff()
 
   task live { await Server.follow_changes() }
 
@@ -22,6 +25,7 @@ view SurveyScreen(id: Text) at "/surveys/{id}" in Shell {
         <p class="introduction">{@survey.heading.introduction}</p>
       }
     </hgroup>
+    if @is_editor { <EditorActions survey={@survey}/> }
   </header>
   match @survey.stage {
     :draft => <SetupBoard survey={@survey}/>
