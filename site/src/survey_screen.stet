@@ -1,4 +1,4 @@
-// One survey.
+// One survey. What it shows depends on the survey's stage.
 import ../../src/account
 import ../../src/answers
 import ../../src/surveys
@@ -6,15 +6,22 @@ import ./answering { Answering }
 import ./editor_actions { EditorActions }
 import ./layout { Shell }
 import ./setup_board { SetupBoard }
+import ./survey_results { SurveyResults }
 import ./survey_status { SurveyStatus }
-import ./town_map { TownMap }
 
-view SurveyScreen(id: Text) at "/surveys/{id}" in Shell {
+// `name` is the result that's being read. It's in the address, so that people can share a link to
+// it.
+view SurveyScreen(id: Text, edit name: Text = "") at "/surveys/{id}" in Shell {
   live survey = await Server.surveys.get(id)
   live replies = await Server.answers.mine(id)
   live is_editor = await Server.account.is_staff()
 
-  task live { await Server.follow_changes() }
+  // Results never change, so the server isn't asked to count them again after each save.
+  task live {
+    run while @survey.stage is not :closed(_)
+
+    await Server.follow_changes()
+  }
 
   <title>{@survey.heading.title}</title>
   <header>
@@ -30,6 +37,6 @@ view SurveyScreen(id: Text) at "/surveys/{id}" in Shell {
   match @survey.stage {
     :draft => <SetupBoard survey={@survey}/>
     :open(_) => <Answering key={id} survey={@survey} replies={@replies}/>
-    else => <TownMap town={@survey.plan} label="The map"/>
+    :closed(_) => <SurveyResults survey={@survey} replies={@replies} name={edit @name}/>
   }
 }

@@ -1,0 +1,47 @@
+// A closed survey, with a tab for each name.
+import widgets/tabs
+import widgets/tooltips { Tooltips }
+import ../../share/finding { Finding }
+import ../../share/sheet { Replies }
+import ../../src/results
+import ../../src/surveys { Survey }
+import ./finding_board { FindingBoard }
+import ./sketch { squares_of }
+
+pub view SurveyResults(survey: Survey, replies: Replies, edit name: Text) {
+  live findings = Server.results.findings(survey.id)
+
+  if @findings is some(loaded) {
+    <ResultTabs survey={survey} findings={loaded} replies={replies} name={edit @name}/>
+  } else if @findings.failure is some(error) {
+    <p class="alert danger">{error.message}</p>
+  } else {
+    <p class="muted" aria-busy="true">"Counting the squares…"</p>
+  }
+}
+
+view ResultTabs(survey: Survey, findings: List<Finding>, replies: Replies, edit name: Text) {
+  live chosen = copy (findings.first_where(it => it.name == @name) else findings.first())
+  live names: List<Text> = findings.map(it => Text(it.name))
+
+  <tabs.Tabs
+    id="results"
+    aria-label="Names"
+    items={@names}
+    selected={Text(@chosen?.name else "")}
+    on.select={@name = value}
+  >
+    view label(item) { {item} }
+  </tabs.Tabs>
+  <tabs.Panel id="results">
+    if @chosen is some(found) {
+      <FindingBoard
+        key={found.name}
+        town={survey.plan}
+        found={found}
+        own={squares_of(replies.get(found.name))}
+      />
+    }
+  </tabs.Panel>
+  <Tooltips/>
+}

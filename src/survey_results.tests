@@ -1,0 +1,97 @@
+// Reads the results back from the page, and compares them with answers worked out by hand.
+import test_tabs { BrowserTab, css }
+import server/scenarios { becomes_true, wait }
+import ./account { joined, signed_in }
+import ./answers { answer, drawn }
+import ./closing { close_now }
+import ./main { play }
+import ./surveys { open_example }
+
+with scenarios, test_tabs
+
+// In Old Town, C3 has four of four, D3 has three, D4 has exactly half and B3 has one. The Flats has
+// two meanings, and nobody draws Riverside.
+fn ann_at_the_results() -> BrowserTab {
+  editor = signed_in("admin")
+  id = open_example(editor)
+  residents = ["ann", "bo", "cy", "di"].map(name => joined(name))
+  for i, old_town in ["B3:C3", "C3:D3", "C3 D3 D4", "D4 D3 C3"] {
+    answer(residents[i], id, drawn(old_town))
+  }
+
+  for i, flats in ["A7:B7", "H6:I6", "H5:H6"] {
+    answer(residents[i], id, drawn(flats), "The Flats")
+  }
+
+  answer(editor, id, :unknown)
+  close_now(editor, id)
+  residents[0].open_tab("/surveys/{id}")
+}
+
+// The sides of a square that have a line of this kind.
+fn lined_sides(tab: BrowserTab, name: Str, kind: Str) -> Text {
+  sides = ["north", "east", "south", "west"]
+  sides.filter(side => tab.count(css("[data-square={name}] {kind}.{side}")) == 1).join(" ")
+}
+
+test "the diagram shows each square's count, and exactly half is fringe" {
+  play(() => {
+    tab = ann_at_the_results()
+    tab.click(css("[role=tab]", text: "Old Town"))
+    expect tab.texts(css(".turnout")) == ["4 people drew it, and 1 didn't know the name."]
+    expect tab.texts(css(".shade[data-zone=core]")) == ["4", "3"]
+    expect tab.texts(css(".shade[data-zone=fringe]")) == ["1", "2"]
+    expect tab.attribute(css("[data-square=D4] .shade"), "aria-label")
+      == "D4, Town Hall: 2 of 4, fringe"
+    expect tab.count(css("[data-square=D3] .shade[style*='75%']")) == 1
+    expect tab.texts(css(".legend dd")) == [
+      "2 squares, chosen by more than half: at least 3 of 4.",
+      "2 squares, chosen by half or fewer.",
+    ]
+    expect tab.texts(css("aside li p, aside li .badge"))
+      == ["Market", "4 of 4", "Town Hall", "2 of 4"]
+    expect tab.count(css(".rivals")) == 0
+  })
+}
+
+test "a line goes round the core, and another round the reader's own answer" {
+  play(() => {
+    tab = ann_at_the_results()
+    tab.click(css("[role=tab]", text: "Old Town"))
+    expect ["B3", "C3", "D3", "D4"].map(it => lined_sides(tab, it, ".outline"))
+      == ["", "north south west", "north east south", ""]
+    tab.click("Outline my answer")
+    expect ["B3", "C3", "D3"].map(it => lined_sides(tab, it, ".dashed"))
+      == ["north south west", "north east south", ""]
+  })
+}
+
+test "rival meanings bring a warning, and each can be seen alone" {
+  play(() => {
+    tab = ann_at_the_results()
+    tab.click(css("[role=tab]", text: "The Flats"))
+    tab.reload()
+    expect tab.has_text(css(".rivals"), "fall into 2 groups that don't overlap")
+    expect tab.texts(css(".meanings button"))
+      == ["2 people, around Old Mill", "1 person, around A7"]
+    expect tab.texts(css(".shade[data-meaning='1']")) == ["1", "2", "1"]
+    expect tab.count(css(".shade[data-meaning='2'][data-zone=fringe]")) == 2
+    tab.click("1 person, around A7")
+    expect tab.count(css(".shade")) == 2 and tab.count(css(".shade[data-zone=core]")) == 2
+
+    tab.click(css("[role=tab]", text: "Riverside"))
+    expect tab.texts(css(".turnout")) == ["0 people drew it."] and tab.count(css(".shade")) == 0
+  })
+}
+
+test "a page that's left open shows the results when the closing time comes" {
+  play(() => {
+    (id, ann) = (open_example(signed_in("admin"), Clock.now() + 2m), joined("ann"))
+    answer(ann, id, drawn("A1"))
+    tab = ann.open_tab("/surveys/{id}")
+    expect tab.is_visible("Save answer")
+    wait(2m)
+    expect becomes_true(5s, () => tab.count(css(".shade")) == 1)
+    expect not tab.is_visible("Save answer")
+  })
+}
