@@ -34,6 +34,18 @@ fn lined_sides(tab: BrowserTab, name: Str, kind: Str) -> Text {
   sides.filter(side => tab.count(css("[data-square={name}] {kind}.{side}")) == 1).join(" ")
 }
 
+test "the overview sums up each name, and leads to its diagram" {
+  play(() => {
+    tab = ann_at_the_results()
+    expect tab.texts(css(".cards .badge")) == ["Agreed core", "Rival meanings", "No answers"]
+    expect tab.texts(css("tbody tr > *")).join(" ")
+      == "Old Town 4 1 2 2 1 The Flats 3 0 1 4 2 Riverside 0 0 0 0 0"
+    expect tab.count(css(".shade[data-zone=core]")) == 3 and tab.count(css(".shade")) == 9
+    tab.click(css("h3 a", text: "The Flats"))
+    expect tab.texts(css("h2")) == ["The Flats"]
+  })
+}
+
 test "the diagram shows each square's count, and exactly half is fringe" {
   play(() => {
     tab = ann_at_the_results()

@@ -4,7 +4,7 @@ import ../../share/finding { Finding }
 import ../../share/grid { Square }
 import ../../share/plan { Plan }
 import ../../share/tally { Tally, Zone }
-import ./town_map { describe, Outline, TownMap }
+import ./town_map { describe, Outline, Thumbnail, TownMap }
 
 // `counted` is the finding's overall tally, or else one group's. `own` is the reader's answer.
 pub view Diagram(town: Plan, found: Finding, counted: Tally, own: Set<Square> = Set()) {
@@ -31,6 +31,19 @@ pub view Diagram(town: Plan, found: Finding, counted: Tally, own: Set<Square> = 
       <Outline square={square} area={own} is_dashed={true}/>
     }
   </TownMap>
+}
+
+pub view SmallDiagram(town: Plan, found: Finding) {
+  live core = Set.of(found.overall.core())
+
+  <Thumbnail town={town}>
+    view layer(square) {
+      if found.overall.count(square) > 0 {
+        <Shade found={found} counted={found.overall} square={square}/>
+      }
+      <Outline square={square} area={@core}/>
+    }
+  </Thumbnail>
 }
 
 view Shade(found: Finding, counted: Tally, square: Square, children: view(), ...span) {

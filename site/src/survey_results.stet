@@ -1,4 +1,4 @@
-// A closed survey, with a tab for each name.
+// A closed survey, with an overview and a tab for each name.
 import widgets/tabs
 import widgets/tooltips { Tooltips }
 import ../../share/finding { Finding }
@@ -6,6 +6,7 @@ import ../../share/sheet { Replies }
 import ../../src/results
 import ../../src/surveys { Survey }
 import ./finding_board { FindingBoard }
+import ./overview { Overview }
 import ./sketch { squares_of }
 
 pub view SurveyResults(survey: Survey, replies: Replies, edit name: Text) {
@@ -21,8 +22,10 @@ pub view SurveyResults(survey: Survey, replies: Replies, edit name: Text) {
 }
 
 view ResultTabs(survey: Survey, findings: List<Finding>, replies: Replies, edit name: Text) {
-  live chosen = copy (findings.first_where(it => it.name == @name) else findings.first())
-  live names: List<Text> = findings.map(it => Text(it.name))
+  live chosen = copy findings.first_where(it => it.name == @name)
+
+  // No name is blank, so a blank stands for the overview.
+  live names: List<Text> = [""] + findings.map(it => Text(it.name))
 
   <tabs.Tabs
     id="results"
@@ -31,7 +34,9 @@ view ResultTabs(survey: Survey, findings: List<Finding>, replies: Replies, edit 
     selected={Text(@chosen?.name else "")}
     on.select={@name = value}
   >
-    view label(item) { {item} }
+    view label(item) {
+      if item.is_empty() { "Overview" } else { {item} }
+    }
   </tabs.Tabs>
   <tabs.Panel id="results">
     if @chosen is some(found) {
@@ -41,6 +46,8 @@ view ResultTabs(survey: Survey, findings: List<Finding>, replies: Replies, edit 
         found={found}
         own={squares_of(replies.get(found.name))}
       />
+    } else {
+      <Overview survey={survey} findings={findings}/>
     }
   </tabs.Panel>
   <Tooltips/>

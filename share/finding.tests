@@ -1,0 +1,20 @@
+import ./tally { patches }
+
+fn verdict_on(answers: [Str]) -> Verdict {
+  sheets = patches(answers).map(drawn => {
+    var filled = Sheet {}
+    filled.replies["Uptown"] = :drawn(drawn)
+    filled
+  })
+
+  Finding.of("Uptown", sheets).verdict()
+}
+
+test "answers can overlap in a chain and still have no core" {
+  expect verdict_on(["A1:B1", "B1:C1", "C1:D1", "D1:E1"]) is :no_core
+}
+
+test "a core doesn't hide a rival meaning" {
+  expect verdict_on(["A1", "A1", "A1"]) is :agreed
+  expect verdict_on(["A1", "A1", "A1", "B1"]) is :rivals
+}
