@@ -46,6 +46,19 @@ test "the overview sums up each name, and leads to its diagram" {
   })
 }
 
+test "the spreadsheet has each square's count" {
+  play(() => {
+    tab = ann_at_the_results()
+    tab.click("Download the counts (CSV)")
+    expect tab.downloads()[0].text().lines()[1..5] == [
+      "Old Town,B3,,1,4,fringe",
+      "Old Town,C3,Market,4,4,core",
+      "Old Town,D3,,3,4,core",
+      "Old Town,D4,Town Hall,2,4,fringe",
+    ]
+  })
+}
+
 test "the diagram shows each square's count, and exactly half is fringe" {
   play(() => {
     tab = ann_at_the_results()

@@ -1,9 +1,12 @@
 // All of a closed survey's names side by side, as small diagrams and as a table.
+import browser
 import fields
+import icons { Icon }
 import extra/data_table
 import ../../share/finding { Finding }
 import ../../src/surveys { Survey }
 import ./diagram { SmallDiagram }
+import ./spreadsheet
 
 pub view Overview(survey: Survey, findings: List<Finding>) {
   <div class="stack">
@@ -25,6 +28,16 @@ pub view Overview(survey: Survey, findings: List<Finding>) {
       }
     </ul>
     <Figures findings={findings}/>
+    <div class="row no-print">
+      <button
+        on.click={Files.download(
+          File([spreadsheet.as_csv(survey.plan, findings)], "{survey.heading.title}.csv")
+        )}
+      >
+        <Icon name={icons.download}/>
+        "Download the counts (CSV)"
+      </button>
+    </div>
   </div>
 }
 
