@@ -92,6 +92,15 @@ test "a newcomer is told that there are no surveys, and a sign-out clears every 
   })
 }
 
+test "a visitor who follows a link is shown an example, and then that survey" with test_tabs {
+  play(() => {
+    tab = open_tab("/surveys/{open_example(signed_in("admin"))}")
+    expect tab.is_visible("A made-up Old Town, drawn by 9 people")
+    join_by_form(tab, "ann")
+    expect tab.texts(css("h1")) == ["Millbrook"]
+  })
+}
+
 test "the first screen sorts surveys by stage, and says what's left to do" with test_tabs {
   play(() => {
     (editor, ann) = (signed_in("admin"), joined("ann"))

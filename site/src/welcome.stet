@@ -1,0 +1,26 @@
+// What a visitor sees: what the app is for, a made-up result, and the form to sign in.
+import ../../share/example
+import ./diagram { Diagram, Swatch }
+import ./sign_in { SignInForm }
+
+pub view Welcome() {
+  live found = example.old_town()
+
+  <main class="welcome">
+    <hgroup>
+      <h1>"Where Locals Draw It"</h1>
+      <p>
+        "Plenty of neighborhoods have a name but no border. Tick the blocks that a name covers for you, and find out where your neighbors agree."
+      </p>
+    </hgroup>
+    <div class="entrance"><SignInForm/></div>
+    <div>
+      <Diagram town={example.town()} found={@found} counted={@found.overall}/>
+      <p class="caption">
+        <span>"A made-up Old Town, drawn by {@found.overall.answered} people"</span>
+        <span><Swatch zone={:core}/>"Agreed core"</span>
+        <span><Swatch zone={:fringe}/>"Disputed fringe"</span>
+      </p>
+    </div>
+  </main>
+}
