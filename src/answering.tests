@@ -3,6 +3,7 @@ import test_tabs { BrowserTab, css }
 import server/scenarios { TestClient, becomes_true, wait }
 import ./account { joined, signed_in }
 import ./answers { answer, drawn, saved_reply }
+import ./closing { close_now }
 import ./main { play }
 import ./surveys { open_example }
 
@@ -111,5 +112,22 @@ test "a late save doesn't replace an answer from another device until it's tried
     expect saved_reply(ann, id) == drawn("J7")
     tab.click("Save answer")
     expect saved_reply(ann, id) == drawn("C1")
+  })
+}
+
+test "a resident is told if the survey closes before their squares are saved" {
+  play(() => {
+    (_, id, tab) = ann_at_a_survey()
+    tick(tab, "C1")
+    if each(true, false) {
+      tab.set_network(:late_request(2s))
+      tab.click("Save answer")
+    }
+
+    close_now(signed_in("admin"), id)
+    expect becomes_true(
+      20s,
+      () => tab.has_text(css("main"), "closed before you saved your changes to Old Town"),
+    )
   })
 }

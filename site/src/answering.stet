@@ -7,17 +7,15 @@ import ../../share/plan { PlaceName }
 import ../../share/sheet { Replies }
 import ../../src/surveys { Survey }
 import ./answer_board { AnswerBoard }
-import ./sketch { Sketch }
+import ./sketch { Sketch, Sketches, unsaved_names }
 
-pub view Answering(survey: Survey, replies: Replies) {
+// `sketches` has what's been ticked for each name, so that a look at another loses nothing.
+pub view Answering(survey: Survey, replies: Replies, edit sketches: Sketches) {
   live names = survey.plan.names
   live waiting = @names.filter(it => not replies.has(it))
   var current: PlaceName =
     survey.plan.names.first_where(it => not replies.has(it)) else survey.plan.names[0]
-
-  // These are kept here, so that a look at another name loses nothing.
-  var sketches = Map<PlaceName, Sketch>()
-  live unsaved = @names.filter(it => @sketches.get(it)?.differs_from(replies.get(it)) == true)
+  live unsaved = unsaved_names(@sketches, replies)
 
   task warn_of_unsaved {
     run while not @unsaved.is_empty()

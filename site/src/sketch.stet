@@ -1,7 +1,8 @@
 // The squares that a resident is ticking, which needn't be one patch until they're saved.
 import extra/undo
 import ../../share/grid { Square }
-import ../../share/sheet { Reply }
+import ../../share/plan { PlaceName }
+import ../../share/sheet { Replies, Reply }
 
 pub type Sketch { pub readonly squares: Set<Square>, history: undo.History<Set<Square>> }
 
@@ -26,3 +27,9 @@ pub fn Sketch.pick(edit self, picked: Set<Square>) {
 pub fn Sketch.undo(edit self) { @history.undo(edit @squares) }
 pub fn Sketch.can_undo(self) -> Bool { @history.can_undo() }
 pub fn Sketch.differs_from(self, saved: read Reply?) -> Bool { @squares != squares_of(saved) }
+
+pub type Sketches = Map<PlaceName, Sketch>
+
+pub fn unsaved_names(sketches: Sketches, saved: Replies) -> List<Text> {
+  sketches.filter((name, it) => it.differs_from(saved.get(name))).map((name, _) => Text(name))
+}

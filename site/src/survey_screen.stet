@@ -1,4 +1,5 @@
 // One survey. What it shows depends on the survey's stage.
+import locale
 import ../../src/account
 import ../../src/answers
 import ../../src/surveys
@@ -6,6 +7,7 @@ import ./answering { Answering }
 import ./editor_actions { EditorActions }
 import ./layout { Shell }
 import ./setup_board { SetupBoard }
+import ./sketch { Sketches, unsaved_names }
 import ./survey_results { SurveyResults }
 import ./survey_status { SurveyStatus }
 
@@ -15,6 +17,8 @@ view SurveyScreen(id: Text, edit name: Text = "") at "/surveys/{id}" in Shell {
   live survey = await Server.surveys.get(id)
   live replies = await Server.answers.mine(id)
   live is_editor = await Server.account.is_staff()
+  var sketches: Sketches = Map()
+  live unsaved = unsaved_names(@sketches, @replies)
 
   // Results never change, so the server isn't asked to count them again after each save.
   task live {
@@ -34,9 +38,14 @@ view SurveyScreen(id: Text, edit name: Text = "") at "/surveys/{id}" in Shell {
     </hgroup>
     if @is_editor { <EditorActions survey={@survey}/> }
   </header>
+  if @survey.stage is :closed(_) and not @unsaved.is_empty() {
+    <p class="alert warning" role="alert">
+      "The survey closed before you saved your changes to {locale.list(@unsaved)}, so those weren't counted."
+    </p>
+  }
   match @survey.stage {
     :draft => <SetupBoard survey={@survey}/>
-    :open(_) => <Answering key={id} survey={@survey} replies={@replies}/>
+    :open(_) => <Answering key={id} survey={@survey} replies={@replies} sketches={edit @sketches}/>
     :closed(_) => <SurveyResults survey={@survey} replies={@replies} name={edit @name}/>
   }
 }
