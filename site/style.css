@@ -30,9 +30,11 @@ h1, h2, h3 { font-family: var(--font-heading); overflow-wrap: anywhere }
 .survey-status { display: flex; flex-wrap: wrap; align-items: center; gap: .25rem .5rem; color: var(--muted-foreground) }
 .introduction { max-width: 70ch; white-space: pre-line; overflow-wrap: anywhere }
 
+[role=tablist] { flex-wrap: wrap; row-gap: 0 }
+
 /* A board is a heading, a map and a panel. On a wide screen, the map is beside the other two. */
 .board { display: grid; grid-template-columns: minmax(0, 1fr); gap: 1rem 2rem; align-items: start }
-.board h2 { font-size: 1.5rem }
+.board h2 { font-size: 1.5rem; outline: none; scroll-margin-top: 5rem }
 .board h2 em { color: var(--primary-text) }
 
 @media (width >= 60rem) {
@@ -44,7 +46,7 @@ h1, h2, h3 { font-family: var(--font-heading); overflow-wrap: anywhere }
 .aside-note svg { flex: none; margin-top: .15rem }
 
 .tick { position: absolute; inset: var(--curb); border-radius: 9%; background: var(--ink) }
-.tick:not(.stray) ~ .landmark { color: white }
+.tick:not(.stray) ~ .landmark { --halo: var(--ink); color: white }
 .tick.stray { background: repeating-linear-gradient(135deg, #e8a31799 0 5px, transparent 5px 10px) }
 
 @media print { .no-print { display: none } }

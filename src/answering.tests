@@ -1,7 +1,7 @@
 // A resident answers through the page.
-import test_tabs { BrowserTab, css }
+import test_tabs { BrowserTab, css, open_blank_tab }
 import server/scenarios { TestClient, becomes_true, wait }
-import ./account { joined, signed_in }
+import ./account { joined, sign_in_by_form, signed_in }
 import ./answers { answer, drawn, saved_reply }
 import ./closing { close_now }
 import ./main { play }
@@ -59,7 +59,7 @@ test "unsaved squares outlast a look at another name, and a link asks first" {
     (_, id, tab) = ann_at_a_survey()
     tick(tab, "C1")
     tab.click("Riverside")
-    expect not tab.is_checked("C1") and tab.is_visible("Not saved")
+    expect not tab.is_checked("C1") and tab.is_visible("Old Town (not saved)")
     tab.click("Account")
     expect tab.address() == "/surveys/{id}"
     tab.click(css("[role=tab]:first-child"))
@@ -129,5 +129,22 @@ test "a resident is told if the survey closes before their squares are saved" {
       20s,
       () => tab.has_text(css("main"), "closed before you saved your changes to Old Town"),
     )
+  })
+}
+
+test "on a phone the map fits, and a finger can drag and then tap" {
+  play(() => {
+    (id, ann, tab) = (open_example(signed_in("admin")), joined("ann"), open_blank_tab())
+    tab.resize(360, 800)
+    tab.add_touch_screen()
+    tab.visit("/surveys/{id}")
+    sign_in_by_form(tab, "ann", "a-password")
+    expect not tab.overflows_horizontally(css("html"))
+    tab.finger_down("C1", 10.0, 10.0)
+    tab.finger_move("E2", 10.0, 10.0)
+    tab.finger_up()
+    tab.tap("F1")
+    tab.click("Save answer")
+    expect saved_reply(ann, id) == drawn("C1:E2 F1")
   })
 }

@@ -102,6 +102,7 @@ test "rival meanings bring a warning, and each can be seen alone" {
     expect tab.texts(css(".shade[data-meaning='1']")) == ["1", "2", "1"]
     expect tab.count(css(".shade[data-meaning='2'][data-zone=fringe]")) == 2
     tab.click("1 person, around A7")
+    expect tab.is_visible("Core for this group alone")
     expect tab.count(css(".shade")) == 2 and tab.count(css(".shade[data-zone=core]")) == 2
 
     tab.click(css("[role=tab]", text: "Riverside"))

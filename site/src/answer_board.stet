@@ -40,7 +40,7 @@ pub view AnswerBoard(
 
   <div class="board">
     <hgroup>
-      <h2>"Where is " <em>{name}</em> ", to you?"</h2>
+      <h2 id="question" tabindex="-1">"Where is " <em>{name}</em> ", to you?"</h2>
       <p>"Tick each square that it covers, or drag across several. Tick one again to remove it."</p>
     </hgroup>
     <Picker

@@ -26,7 +26,10 @@ pub view Answering(survey: Survey, replies: Replies, edit sketches: Sketches) {
   // The person may have chosen another tab while `name` was being saved.
   fn move_on(name: PlaceName) {
     toasts.show("Saved your reply for {name}.", kind: :success)
-    if @current == name and @waiting.first_where(it => it != name) is some(next) { @current = next }
+    if @current == name and @waiting.first_where(it => it != name) is some(next) {
+      @current = next
+      Window.focus("question")
+    }
   }
 
   if @waiting.is_empty() {
@@ -41,13 +44,17 @@ pub view Answering(survey: Survey, replies: Replies, edit sketches: Sketches) {
     selected={@current}
     on.select={@current = value}
   >
+    // A tab keeps its width, so that the map doesn't move at the first tick.
     view label(name) {
       {name}
       if @unsaved.has(name) {
-        <span class="badge warning">"Not saved"</span>
+        <Icon name={icons.pencil} class="warning"/>
+        <span class="sr-only">" (not saved)"</span>
       } else if replies.has(name) {
         <Icon name={icons.circle_check} class="success"/>
         <span class="sr-only">" (saved)"</span>
+      } else {
+        <Icon name={icons.circle_dashed}/>
       }
     }
   </tabs.Tabs>

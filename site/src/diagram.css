@@ -9,6 +9,8 @@
 [data-zone=fringe] { --strength: calc(16% + var(--share) * .64) }
 [data-zone=core] { --strength: calc(64% + var(--share) * .36) }
 .shade[data-zone=core], .shade[data-zone=core] ~ :global(.landmark) { color: white }
+.shade[data-zone=core] ~ :global(.landmark) { --halo: #0005 }
+.shade[data-zone=fringe] ~ :global(.landmark) { --halo: transparent }
 
 .shade {
   position: absolute;

@@ -8,3 +8,4 @@
 .legend dd:last-child { margin-bottom: 0 }
 
 .list li { min-height: 0; padding-block: .4rem }
+.list li > :global(svg) { align-self: center; margin: 0 }

@@ -27,7 +27,7 @@ pub view FindingBoard(town: Plan, found: Finding, own: Set<Square>) {
     />
     if found.overall.answered > 0 {
       <aside class="stack">
-        <Legend counted={@counted} meaning={(@alone else 0) + 1}/>
+        <Legend counted={@counted} group={@alone}/>
         if not own.is_empty() {
           <label>
             <input type="checkbox" role="switch" checked={edit @shows_own}/>"Outline my answer"
@@ -73,12 +73,14 @@ fn center(town: Plan, group: Tally) -> Text {
   town.landmarks.get(best)?.label else best.name()
 }
 
-view Legend(counted: Tally, meaning: Int) {
+view Legend(counted: Tally, group: Int?) {
+  live meaning = (group else 0) + 1
+  live whose = if group is none { "" } else { " for this group alone" }
   live core = counted.core().size
   live fringe = counted.fringe().size
 
   <dl class="legend">
-    <dt><Swatch zone={:core} meaning={meaning}/>"Core"</dt>
+    <dt><Swatch zone={:core} meaning={@meaning}/>"Core{@whose}"</dt>
     <dd>
       if @core == 0 {
         "No square was chosen by more than half."
@@ -86,7 +88,7 @@ view Legend(counted: Tally, meaning: Int) {
         "{@core.with_noun("square", "squares")}, chosen by more than half: at least {counted.majority()} of {counted.answered}."
       }
     </dd>
-    <dt><Swatch zone={:fringe} meaning={meaning}/>"Fringe"</dt>
+    <dt><Swatch zone={:fringe} meaning={@meaning}/>"Fringe{@whose}"</dt>
     <dd>
       if @fringe == 0 {
         "No square is disputed."

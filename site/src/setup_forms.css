@@ -1,9 +1,11 @@
-.grid-form { display: grid; grid-template-columns: 1fr 1fr auto; gap: .5rem; align-items: end }
+.grid-form { display: grid; grid-template-columns: 1fr 1fr auto; gap: .5rem }
+.grid-form > button { align-self: end }
 
 /* A refusal comes after the button, and gets a line of its own. */
 .grid-form > button ~ :global(*) { grid-column: 1 / -1 }
 
-h2 { margin-top: 1rem }
+.names-heading { margin-top: 1rem }
+.list { margin: 0 }
 li p { overflow-wrap: anywhere }
 
 .symbols { display: grid; grid-template-columns: 1fr 1fr; gap: .5rem }

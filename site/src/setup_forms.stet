@@ -39,7 +39,7 @@ pub view GridForm(id: Text, grid: Grid) {
 }
 
 pub view NameList(id: Text, names: List<PlaceName>) {
-  <h2>"Names in question"</h2>
+  <h2 class="names-heading">"Names in question"</h2>
   if names.is_empty() {
     <p class="muted">"Add the informal names that residents should draw, such as Old Town."</p>
   }

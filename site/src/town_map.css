@@ -2,7 +2,7 @@ figure { container: map / inline-size; display: grid; gap: .75rem; width: 100%; 
 
 /* The map fits the window's height if it can, but its squares stay large enough for a label. */
 .atlas {
-  --side: clamp(3.25rem, (100dvh - 20rem) / var(--rows), 6.5rem);
+  --side: clamp(3.75rem, (100dvh - 20rem) / var(--rows), 6.5rem);
   display: grid;
   grid-template: 1.25rem auto / 1.25rem minmax(0, 1fr);
   width: min(100%, var(--side) * var(--columns) + 1.75rem);
@@ -24,12 +24,14 @@ figure { container: map / inline-size; display: grid; gap: .75rem; width: 100%; 
   border-radius: 8px;
   background: var(--street);
   isolation: isolate;
+  print-color-adjust: exact;
 }
 
-.square { container: square / inline-size; position: relative; aspect-ratio: 1 }
-.square::before { content: ""; position: absolute; inset: var(--curb); border-radius: 9%; background: var(--block) }
-.square[data-ground=park]::before { background: var(--park) }
-.square[data-ground=water]::before { inset: 0; border-radius: 0; background: var(--water) }
+.square { --ground: var(--block); --halo: var(--ground); container: square / inline-size; position: relative; aspect-ratio: 1 }
+.square::before { content: ""; position: absolute; inset: var(--curb); border-radius: 9%; background: var(--ground) }
+.square[data-ground=park] { --ground: var(--park) }
+.square[data-ground=water] { --ground: var(--water) }
+.square[data-ground=water]::before { inset: 0; border-radius: 0 }
 
 .landmark {
   position: absolute;
@@ -44,7 +46,17 @@ figure { container: map / inline-size; display: grid; gap: .75rem; width: 100%; 
 }
 
 .landmark :global(svg) { flex: none; width: 32cqw; height: 32cqw }
-.landmark span { max-width: 88%; font-size: min(.75rem, 16cqw); font-weight: 600; line-height: 1; text-align: center; overflow-wrap: anywhere }
+
+/* A long word spills over its square, so it has a halo in that square's color. */
+.landmark span {
+  font-size: clamp(.625rem, 16cqw, .75rem);
+  font-weight: 600;
+  line-height: 1;
+  text-align: center;
+  overflow-wrap: normal;
+  -webkit-text-stroke: 3px var(--halo);
+  paint-order: stroke;
+}
 
 /* When the squares are too small for labels, the key under the map has them. A screen reader always gets it. */
 .key { display: flex; height: 0; overflow: hidden; flex-wrap: wrap; justify-content: center; gap: .25rem 1rem; margin: 0; padding: 0; font-size: .8rem }
