@@ -1,5 +1,7 @@
 // What a closed survey found out about one name. It holds only totals.
+import ./grid { Square }
 import ./groups
+import ./patch { Patch }
 import ./plan { PlaceName }
 import ./sheet { Sheet }
 import ./tally { Tally }
@@ -8,13 +10,37 @@ import ./tally { Tally }
 pub data Finding { key name: PlaceName, overall: Tally, groups: List<Tally>, unknown: Int }
 
 pub fn Finding.of(name: PlaceName, sheets: [Sheet]) -> Finding {
-  patches = sheets.filter_map(it => (try it.replies.get(name)).patch())
+  // Each sheet counts once, and only if it has a patch for this name.
+  claim result.overall.answered == sheets.count(it => it.replies.get(name) is some(:drawn(_)))
+  claim every square: Square {
+    result.overall.count(square) == choosers(name, sheets, square)
+  }
+
+  patches = patches_for(name, sheets)
   Finding {
     name,
     overall: Tally.of(patches),
     groups: groups.tallies(patches),
     unknown: sheets.count(it => it.replies.get(name) is some(:unknown)),
   }
+}
+
+spec fn choosers(name: PlaceName, sheets: [Sheet], square: Square) -> Int {
+  sheets.count(it => it.replies.get(name) is some(:drawn(own)) and own.has(square))
+}
+
+fn patches_for(name: PlaceName, sheets: [Sheet]) -> List<Patch> {
+  var patches = List<Patch>()
+  for at, filled in sheets {
+    invariant patches.size == sheets[..at].count(it => it.replies.get(name) is some(:drawn(_)))
+    invariant every square: Square {
+      patches.count(it => it.has(square)) == choosers(name, sheets[..at], square)
+    }
+
+    if filled.replies.get(name) is some(:drawn(own)) { patches.push(own) }
+  }
+
+  patches
 }
 
 pub table Verdict | title: Str {

@@ -10,10 +10,6 @@ pub type Replies = Map<PlaceName, Reply>
 
 pub data Sheet { replies: Replies = Map() }
 
-pub fn Reply.patch(self) -> Patch? {
-  if self is :drawn(squares) { squares } else { none }
-}
-
 pub fn Sheet.fits(self, asked: Plan) -> Bool {
   // The rules and the code both call this, so only this claim would notice a mistake in it.
   claim result == every name, reply in @replies {
