@@ -37,6 +37,7 @@ fn lined_sides(tab: BrowserTab, name: Str, kind: Str) -> Text {
 test "the overview sums up each name, and leads to its diagram" {
   play(() => {
     tab = ann_at_the_results()
+    expect tab.texts(css(".survey-status small"))[0].starts_with("5 participants · Mar 1, 2027")
     expect tab.texts(css(".cards .badge")) == ["Agreed core", "Rival meanings", "No answers"]
     expect tab.texts(css("tbody tr > *")).join(" ")
       == "Old Town 4 1 2 2 1 The Flats 3 0 1 4 2 Riverside 0 0 0 0 0"
@@ -103,6 +104,7 @@ test "rival meanings bring a warning, and each can be seen alone" {
     expect tab.count(css(".shade[data-meaning='2'][data-zone=fringe]")) == 2
     tab.click("1 person, around A7")
     expect tab.is_visible("Core for this group alone")
+    expect ["A7", "H6"].map(it => lined_sides(tab, it, ".outline")) == ["north south west", ""]
     expect tab.count(css(".shade")) == 2 and tab.count(css(".shade[data-zone=core]")) == 2
 
     tab.click(css("[role=tab]", text: "Riverside"))

@@ -126,6 +126,9 @@ test "an editor starts a draft from the example town, and sees its map" with tes
     tab.click("Create draft")
     expect tab.texts(css("h1")) == ["Millbrook"] and tab.count(css(".square")) == 70
     expect tab.texts(css("[data-square=I2]")) == ["Station"]
+    expect tab.texts(css(".column-names span")).join("") == "ABCDEFGHIJ"
+    expect tab.texts(css(".row-names span")).join("") == "1234567"
+    expect tab.texts(css(".key small")).join(" ") == "A1 D2 I2 C3 D4 B6 H6"
     expect tab.attribute(css("[data-square=G1]"), "data-ground") == "water"
   })
 }
