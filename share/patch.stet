@@ -12,7 +12,7 @@ pub fn is_connected(squares: Set<Square>) -> Bool {
 
 // All the squares that can be reached from `start` without leaving `squares`.
 fn piece_at(squares: Set<Square>, start: Square) -> Set<Square> {
-  require squares.has(start)
+  proved require squares.has(start)
   claim result.has(start) and is_sealed(squares, result) and stays_with(squares, result, start)
 
   var piece = Set.of([start]), left = copy squares
