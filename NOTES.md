@@ -10,7 +10,7 @@
 ## Rules that always hold
 Who may do what:
 - A visitor sees no survey until they sign in.
-- A resident sees the open and closed surveys, and gives, changes or takes back their own answers. They can't tell that a draft exists.
+- A resident sees the open and closed surveys, and gives, changes or takes back their own answers. They can't see drafts.
 - An editor is a resident who can also set up, open, close and delete surveys, including another editor's, and invite or disable residents. They see no more of anyone's answers than a resident does.
 - An admin is an editor who also gives out roles.
 
@@ -42,3 +42,5 @@ Results:
 - A closing time is optional, has to be in the future, and can be moved or removed until it comes.
 - Everyone can see how many people have taken part in an open survey, but not who.
 - Disabling an account doesn't take away its answers.
+- A drag ticks a rectangle, or unticks it if all of it was ticked. Squares count only once they're saved.
+- When one rival meaning is shown alone, its core is what more than half of that group chose, and is labeled so.
