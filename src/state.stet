@@ -13,7 +13,11 @@ import ./roles { Role }
 pub type UserName = Text
   where not it.is_blank() and it.char_count() <= 100, "Enter a name of up to 100 characters."
 
-pub data Survey { heading: Heading, plan: Plan = Plan {}, stage: Stage = :draft }
+// The store fills in a default where a panic would end the server. As a constant, this one has its
+// `where` tested by the build instead.
+const blank_plan = Plan {}
+
+pub data Survey { heading: Heading, plan: Plan = blank_plan, stage: Stage = :draft }
 
 pub data SurveyIndexes { closes: store.Due }
 
