@@ -10,11 +10,7 @@ import ./tally { Tally }
 pub data Finding { key name: PlaceName, overall: Tally, groups: List<Tally>, unknown: Int }
 
 pub fn Finding.of(name: PlaceName, sheets: [Sheet]) -> Finding {
-  // Each sheet counts once, and only if it has a patch for this name.
-  claim result.overall.answered == sheets.count(it => it.replies.get(name) is some(:drawn(_)))
-  claim every square: Square {
-    result.overall.count(square) == choosers(name, sheets, square)
-  }
+  claim result.sums_up(name, sheets)
 
   patches = patches_for(name, sheets)
   Finding {
@@ -23,6 +19,14 @@ pub fn Finding.of(name: PlaceName, sheets: [Sheet]) -> Finding {
     groups: groups.tallies(patches),
     unknown: sheets.count(it => it.replies.get(name) is some(:unknown)),
   }
+}
+
+// Whether each sheet counts once, and only for what it says about this name.
+pub spec fn Finding.sums_up(self, name: PlaceName, sheets: [Sheet]) -> Bool {
+  @name == name
+    and @unknown == sheets.count(it => it.replies.get(name) is some(:unknown))
+    and @overall.answered == sheets.count(it => it.replies.get(name) is some(:drawn(_)))
+    and every square: Square { @overall.count(square) == choosers(name, sheets, square) }
 }
 
 spec fn choosers(name: PlaceName, sheets: [Sheet], square: Square) -> Int {

@@ -2,7 +2,7 @@
 // test the user themselves. An export that's only for editors takes `Staff` in place of `User`.
 import calls
 import server/backend { Staff, User }
-import server/private_rows
+import server/private_rows { Private }
 import ../share/sheet { Sheet }
 import ./roles { Role }
 import ./state { State, Survey }
@@ -59,11 +59,47 @@ pub fn own_sheet(db: State, user: User, survey_id: Str) -> Sheet {
 // Everyone's sheets, without their names.
 pub fn sheets_after_closing(db: State, survey_id: Str) -> List<Sheet> {
   claim succeeds == (db.surveys.row(survey_id) is some(asked) and asked.stage is :closed(_))
+  claim if succeeds { identical(result, sheets_in(db, survey_id)) }
 
   if db.surveys.get(survey_id)?.stage is not some(:closed(_)) {
     fail calls.forbidden("The answers stay hidden until the survey closes.")
   }
 
-  stored = db.sheets.all().under(survey_id).values()
-  stored.filter_map(it => copy it.read(private_rows.read_as(it.owner)))
+  rows = db.sheets.all().under(survey_id).to_list()
+
+  // The walk has the survey's rows and no others, and both are in the order of their keys.
+  spec wanted = rows_in(db, survey_id)
+  prove every row in rows {
+    row.0.0 == survey_id and identical(db.sheets.row(row.0), some(row.1))
+  }
+
+  prove every row in rows {
+    any other in wanted { identical(row, other) }
+  }
+
+  prove every row in wanted {
+    any other in rows { identical(row, other) }
+  }
+
+  prove wanted.strictly_sorted((a, b) => a.0 < b.0)
+  prove rows.strictly_sorted((a, b) => a.0 < b.0)
+  proof same_members_sorted(rows, wanted, (a, b) => a.0 < b.0)
+
+  rows.map(((_, stored)) => copy stored.read(private_rows.read_as(stored.owner)) else never)
+}
+
+// ## What's saved, for claims to speak of
+// No code can call these.
+
+// The sheet of each resident who took part in that survey, once.
+pub spec fn sheets_in(db: State, survey_id: Str) -> List<Sheet> {
+  rows_in(db, survey_id).map(((_, stored)) => unsealed(stored))
+}
+
+spec fn rows_in(db: State, survey_id: Str) -> List<((Text, Text), Private<Sheet>)> {
+  db.sheets.entries().filter((((id, _), _)) => id == survey_id)
+}
+
+spec fn unsealed(stored: Private<Sheet>) -> Sheet {
+  stored.read(private_rows.read_as(stored.owner)) else never
 }

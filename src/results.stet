@@ -5,6 +5,15 @@ import ./access
 import ./state { State }
 
 export query findings(user: User, db: State, id: Text) -> List<Finding> {
+  // Anyone who is signed in gets them once the survey has closed, and nobody does before.
+  claim succeeds == (db.surveys.row(id)?.stage is some(:closed(_)))
+
+  // There's one for each name, from all of this survey's sheets and no others.
+  claim if succeeds and db.surveys.row(id) is some(asked) {
+    result.size == asked.plan.names.size
+      and every i, name in asked.plan.names { result[i].sums_up(name, access.sheets_in(db, id)) }
+  }
+
   survey = access.survey(db, user, id)
   sheets = access.sheets_after_closing(db, id)
   survey.plan.names.map(name => Finding.of(name, sheets))
