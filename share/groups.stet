@@ -6,11 +6,55 @@ import ./tally { Tally }
 // A tally for each group, largest first. Groups of the same size go in reading order, so that
 // nobody can tell which was answered first.
 pub fn tallies(patches: [Patch]) -> List<Tally> {
-  claim result.size == territories(patches).size
+  claim are_groups_of(result, patches)
+  claim (result.size > 1) == is_divided(patches)
 
-  var found = territories(patches).map(area => Tally.of(patches.filter(it => it.has_any(area))))
+  areas = territories(patches)
+  prove if areas.size > 1 { divides(areas[0], patches) }
+  prove (areas.size > 1) == is_divided(patches)
+  prove every area in areas {
+    every patch in patches { not cuts(area, patch) }
+  }
+
+  var found = areas.map(area => tally_within(area, patches))
+  prove every group in found { is_group(group, patches) }
+  prove every i, group in found { covers_just(group, areas[i]) }
+  prove every patch in patches {
+    any group in found { is_member(patch, group) }
+  }
+
+  prove every later in 0..found.size {
+    every earlier in 0..later { share_no_square(found[earlier], found[later]) }
+  }
+
   found.sort_by(tally => (-Int(tally.answered), tally.counts.keys().map(it => (it.row, it.column))))
   found
+}
+
+fn tally_within(area: Set<Square>, patches: [Patch]) -> Tally {
+  proved require is_chosen(patches, area) and is_whole(patches, area)
+  proved require every patch in patches { not cuts(area, patch) }
+  claim covers_just(result, area)
+  claim is_group(result, patches)
+
+  inside = patches.filter(it => it.has_any(area))
+  group = Tally.of(inside)
+  prove every square: Square {
+    (group.count(square) > 0) == any patch in inside { patch.has(square) }
+  }
+
+  prove covers_just(group, area)
+  prove every patch in patches { patch.has_any(area) == is_member(patch, group) }
+  proof filter_same(patches, it => it.has_any(area), it => is_member(it, group))
+  prove identical(inside, members(group, patches))
+  prove every part: Set<Square> { not divides(part, inside) } by {
+    prove every patch in inside { area.has_all(patch) }
+    prove if divides(part, inside) { cuts(part, area) }
+  }
+
+  prove any square in area { group.count(square) > 0 }
+  prove inside.size > 0
+  group
 }
 
 // The squares that each group covers.
@@ -33,6 +77,12 @@ fn territories(patches: [Patch]) -> List<Set<Square>> {
     invariant every area in areas { is_whole(patches, area) }
 
     merged = merge(patch, areas)
+    prove merged.has_all(patch)
+    prove every area in areas {
+      if area.has_any(patch) { merged.has_all(area) }
+    }
+
+    prove is_whole(patches, merged)
     areas.retain(area => not area.has_any(patch))
     areas.push(merged)
   }
@@ -57,12 +107,90 @@ fn merge(patch: Set<Square>, areas: [Set<Square>]) -> Set<Square> {
 
 // ## What's proved
 
-// There are several groups just when a line can be drawn between the answers.
-pub proof fn groups_mean_division(patches: [Patch]) {
-  claim (tallies(patches).size > 1) == (any part: Set<Square> { divides(part, patches) })
+// Whether every answer is in one of these groups, and no square is in two.
+pub spec fn are_groups_of(found: [Tally], patches: [Patch]) -> Bool {
+  (every group in found { is_group(group, patches) })
+    and (every patch in patches {
+      any group in found { is_member(patch, group) }
+    })
+    and every later in 0..found.size {
+      every earlier in 0..later { share_no_square(found[earlier], found[later]) }
+    }
+}
 
-  areas = territories(patches)
-  if areas.size > 1 { prove divides(areas[0], patches) }
+// Whether it counts just the answers that overlap it, and no line can be drawn between those.
+spec fn is_group(group: Tally, patches: [Patch]) -> Bool {
+  own = members(group, patches)
+  own.size > 0 and group.adds_up(own) and not is_divided(own)
+}
+
+spec fn members(group: Tally, patches: [Patch]) -> List<Patch> {
+  patches.filter(it => is_member(it, group))
+}
+
+spec fn is_member(patch: Patch, group: Tally) -> Bool {
+  any square in patch { group.count(square) > 0 }
+}
+
+spec fn share_no_square(one: Tally, other: Tally) -> Bool {
+  every square: Square { one.count(square) == 0 or other.count(square) == 0 }
+}
+
+// Nobody is counted for two rival meanings, and a group leaves out nobody who chose its squares.
+pub proof fn groups_count_everyone_once(found: [Tally], patches: [Patch], square: Square) {
+  require are_groups_of(found, patches)
+  claim every patch in patches {
+    every later in 0..found.size {
+      every earlier in 0..later {
+        not (is_member(patch, found[earlier]) and is_member(patch, found[later]))
+      }
+    }
+  }
+
+  claim every group in found {
+    if group.count(square) > 0 { group.count(square) == patches.count(it => it.has(square)) }
+  }
+
+  prove every group in found {
+    every patch in patches {
+      if is_member(patch, group) {
+        every own in patch { group.count(own) > 0 }
+      }
+    }
+  } by {
+    member_lies_within(group, patches, patch)
+  }
+
+  prove every group in found {
+    if group.count(square) > 0 { group.count(square) == patches.count(it => it.has(square)) }
+  } by {
+    choosers_are_members(group, patches, square)
+  }
+}
+
+proof fn member_lies_within(group: Tally, patches: [Patch], patch: Patch) {
+  require group.adds_up(members(group, patches))
+  require any listed in patches { identical(listed, patch) }
+  claim if is_member(patch, group) {
+    every own in patch { group.count(own) > 0 }
+  }
+
+  if is_member(patch, group) {
+    prove every own in patch { group.count(own) > 0 } by {
+      prove any member in members(group, patches) { member.has(own) }
+      count_range(members(group, patches), it => it.has(own))
+    }
+  }
+}
+
+proof fn choosers_are_members(group: Tally, patches: [Patch], square: Square) {
+  require group.count(square) > 0
+  claim members(group, patches).count(it => it.has(square)) == patches.count(it => it.has(square))
+}
+
+// Whether a line can be drawn between the answers.
+pub spec fn is_divided(patches: [Patch]) -> Bool {
+  any part: Set<Square> { divides(part, patches) }
 }
 
 // Whether a line round `part` has answers on both sides of it, and cuts none.
@@ -91,11 +219,15 @@ spec fn cuts(part: Set<Square>, squares: Set<Square>) -> Bool {
     and (any outside in squares { not part.has(outside) })
 }
 
-// Whether no line can cut the area without cutting someone's answer.
+// Whether no line can cut the area without cutting an answer that's in it.
 spec fn is_whole(patches: [Patch], area: Set<Square>) -> Bool {
   every part: Set<Square> {
     if cuts(part, area) {
-      any patch in patches { cuts(part, patch) }
+      any patch in patches { area.has_all(patch) and cuts(part, patch) }
     }
   }
+}
+
+spec fn covers_just(group: Tally, area: Set<Square>) -> Bool {
+  every square: Square { (group.count(square) > 0) == area.has(square) }
 }

@@ -8,8 +8,7 @@ pub type Zone = core | fringe | outside
 pub data Tally { answered: Size, counts: Map<Square, Size> }
 
 pub fn Tally.of(patches: [Patch]) -> Tally {
-  claim result.answered == patches.size
-  claim every square: Square { result.count(square) == patches.count(it => it.has(square)) }
+  claim result.adds_up(patches)
 
   // A Map remembers the order in which it was filled. Going patch by patch would therefore show
   // everyone which squares the first person chose.
@@ -28,6 +27,12 @@ pub fn Tally.of(patches: [Patch]) -> Tally {
   Tally { answered: patches.size, counts }
 }
 
+// Whether it counts each of these answers once, and no others.
+pub spec fn Tally.adds_up(self, patches: [Patch]) -> Bool {
+  @answered == patches.size
+    and every square: Square { @count(square) == patches.count(it => it.has(square)) }
+}
+
 pub fn Tally.count(self, square: Square) -> Size { @counts.get(square) else 0 }
 
 // The fewest people who can put a square in the core.
@@ -41,10 +46,17 @@ pub fn Tally.zone(self, square: Square) -> Zone {
 pub fn Tally.core(self) -> List<Square> { @counts.keys().filter(it => @zone(it) is :core) }
 pub fn Tally.fringe(self) -> List<Square> { @counts.keys().filter(it => @zone(it) is :fringe) }
 
-pub proof fn core_is_what_more_than_half_chose(patches: [Patch], square: Square) {
+// This goes for a name's overall tally, and for each group's.
+pub proof fn core_is_what_more_than_half_chose(tally: Tally, patches: [Patch], square: Square) {
+  require tally.adds_up(patches)
+
   spec choosers = patches.count(it => it.has(square))
-  claim Tally.of(patches).core().has(square) == (2 * choosers > patches.size)
-  claim Tally.of(patches).fringe().has(square) == (choosers > 0 and 2 * choosers <= patches.size)
+  claim tally.core().has(square) == (2 * choosers > patches.size)
+  claim tally.fringe().has(square) == (choosers > 0 and 2 * choosers <= patches.size)
+
+  // The page outlines the core by that list, and shades each square by its zone.
+  claim (tally.zone(square) is :core) == tally.core().has(square)
+  claim (tally.zone(square) is :fringe) == tally.fringe().has(square)
 }
 
 // A square is never called agreed when as many people left it out as chose it.
