@@ -18,3 +18,13 @@ test "a core doesn't hide a rival meaning" {
   expect verdict_on(["A1", "A1", "A1"]) is :agreed
   expect verdict_on(["A1", "A1", "A1", "B1"]) is :rivals
 }
+
+test "people who don't know a name, or skipped it, make no group and don't count toward the half" {
+  var unsure = Sheet {}, sure = Sheet {}
+  unsure.replies["Uptown"] = :unknown
+  sure.replies["Uptown"] = :drawn(patches(["A1"])[0])
+  expect Finding.of("Uptown", [unsure, Sheet {}]).verdict() is :unanswered
+
+  found = Finding.of("Uptown", [unsure, sure, Sheet {}, unsure])
+  expect found.verdict() is :agreed and found.unknown == 2 and found.groups == [found.overall]
+}
