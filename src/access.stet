@@ -96,6 +96,11 @@ pub spec fn sheets_in(db: State, survey_id: Str) -> List<Sheet> {
   rows_in(db, survey_id).map(((_, stored)) => unsealed(stored))
 }
 
+pub spec fn replies_of(db: State, survey_id: Str, resident_id: Str) -> sheet.Replies {
+  stored = db.sheets.row((survey_id, resident_id)) else return Map()
+  unsealed(stored).replies
+}
+
 spec fn rows_in(db: State, survey_id: Str) -> List<((Text, Text), Private<Sheet>)> {
   db.sheets.entries().filter((((id, _), _)) => id == survey_id)
 }

@@ -8,6 +8,8 @@ import ./access
 import ./state { State }
 
 export query mine(user: User, db: State, id: Text) -> Replies {
+  claim if succeeds { identical(result, access.replies_of(db, id, user.id)) }
+
   _ = access.survey(db, user, id)
   access.own_sheet(db, user, id).replies
 }
@@ -23,6 +25,36 @@ export mutation save(
   seen: Seen<Reply?>,
   reply: Reply?,
 ) {
+  spec was = access.replies_of(old db, id, user.id)
+
+  // A good reply is accepted, from anyone.
+  claim if (old db).surveys.row(id) is some(asked)
+      and asked.stage.takes_answers(old tx.now)
+      and seen.value == was.get(name)
+      and (if reply is some(given) { sheet.is_fit(name, given, asked.plan) })
+      and (every other, earlier in was { sheet.is_fit(other, earlier, asked.plan) }) {
+    succeeds
+  }
+
+  // It's saved as it was sent, in place of the one that they saw. Their other replies stay.
+  claim if succeeds { seen.value == was.get(name) }
+  claim if succeeds {
+    every other: PlaceName {
+      access.replies_of(db, id, user.id).get(other)
+        == if other == name { reply } else { was.get(other) }
+    }
+  }
+
+  // Someone who takes everything back no longer counts as taking part.
+  claim if succeeds {
+    (db.sheets.row((id, user.id)) is none) == access.replies_of(db, id, user.id).is_empty()
+  }
+
+  // Nothing else changes.
+  claim db.sheets.differs_only_at((old db).sheets, (id, user.id))
+  claim identical(db.surveys, (old db).surveys) and identical(db.names, (old db).names)
+  claim if fails { identical(db, old db) }
+
   survey = access.survey(db, user, id)
   access.check_is_open(survey, tx.now)
   var own = access.own_sheet(db, user, id)

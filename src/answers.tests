@@ -40,6 +40,21 @@ test "a resident takes part once, however often they answer, until they take it 
   })
 }
 
+test "an answer that covers the whole map is accepted, and leaves the other names alone" {
+  play(() => {
+    (id, ann) = (open_example(signed_in("admin")), joined("ann"))
+    answer(ann, id, drawn("J7"), "The Flats")
+    answer(ann, id, :unknown, "Riverside")
+    replies: [Reply?] = [drawn("A1:J7"), :unknown, none]
+    for reply in replies {
+      answer(ann, id, reply)
+      expect saved_reply(ann, id) == reply
+      expect saved_reply(ann, id, "The Flats") == drawn("J7")
+      expect saved_reply(ann, id, "Riverside") == :unknown
+    }
+  })
+}
+
 test "an answer is refused if it's off the map, for another name, for a draft or from a visitor" {
   play(() => {
     (editor, ann) = (signed_in("admin"), joined("ann"))
