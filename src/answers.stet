@@ -28,11 +28,11 @@ export mutation save(
   spec was = access.replies_of(old db, id, user.id)
 
   // A good reply is accepted, from anyone.
-  claim if (old db).surveys.row(id) is some(asked)
+  claim if (old db).is_valid()
+      and (old db).surveys.row(id) is some(asked)
       and asked.stage.takes_answers(old tx.now)
       and seen.value == was.get(name)
-      and (if reply is some(given) { sheet.is_fit(name, given, asked.plan) })
-      and (every other, earlier in was { sheet.is_fit(other, earlier, asked.plan) }) {
+      and (if reply is some(given) { sheet.is_fit(name, given, asked.plan) }) {
     succeeds
   }
 

@@ -21,7 +21,7 @@ import ./state { database }
 claim never uses private_rows.read_as except [
   access.own_sheet,
   access.sheets_after_closing,
-  state.State.rules,
+  state.State.invariants,
 ]
 
 fn main() {

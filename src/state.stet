@@ -107,18 +107,37 @@ pub State is saved_state.Stored {
 
     kept_in_time = tx.keeps_rule("answers change only while the survey is open", is_in_time)
     proved require kept_in_time
+  }
 
-    fits = sheets.all_changes(before.sheets, ((survey_id, _), _, now) => {
+  // This runs after every change too, and also on the rows that another release saved.
+  fn invariants(before: State, after: State, edit checks: saved_state.Checks) {
+    fits = after.sheets.all_changes(before.sheets, ((survey_id, resident_id), _, now) => {
       stored = now else return true
-      surveys.get(survey_id) is some(asked)
-        and stored.read(private_rows.read_as(stored.owner)) is some(filled)
+      after.surveys.get(survey_id) is some(asked)
+        and asked.stage is not :draft
+        and stored.read(private_rows.read_as(resident_id)) is some(filled)
         and filled.fits(asked.plan)
     })
 
-    kept_fits = tx.keeps_rule("an answer fits its survey's map and names", fits)
+    kept_fits = checks.keeps_rule("an answer fits its survey's map and names", fits)
     proved require kept_fits
+    proved require if before.is_valid() and checks.have_passed() { after.is_valid() }
   }
 }
+
+// Whether each sheet is kept under its owner's id, and fits a survey that has opened.
+pub spec fn State.is_valid(self) -> Bool {
+  every key: (Text, Text) {
+    if @sheets.row(key) is some(stored) {
+      @surveys.row(key.0) is some(asked)
+        and asked.stage is not :draft
+        and stored.read(private_rows.read_as(key.1)) is some(filled)
+        and every name, reply in filled.replies { sheet.is_fit(name, reply, asked.plan) }
+    }
+  }
+}
+
+pub proof fn new_state_is_valid() { claim State {}.is_valid() }
 
 // Whether all that has happened to a survey is that its closing time has come.
 fn is_closed_on_time(was: Survey?, now: Survey?, time: Moment) -> Bool {

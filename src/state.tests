@@ -1,5 +1,6 @@
-// These tests break each rule in `State.rules` on purpose. The mutations never do, so nothing else
-// would notice if a rule were weakened or removed.
+// These tests break each of State's rules and invariants on purpose. The mutations never do, so
+// nothing else would notice if a rule were weakened or removed.
+import ./answers { drawn }
 
 const noon = Moment.epoch() + 12h
 const editor = Role.editor.rank()
@@ -22,24 +23,30 @@ fn sample_state() -> State {
   sample
 }
 
-fn reply(edit db: State, survey_id: Str, resident_id: Str, name: plan.PlaceName = "Uptown") {
+fn reply(
+  edit db: State,
+  survey_id: Str,
+  resident_id: Str,
+  name: plan.PlaceName = "Uptown",
+  given: sheet.Reply = :unknown,
+) {
   var filled = Sheet {}
-  filled.replies[name] = :unknown
+  filled.replies[name] = given
   db.sheets.put((survey_id, resident_id), Private(resident_id, filled))
 }
 
-// Returns whether the rules let `user_id` make this edit to the sample.
-fn is_allowed(
+// The first rule that stops `user_id` from making this edit to the sample, if any does.
+fn refusal(
   user_id: Str,
   role: Int = 0,
   at: Moment = noon - 1ms,
   make_edit: fn(edit State),
-) -> Bool {
+) -> Text? {
   before = sample_state()
   var after = copy before, tx = saved_state.fake_tx(user_id, at, role)
   make_edit(edit after)
   saved_state.run_rules(before, after, edit tx)
-  tx.broken_rule is none
+  tx.broken_rule.map(rule => Text(rule.text()))
 }
 
 fn set_stage(edit db: State, id: Str, stage: Stage) {
@@ -51,47 +58,57 @@ fn add_name(edit db: State, id: Str) {
 }
 
 test "only an editor can set someone else's name" {
-  expect is_allowed("ann", db => db.names.put("ann", "Ann"))
-  expect not is_allowed("bo", db => db.names.put("ann", "Ann"))
-  expect is_allowed("ed", editor, db => db.names.put("ann", "Ann"))
+  rule = "only an editor can set someone else's name"
+  expect refusal("ann", db => db.names.put("ann", "Ann")) is none
+  expect refusal("bo", db => db.names.put("ann", "Ann")) == rule
+  expect refusal("ed", editor, db => db.names.put("ann", "Ann")) is none
 }
 
 test "only an editor changes a survey, unless it's closing on time" {
-  expect is_allowed("ed", editor, db => db.surveys.remove("draft"))
-  expect not is_allowed("bo", db => db.surveys.remove("draft"))
-  expect is_allowed("", at: noon, db => set_stage(edit db, "open", :closed(noon)))
-  expect not is_allowed("", db => set_stage(edit db, "open", :closed(noon)))
-  expect not is_allowed("", at: noon, db => set_stage(edit db, "open", :open(none)))
+  rule = "only an editor changes a survey"
+  expect refusal("ed", editor, db => db.surveys.remove("draft")) is none
+  expect refusal("bo", db => db.surveys.remove("draft")) == rule
+  expect refusal("", at: noon, db => set_stage(edit db, "open", :closed(noon))) is none
+  expect refusal("", db => set_stage(edit db, "open", :closed(noon))) == rule
+  expect refusal("", at: noon, db => set_stage(edit db, "open", :open(none))) == rule
 }
 
 test "an opened survey's map and names never change" {
-  expect is_allowed("ed", editor, db => add_name(edit db, "draft"))
-  expect not is_allowed("ed", editor, db => add_name(edit db, each("open", "closed")))
-  expect not is_allowed("ed", editor, db => set_stage(edit db, "open", :draft))
+  rule = "an opened survey's map and names never change"
+  expect refusal("ed", editor, db => add_name(edit db, "draft")) is none
+  expect refusal("ed", editor, db => add_name(edit db, each("open", "closed"))) == rule
+  expect refusal("ed", editor, db => set_stage(edit db, "open", :draft)) == rule
 }
 
 test "a closed survey never opens again" {
-  expect not is_allowed("ed", editor, db => set_stage(edit db, "closed", :open(none)))
+  rule = "a closed survey never opens again"
+  expect refusal("ed", editor, db => set_stage(edit db, "closed", :open(none))) == rule
 }
 
 test "a survey that has answers isn't deleted" {
-  expect not is_allowed("ed", editor, db => db.surveys.remove("open"))
+  rule = "a survey that has answers isn't deleted"
+  expect refusal("ed", editor, db => db.surveys.remove("open")) == rule
 }
 
 test "nobody answers for someone else" {
-  expect is_allowed("ann", db => db.sheets.remove(("open", "ann")))
-  expect not is_allowed("ed", editor, db => db.sheets.remove(("open", "ann")))
-  expect not is_allowed("bo", db => reply(edit db, "open", "cy"))
-  expect not is_allowed("bo", db => db.sheets.put(("open", "bo"), Private("cy", Sheet {})))
+  rule = "nobody answers for someone else"
+  expect refusal("ann", db => db.sheets.remove(("open", "ann"))) is none
+  expect refusal("ed", editor, db => db.sheets.remove(("open", "ann"))) == rule
+  expect refusal("bo", db => reply(edit db, "open", "cy")) == rule
+  expect refusal("bo", db => db.sheets.put(("open", "bo"), Private("cy", Sheet {}))) == rule
 }
 
 test "answers change only while the survey is open" {
-  expect is_allowed("bo", db => reply(edit db, "open", "bo"))
-  expect not is_allowed("bo", db => reply(edit db, each("draft", "closed", "missing"), "bo"))
-  expect not is_allowed("bo", at: noon, db => reply(edit db, "open", "bo"))
-  expect not is_allowed("ann", at: noon, db => db.sheets.remove(("open", "ann")))
+  rule = "answers change only while the survey is open"
+  expect refusal("bo", db => reply(edit db, "open", "bo")) is none
+  expect refusal("bo", db => reply(edit db, each("draft", "closed", "missing"), "bo")) == rule
+  expect refusal("bo", at: noon, db => reply(edit db, "open", "bo")) == rule
+  expect refusal("ann", at: noon, db => db.sheets.remove(("open", "ann"))) == rule
 }
 
 test "an answer fits its survey's map and names" {
-  expect not is_allowed("bo", db => reply(edit db, "open", "bo", "Downtown"))
+  rule = "an answer fits its survey's map and names"
+  expect refusal("bo", db => reply(edit db, "open", "bo", "Downtown")) == rule
+  expect refusal("bo", db => reply(edit db, "open", "bo", given: drawn("H6"))) is none
+  expect refusal("bo", db => reply(edit db, "open", "bo", given: drawn(each("I6", "H7")))) == rule
 }
