@@ -15,10 +15,25 @@ fn may_see(user: User, survey: Survey) -> Bool {
 
 // The surveys that the user may see, with their ids, newest first.
 pub fn surveys(db: State, user: User) -> List<(Text, Survey)> {
-  db.surveys.all().reversed().to_list().filter(((_, survey)) => may_see(user, survey))
+  claim every id: Text {
+    (any row in result { row.0 == id })
+      == (db.surveys.row(id) is some(saved) and may_see(user, saved))
+  }
+
+  rows = db.surveys.all().reversed().to_list()
+  prove every id: Text {
+    if db.surveys.row(id) is not none {
+      any row in rows { row.0 == id }
+    }
+  }
+
+  rows.filter(((_, survey)) => may_see(user, survey))
 }
 
 pub fn survey(db: State, user: User, id: Str) -> Survey {
+  claim succeeds == (db.surveys.row(id) is some(saved) and may_see(user, saved))
+  claim if succeeds { identical(db.surveys.row(id), some(result)) }
+
   if db.surveys.get(id) is some(saved) and may_see(user, saved) { return saved }
   fail calls.not_found(no_such_survey)
 }
@@ -101,7 +116,7 @@ pub spec fn replies_of(db: State, survey_id: Str, resident_id: Str) -> sheet.Rep
   unsealed(stored).replies
 }
 
-spec fn rows_in(db: State, survey_id: Str) -> List<((Text, Text), Private<Sheet>)> {
+pub spec fn rows_in(db: State, survey_id: Str) -> List<((Text, Text), Private<Sheet>)> {
   db.sheets.entries().filter((((id, _), _)) => id == survey_id)
 }
 

@@ -6,6 +6,7 @@ import ../share/plan { Plan }
 import ../share/survey { Heading, Stage, Title }
 import ./access
 import ./closing
+import ./roles { Role }
 import ./state { State }
 
 // A survey as the page gets it.
@@ -20,6 +21,14 @@ fn shown(db: State, id: Str, saved: state.Survey) -> Survey {
 }
 
 export query list(user: User, db: State) -> List<Listing> {
+  // A resident gets every survey that has opened, and nothing else.
+  claim if user.role <= Role.resident.rank() {
+    succeeds and every id: Text {
+      (any listing in result { listing.survey.id == id })
+        == (db.surveys.row(id) is some(saved) and saved.stage is not :draft)
+    }
+  }
+
   access.surveys(db, user).map(((id, saved)) => Listing {
     survey: shown(db, id, saved),
     replied: access.own_sheet(db, user, id).replies.size,
