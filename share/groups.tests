@@ -1,3 +1,4 @@
+import random
 import ./grid { squares }
 import ./tally { patches }
 
@@ -56,4 +57,18 @@ test "the groups match a search of every division, and have each answer once" (d
   for square, count in Tally.of(answers).counts {
     expect found.map(it => it.count(square)).filter(it => it > 0) == [count]
   }
+}
+
+// `==` ignores a Map's order, which anyone who is sent a tally can see.
+fn as_sent(answers: [Patch]) -> List<(Size, List<(Square, Size)>)> {
+  found = [Tally.of(answers)] + tallies(answers)
+  found.map(it => (it.answered, it.counts.map((square, count) => (square, count))))
+}
+
+test "the order of the answers, and of their squares, leaves no trace" (dominoes: Few, seed: u32) {
+  answers = dominoes.map(it => it.patch())
+  var shuffled = answers.filter_map(it => Patch.of(Set.of(it.keys().reversed())))
+  var rng = random.new(seed)
+  rng.shuffle(edit shuffled)
+  expect as_sent(shuffled) == as_sent(answers)
 }

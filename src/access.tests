@@ -1,15 +1,19 @@
 import calls { Edit, Seen }
+import json
 import server/access_test { Customer }
 import server/scenarios { TestClient, anonymous }
 import server/two_worlds
 import ../share/grid { square, squares }
-import ../share/plan { Landmark }
+import ../share/plan { Landmark, PlaceName }
+import ../share/sheet { Reply }
 import ../share/survey { Stage }
-import ./account { joined, signed_in }
+import ./account { joined, mailed_code, signed_in }
 import ./answers { answer, drawn }
 import ./closing { close_now }
 import ./main { play }
 import ./people { invited }
+import ./reset
+import ./results
 import ./surveys { open_example }
 import ./setup
 
@@ -59,9 +63,70 @@ test "before closing, not even an admin can tell what a resident drew, or for wh
   })
 }
 
+test "a resident can't tell that a draft exists, even with its id" with scenarios {
+  set_time_limit(5m)
+  two_worlds.run(play, worlds => {
+    (admin, ann) = (signed_in("admin"), joined("ann"))
+    open_id = open_example(admin)
+    created = worlds.secretly(
+      owner: admin,
+      outsiders: [ann, anonymous()],
+      () => admin.post_call(Server.surveys.create(:example, "Redevelopment")),
+    )
+    draft_id = json.decode<Text>(created.body)
+    _ = ann.post_call(Server.answers.save(draft_id, "Old Town", Seen.of(none), drawn("A1")))
+
+    // This opens a later survey too, whose id mustn't show that one was skipped.
+    try_hard_writes([ann, anonymous()], admin, open_id)
+  })
+}
+
+// Together these make two groups that tie for Old Town, and an overlap for The Flats. Nobody is
+// sent a sheet, but the order of those groups or of their squares could follow the order of the
+// sheets.
+fn western_replies() -> List<(PlaceName, Reply)> {
+  [("Old Town", drawn("A1:B1")), ("The Flats", drawn("C3:D3")), ("Riverside", :unknown)]
+}
+
+fn eastern_replies() -> List<(PlaceName, Reply)> {
+  [("Old Town", drawn("H6:H7")), ("The Flats", drawn("D3:F3")), ("Riverside", drawn("G1"))]
+}
+
+fn fill_in(id: Str, turns: [(TestClient, List<(PlaceName, Reply)>)]) -> scenarios.Reply {
+  for (resident, replies) in turns {
+    for (name, reply) in replies { answer(resident, id, reply, name) }
+  }
+
+  turns[0].0.post_call(Server.surveys.get(id))
+}
+
+test "after closing, not even an admin can tell who drew what, or in which order" with scenarios {
+  set_time_limit(10m)
+  is_swapped = each(true, false)
+  two_worlds.run(play, worlds => {
+    (admin, ann, bo) = (signed_in("admin"), joined("ann"), joined("bo"))
+    (id, west, east) = (open_example(admin), western_replies(), eastern_replies())
+    _ = worlds.secretly_either(
+      owner: ann,
+      outsiders: [admin, anonymous()],
+      () => fill_in(id, [(ann, west), (bo, east)]),
+      () => if is_swapped {
+        fill_in(id, [(ann, east), (bo, west)])
+      } else {
+        fill_in(id, [(bo, east.reversed()), (ann, west.reversed())])
+      },
+    )
+    close_now(admin, id)
+    expect admin.send(Server.results.findings(id)).map(it => it.groups.size) == [2, 1, 1]
+    try_hard_writes([admin, anonymous()], admin, open_example(admin))
+  })
+}
+
 // two_worlds can't make up these calls' arguments by itself.
 fn try_hard_writes(outsiders: [TestClient], editor: TestClient, open_id: Str) {
   (draft_id, spare_id) = (editor.send(Server.surveys.create(:blank, "Draft")), open_example(editor))
+  deleting = Server.surveys.delete(Seen.of(editor.send(Server.surveys.get(open_example(editor)))))
+  resetting = Server.reset.set_password(reset_code("zed"), "another-password")
   for outsider in outsiders {
     (at, well) = (square("A1"), some(Landmark { label: "Well" }))
     _ = outsider.post_call(Server.setup.paint(draft_id, squares("A1"), :park))
@@ -69,7 +134,15 @@ fn try_hard_writes(outsiders: [TestClient], editor: TestClient, open_id: Str) {
     _ = outsider.post_call(Server.setup.remove_landmark(draft_id, at, Seen.of(well)))
     _ = outsider.post_call(Server.answers.save(open_id, "Riverside", Seen.of(none), drawn("H7")))
     _ = outsider.post_call(Server.closing.close(spare_id, Seen.of(Stage.open(none))))
+    _ = outsider.post_call(deleting)
+    _ = outsider.post_call(resetting)
   }
+}
+
+fn reset_code(name: Str) -> Text {
+  (member, since) = (joined(name), scenarios.checkpoint())
+  member.send(Server.reset.send_link("{name}@example.com"))
+  mailed_code(name, since)
 }
 
 // List what a lower role may use after `except`, so that a route that's added later is refused too.
