@@ -2,11 +2,14 @@ import calls { Seen }
 import tasks
 import server/scenarios { anonymous, kill, start }
 import ../share/grid { square }
+import ../share/plan { PlaceName }
+import ../share/sheet { Reply }
 import ../share/survey { Stage }
 import ./account { joined, signed_in }
-import ./answers { answer, drawn }
+import ./answers { answer, drawn, saved_reply }
 import ./closing { close_now }
 import ./main { play }
+import ./people { invited }
 import ./surveys { open_example }
 
 with scenarios
@@ -56,5 +59,92 @@ test "an answer that races the close is counted just if it was accepted" {
       expect replies.count(reply => reply.contains("This survey has closed")) == 3 - accepted
       expect editor.send(Server.results.findings(id))[0].overall.answered == accepted
     })
+  })
+}
+
+test "a disabled resident's answers still count" {
+  play(() => {
+    (admin, (ann, ann_id)) = (signed_in("admin"), invited("ann"))
+    id = open_example(admin)
+    answer(ann, id, drawn("A1"))
+    admin.send(Server.people.set_disabled(ann_id, true))
+    close_now(admin, id)
+    expect admin.send(Server.results.findings(id))[0].overall.core() == [square("A1")]
+  })
+}
+
+// ## A plain model
+// The proofs are about one call at a time, and stop short of sign-in, the wire and the disk.
+
+type OneOfTwo = Int where 0 <= it <= 1
+data Slot { survey: OneOfTwo, resident: OneOfTwo, name: OneOfTwo }
+
+table Choice | squares: Str {
+  west       | "A1 B1"
+  middle     | "B1 C1"
+  east       | "C1 D1"
+  unknown    | ""
+}
+
+fn Choice.reply(self) -> Reply {
+  if self is :unknown { :unknown } else { drawn(@squares) }
+}
+
+type Step = give(Slot, Choice) | take_back(Slot) | close_first | crash
+type Steps = List<Step> where it.size <= 16
+
+const names: List<PlaceName> = ["Old Town", "The Flats"]
+
+fn expect_finding(found: Finding, choices: [Choice]) {
+  expect found.unknown == choices.count(it => it is :unknown)
+  expect found.overall.answered == choices.size - found.unknown
+  expect (found.verdict() is :rivals) == (choices.has(:west) and choices.has(:east))
+  for name in ["A1", "B1", "C1", "D1"] {
+    expect found.overall.count(square(name)) == choices.count(it => it.squares.contains(name))
+  }
+}
+
+test "two surveys agree with a plain map of who said what" (steps: Steps) {
+  set_time_limit(5m)
+  play(() => {
+    (editor, residents) = (signed_in("admin"), [joined("ann"), joined("bo")])
+    ids = [open_example(editor), open_example(editor)]
+    var said = Map<Slot, Choice>(), is_closed = [false, false]
+    for step in steps {
+      match step {
+        :give(slot, _) | :take_back(slot) => {
+          choice = if step is :give(_, given) { some(given) } else { none }
+          (resident, id, name) = (residents[slot.resident], ids[slot.survey], names[slot.name])
+          if is_closed[slot.survey] {
+            expect answer(resident, id, choice?.reply(), name) fails e
+              and e.message.starts_with("This survey has closed")
+          } else {
+            answer(resident, id, choice?.reply(), name)
+            if choice is some(given) { said[slot] = given } else { said.swap_remove(slot) }
+          }
+
+          expect saved_reply(resident, id, name) == said.get(slot)?.reply()
+        }
+        :close_first => if not is_closed[0] {
+          close_now(editor, ids[0])
+          is_closed[0] = true
+        }
+        :crash => {
+          kill()
+          start([])
+        }
+      }
+    }
+
+    // The second is still open when the first's results are read.
+    for survey, id in ids {
+      if not is_closed[survey] { close_now(editor, id) }
+      for name, found in editor.send(Server.results.findings(id)) {
+        expect_finding(
+          found,
+          said.filter((slot, _) => slot.survey == survey and slot.name == name).values(),
+        )
+      }
+    }
   })
 }
