@@ -25,6 +25,9 @@ claim never uses private_rows.read_as except [
   state.State.invariants,
 ]
 
+// Nor can an index, which any code could search.
+claim never uses private_rows.Private.read_for_index
+
 fn main() {
   system.private_file_modes()  // so that this machine's other users can't read what it saves
   host = settings.host("HOST") else "127.0.0.1"
