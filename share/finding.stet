@@ -89,6 +89,4 @@ pub proof fn verdict_fits_the_answers(found: Finding, name: PlaceName, sheets: [
   } by {
     tally.core_is_what_more_than_half_chose(found.overall, answers, square)
   }
-
-  if found.overall.core().first() is some(square) { prove found.overall.core().has(square) }
 }

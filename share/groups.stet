@@ -1,4 +1,6 @@
 // Sorts the answers for one name into groups that don't overlap, which are its rival meanings.
+part proofs/groups
+
 import ./grid { Square }
 import ./patch { Patch }
 import ./tally { Tally }
@@ -17,16 +19,7 @@ pub fn tallies(patches: [Patch]) -> List<Tally> {
   }
 
   var found = areas.map(area => tally_within(area, patches))
-  prove every group in found { is_group(group, patches) }
-  prove every i, group in found { covers_just(group, areas[i]) }
-  prove every patch in patches {
-    any group in found { is_member(patch, group) }
-  }
-
-  prove every later in 0..found.size {
-    every earlier in 0..later { share_no_square(found[earlier], found[later]) }
-  }
-
+  proof tallies_are_groups(found, areas, patches)
   found.sort_by(tally => (-Int(tally.answered), tally.counts.keys().map(it => (it.row, it.column))))
   found
 }
@@ -37,23 +30,8 @@ fn tally_within(area: Set<Square>, patches: [Patch]) -> Tally {
   claim covers_just(result, area)
   claim is_group(result, patches)
 
-  inside = patches.filter(it => it.has_any(area))
-  group = Tally.of(inside)
-  prove every square: Square {
-    (group.count(square) > 0) == any patch in inside { patch.has(square) }
-  }
-
-  prove covers_just(group, area)
-  prove every patch in patches { patch.has_any(area) == is_member(patch, group) }
-  proof filter_same(patches, it => it.has_any(area), it => is_member(it, group))
-  prove identical(inside, members(group, patches))
-  prove every part: Set<Square> { not divides(part, inside) } by {
-    prove every patch in inside { area.has_all(patch) }
-    prove if divides(part, inside) { cuts(part, area) }
-  }
-
-  prove any square in area { group.count(square) > 0 }
-  prove inside.size > 0
+  group = Tally.of(patches.filter(it => it.has_any(area)))
+  proof tally_is_group(group, area, patches)
   group
 }
 
@@ -136,58 +114,6 @@ spec fn share_no_square(one: Tally, other: Tally) -> Bool {
   every square: Square { one.count(square) == 0 or other.count(square) == 0 }
 }
 
-// Nobody is counted for two rival meanings, and a group leaves out nobody who chose its squares.
-pub proof fn groups_count_everyone_once(found: [Tally], patches: [Patch], square: Square) {
-  require are_groups_of(found, patches)
-  claim every patch in patches {
-    every later in 0..found.size {
-      every earlier in 0..later {
-        not (is_member(patch, found[earlier]) and is_member(patch, found[later]))
-      }
-    }
-  }
-
-  claim every group in found {
-    if group.count(square) > 0 { group.count(square) == patches.count(it => it.has(square)) }
-  }
-
-  prove every group in found {
-    every patch in patches {
-      if is_member(patch, group) {
-        every own in patch { group.count(own) > 0 }
-      }
-    }
-  } by {
-    member_lies_within(group, patches, patch)
-  }
-
-  prove every group in found {
-    if group.count(square) > 0 { group.count(square) == patches.count(it => it.has(square)) }
-  } by {
-    choosers_are_members(group, patches, square)
-  }
-}
-
-proof fn member_lies_within(group: Tally, patches: [Patch], patch: Patch) {
-  require group.adds_up(members(group, patches))
-  require any listed in patches { identical(listed, patch) }
-  claim if is_member(patch, group) {
-    every own in patch { group.count(own) > 0 }
-  }
-
-  if is_member(patch, group) {
-    prove every own in patch { group.count(own) > 0 } by {
-      prove any member in members(group, patches) { member.has(own) }
-      count_range(members(group, patches), it => it.has(own))
-    }
-  }
-}
-
-proof fn choosers_are_members(group: Tally, patches: [Patch], square: Square) {
-  require group.count(square) > 0
-  claim members(group, patches).count(it => it.has(square)) == patches.count(it => it.has(square))
-}
-
 // Whether a line can be drawn between the answers.
 pub spec fn is_divided(patches: [Patch]) -> Bool {
   any part: Set<Square> { divides(part, patches) }
@@ -200,34 +126,8 @@ spec fn divides(part: Set<Square>, patches: [Patch]) -> Bool {
     and (any patch in patches { not part.has_all(patch) })
 }
 
-// Whether the area has squares, and someone chose each of them.
-spec fn is_chosen(patches: [Patch], area: Set<Square>) -> Bool {
-  not area.is_empty() and every square in area {
-    any patch in patches { patch.has(square) }
-  }
-}
-
-spec fn are_apart(areas: [Set<Square>]) -> Bool {
-  every later in 0..areas.size {
-    every earlier in 0..later { not areas[earlier].has_any(areas[later]) }
-  }
-}
-
 // Whether a line round `part` has some of the squares on each side of it.
 spec fn cuts(part: Set<Square>, squares: Set<Square>) -> Bool {
   (any inside in squares { part.has(inside) })
     and (any outside in squares { not part.has(outside) })
-}
-
-// Whether no line can cut the area without cutting an answer that's in it.
-spec fn is_whole(patches: [Patch], area: Set<Square>) -> Bool {
-  every part: Set<Square> {
-    if cuts(part, area) {
-      any patch in patches { area.has_all(patch) and cuts(part, patch) }
-    }
-  }
-}
-
-spec fn covers_just(group: Tally, area: Set<Square>) -> Bool {
-  every square: Square { (group.count(square) > 0) == area.has(square) }
 }

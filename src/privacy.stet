@@ -42,6 +42,10 @@ pub fn sheet_changes_no_reply(
   }
 
   (told_again, listed_again) = (Told.of(db, user, asked_id), outcome(() => surveys.list(user, db)))
+  prove identical(listed, listed_again)
+  prove identical(told.survey, told_again.survey)
+  prove identical(told.replies, told_again.replies)
+  prove identical(told.findings, told_again.findings) by { cases asked_id == survey_id }
   proof_only(identical(told, told_again) and identical(listed, listed_again))
 }
 

@@ -1,0 +1,106 @@
+// The lemmas about groups, and what they need to know of each group's area.
+part of groups
+
+// Nobody is counted for two rival meanings, and a group leaves out nobody who chose its squares.
+pub proof fn groups_count_everyone_once(found: [Tally], patches: [Patch], square: Square) {
+  require are_groups_of(found, patches)
+  claim every patch in patches {
+    every later in 0..found.size {
+      every earlier in 0..later {
+        not (is_member(patch, found[earlier]) and is_member(patch, found[later]))
+      }
+    }
+  }
+
+  claim every group in found {
+    if group.count(square) > 0 { group.count(square) == patches.count(it => it.has(square)) }
+  }
+
+  prove every group in found {
+    every patch in patches {
+      if is_member(patch, group) {
+        every own in patch { group.count(own) > 0 }
+      }
+    }
+  }
+
+  prove every group in found {
+    if group.count(square) > 0 { group.count(square) == patches.count(it => it.has(square)) }
+  } by {
+    choosers_are_members(group, patches, square)
+  }
+}
+
+proof fn choosers_are_members(group: Tally, patches: [Patch], square: Square) {
+  require group.count(square) > 0
+  claim members(group, patches).count(it => it.has(square)) == patches.count(it => it.has(square))
+}
+
+proof fn tallies_are_groups(found: [Tally], areas: [Set<Square>], patches: [Patch]) {
+  require are_apart(areas) and found.size == areas.size
+  require every patch in patches {
+    any area in areas { area.has_all(patch) }
+  }
+
+  require every i, group in found { covers_just(group, areas[i]) }
+  require every group in found { is_group(group, patches) }
+  claim are_groups_of(found, patches)
+
+  prove every patch in patches {
+    any group in found { is_member(patch, group) }
+  }
+
+  prove every later in 0..found.size {
+    every earlier in 0..later { share_no_square(found[earlier], found[later]) }
+  }
+}
+
+proof fn tally_is_group(group: Tally, area: Set<Square>, patches: [Patch]) {
+  require is_chosen(patches, area) and is_whole(patches, area)
+  require every patch in patches { not cuts(area, patch) }
+  require group.adds_up(patches.filter(it => it.has_any(area)))
+  claim covers_just(group, area) and is_group(group, patches)
+
+  inside = patches.filter(it => it.has_any(area))
+  prove every square: Square {
+    (group.count(square) > 0) == any patch in inside { patch.has(square) }
+  }
+
+  prove covers_just(group, area)
+  prove every patch in patches { patch.has_any(area) == is_member(patch, group) }
+  proof filter_same(patches, it => it.has_any(area), it => is_member(it, group))
+  prove identical(inside, members(group, patches))
+  prove every part: Set<Square> { not divides(part, inside) } by {
+    prove every patch in inside { area.has_all(patch) }
+    prove if divides(part, inside) { cuts(part, area) }
+  }
+
+  prove any square in area { group.count(square) > 0 }
+  prove inside.size > 0
+}
+
+// Whether the area has squares, and someone chose each of them.
+spec fn is_chosen(patches: [Patch], area: Set<Square>) -> Bool {
+  not area.is_empty() and every square in area {
+    any patch in patches { patch.has(square) }
+  }
+}
+
+spec fn are_apart(areas: [Set<Square>]) -> Bool {
+  every later in 0..areas.size {
+    every earlier in 0..later { not areas[earlier].has_any(areas[later]) }
+  }
+}
+
+// Whether no line can cut the area without cutting an answer that's in it.
+spec fn is_whole(patches: [Patch], area: Set<Square>) -> Bool {
+  every part: Set<Square> {
+    if cuts(part, area) {
+      any patch in patches { area.has_all(patch) and cuts(part, patch) }
+    }
+  }
+}
+
+spec fn covers_just(group: Tally, area: Set<Square>) -> Bool {
+  every square: Square { (group.count(square) > 0) == area.has(square) }
+}
