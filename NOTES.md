@@ -16,7 +16,7 @@ Who may do what:
 
 Answers:
 - Nobody sees anyone else's squares before closing, not even an editor or an admin.
-- Each resident counts once per square for a name. Answering again replaces their answer.
+- Each resident counts once per square for a name. Answering again replaces their answer, and leaves their other names alone.
 - An answer is one connected patch, on the survey's grid, for one of its names.
 - Nobody can give, change or remove someone else's answer.
 - Answers change only while the survey is open, and before its closing time.
@@ -28,6 +28,7 @@ Surveys:
 - A survey that someone has taken part in can't be deleted.
 
 Results:
+- They count all of that survey's answers and no others, and never show who drew what, or who answered first.
 - The core holds exactly the squares chosen by more than half of those who answered. Exactly half isn't enough.
 - The fringe holds every other square that anyone chose.
 - There's a warning exactly when the answers fall into groups that don't overlap.
