@@ -1,15 +1,17 @@
 import calls { Seen }
 import tasks
+import server/private_rows { Private }
 import server/scenarios { anonymous, kill, start }
 import ../share/grid { square }
 import ../share/plan { PlaceName }
 import ../share/sheet { Reply }
-import ../share/survey { Stage }
+import ../share/survey { Heading, Stage }
 import ./account { joined, signed_in }
 import ./answers { answer, drawn, saved_reply }
 import ./closing { close_now }
 import ./main { play }
 import ./people { invited }
+import ./routes
 import ./surveys { open_example }
 
 with scenarios
@@ -71,6 +73,41 @@ test "a disabled resident's answers still count" {
     close_now(admin, id)
     expect admin.send(Server.results.findings(id))[0].overall.core() == [square("A1")]
   })
+}
+
+// ## A whole town
+// Thousands of residents would take minutes to join, so these tests call the query directly.
+
+// A closed survey with the largest map and the most names, whose id is "town".
+fn town_survey(residents: Int, reply_of: fn(Int) -> Reply) -> State {
+  wards = List.filled_by(plan.max_names, i => PlaceName.of("Ward {i}") else panic("that's short"))
+  var db = State {}
+  db.surveys.insert("town", state.Survey {
+    heading: Heading { title: "Millbrook" },
+    plan: plan.Plan { grid: grid.largest, names: wards },
+    stage: :closed(Moment.epoch()),
+  })
+
+  for resident in 0..residents {
+    filled = sheet.Sheet { replies: Map.of(wards, name => (name, reply_of(resident))) }
+    db.sheets.insert(("town", "{resident}"), Private("{resident}", filled))
+  }
+
+  db
+}
+
+fn findings_within(bytes: Int, db: State) -> List<Finding> {
+  tasks.isolated(
+    limits: tasks.Limits { memory: bytes },
+    () => findings(backend.fake_user("ann"), db, "town"),
+  )
+}
+
+test "the results of 2,000 of the largest sheets fit in a request's memory" {
+  set_time_limit(5m)
+  everything = drawn("A1:L12")
+  found = findings_within(routes.config().memory, town_survey(2_000, _ => copy everything))
+  expect found.map(it => Int(it.overall.count(square("L12")))) == List.filled(12, 2_000)
 }
 
 // ## A plain model
