@@ -110,6 +110,21 @@ test "the results of 2,000 of the largest sheets fit in a request's memory" {
   expect found.map(it => Int(it.overall.count(square("L12")))) == List.filled(12, 2_000)
 }
 
+// Every open page asks for the results as the survey closes. A megabyte is room for the totals, and
+// not for a hundred bytes of each reply.
+test "the results keep nothing for each resident, whatever they drew" {
+  set_time_limit(5m)
+  choices: List<Reply> = each(
+    [Reply.unknown],
+    [drawn("A1:L12")],
+    [drawn("A1:E5"), drawn("H8:L12"), drawn("E5:H8")],
+    grid.largest.squares().map(it => drawn(it.name())),
+  )
+  db = town_survey(1_000, resident => copy choices[resident % choices.size])
+  found = findings_within(1 << 20, db)
+  expect found.map(it => it.overall.answered + it.unknown) == List.filled(12, 1_000)
+}
+
 // ## A plain model
 // The proofs are about one call at a time, and stop short of sign-in, the wire and the disk.
 
