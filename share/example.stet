@@ -1,10 +1,9 @@
 // A made-up town, which an editor can start from to try the app.
 import ./finding { Finding }
 import ./grid { Grid, Square, square, squares }
-import ./groups
+import ./groups { Totals }
 import ./patch { Patch }
 import ./plan { Ground, Landmark, Plan }
-import ./tally { Tally }
 
 pub fn town() -> Plan {
   Plan {
@@ -37,11 +36,10 @@ fn landmarks() -> Map<Square, Landmark> {
 // A made-up result, which shows a visitor what the app does. It's never saved.
 pub fn old_town() -> Finding {
   answers = "C2:E4 B2:D4 C2:D5 B3:E4 C1:E3 C3:D4 B2:E5 C2:F3 A3:D5"
-  patches = answers.words().list().filter_map(names => Patch.of(squares(names)))
-  Finding {
-    name: "Old Town",
-    overall: Tally.of(patches),
-    groups: groups.tallies(patches),
-    unknown: 0,
+  var totals = Totals()
+  for names in answers.words() {
+    totals.add(Patch.of(squares(names)) else panic("a rectangle is one patch"))
   }
+
+  Finding { name: "Old Town", overall: totals.overall(), groups: totals.groups(), unknown: 0 }
 }

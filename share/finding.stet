@@ -1,6 +1,8 @@
 // What a closed survey found out about one name. It holds only totals.
+part proofs/finding
+
 import ./grid { Square }
-import ./groups
+import ./groups { Totals }
 import ./patch { Patch }
 import ./plan { PlaceName }
 import ./sheet { Sheet }
@@ -9,33 +11,49 @@ import ./tally { Tally }
 // `unknown` is how many people said that they don't know the name.
 pub data Finding { key name: PlaceName, overall: Tally, groups: List<Tally>, unknown: Int }
 
-pub fn Finding.of(name: PlaceName, sheets: [Sheet]) -> Finding {
-  claim result.sums_up(name, sheets)
+// Works out one name's finding a sheet at a time, since a town's sheets don't fit in memory at
+// once.
+pub type Counter {
+  pub readonly name: PlaceName,
+  drawn: Totals = Totals(),
+  unknown: Int = 0,
+  pub readonly sheets: ProofOnly<List<Sheet>> = proof_only([]),
+}
+  claim identical(@drawn.patches, answers_for(@name, @sheets))
+  claim @unknown == @sheets.count(it => it.replies.get(@name) is some(:unknown))
 
-  patches = patches_for(name, sheets)
-  Finding {
-    name,
-    overall: Tally.of(patches),
-    groups: groups.tallies(patches),
-    unknown: sheets.count(it => it.replies.get(name) is some(:unknown)),
+pub fn Counter.new(name: PlaceName) -> Counter { Counter { name } }
+
+pub fn Counter.add(edit self, filled: Sheet) {
+  claim @name == old @name and identical(@sheets, old @sheets + [filled])
+
+  match filled.replies.get(@name) {
+    some(:drawn(own)) => @drawn.add(own)
+    some(:unknown) => @unknown += 1
+    none => {}
+  }
+
+  @sheets = proof_only(@sheets + [filled])
+}
+
+pub fn count_in_each(edit counters: List<Counter>, filled: Sheet) {
+  claim counters.size == (old counters).size
+  claim every i, was in old counters { counters[i].follows(was, filled) }
+
+  for at in 0..counters.size {
+    invariant counters.size == (old counters).size
+    invariant every i in at..counters.size { identical(counters[i], (old counters)[i]) }
+    invariant every i, was in (old counters)[..at] { counters[i].follows(was, filled) }
+
+    counters[at].add(filled)
   }
 }
 
-fn patches_for(name: PlaceName, sheets: [Sheet]) -> List<Patch> {
-  claim identical(result, answers_for(name, sheets))
+pub fn Counter.finding(self) -> Finding {
+  claim result.sums_up(@name, @sheets)
 
-  var patches = List<Patch>()
-  for at, filled in sheets {
-    invariant identical(patches, answers_for(name, sheets[..at]))
-    invariant patches.size == sheets[..at].count(it => it.replies.get(name) is some(:drawn(_)))
-    invariant every square: Square {
-      patches.count(it => it.has(square)) == choosers(name, sheets[..at], square)
-    }
-
-    if filled.replies.get(name) is some(:drawn(own)) { patches.push(own) }
-  }
-
-  patches
+  proof each_sheet_gives_one_answer(@name, @sheets)
+  Finding { name: @name, overall: @drawn.overall(), groups: @drawn.groups(), unknown: @unknown }
 }
 
 pub table Verdict | title: Str {

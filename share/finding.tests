@@ -1,5 +1,11 @@
 import ./tally { patches }
 
+fn uptown_in(sheets: [Sheet]) -> Finding {
+  var counter = Counter("Uptown")
+  for filled in sheets { counter.add(filled) }
+  counter.finding()
+}
+
 fn verdict_on(answers: [Str]) -> Verdict {
   sheets = patches(answers).map(drawn => {
     var filled = Sheet {}
@@ -7,7 +13,7 @@ fn verdict_on(answers: [Str]) -> Verdict {
     filled
   })
 
-  Finding.of("Uptown", sheets).verdict()
+  uptown_in(sheets).verdict()
 }
 
 test "answers can overlap in a chain and still have no core" {
@@ -23,8 +29,8 @@ test "people who don't know a name, or skipped it, make no group and don't count
   var unsure = Sheet {}, sure = Sheet {}
   unsure.replies["Uptown"] = :unknown
   sure.replies["Uptown"] = :drawn(patches(["A1"])[0])
-  expect Finding.of("Uptown", [unsure, Sheet {}]).verdict() is :unanswered
+  expect uptown_in([unsure, Sheet {}]).verdict() is :unanswered
 
-  found = Finding.of("Uptown", [unsure, sure, Sheet {}, unsure])
+  found = uptown_in([unsure, sure, Sheet {}, unsure])
   expect found.verdict() is :agreed and found.unknown == 2 and found.groups == [found.overall]
 }

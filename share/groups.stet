@@ -1,71 +1,124 @@
-// Sorts the answers for one name into groups that don't overlap, which are its rival meanings.
+// Adds up the answers for one name, and sorts them into groups that don't overlap, which are its
+// rival meanings.
 part proofs/groups
 
 import ./grid { Square }
 import ./patch { Patch }
 import ./tally { Tally }
 
+// The totals of the answers so far. It doesn't keep them, so it's as small for a town as for a
+// street. Its fields are private, since their order shows which answer came first.
+pub type Totals {
+  answered: Size = 0,
+  counts: Map<Square, Size> = Map(),
+
+  // The squares that each group covers.
+  areas: List<Set<Square>> = [],
+
+  // Each answer is counted here at just one of its squares, so an area's sum is its group's size.
+  pins: Map<Square, Size> = Map(),
+  pub readonly patches: ProofOnly<List<Patch>> = proof_only([]),
+}
+  claim @answered == @patches.size
+  claim every square: Square {
+    (@counts.get(square) else 0) == @patches.count(it => it.has(square))
+  }
+  claim every square: Square {
+    (@pins.get(square) else 0) == @patches.count(it => pin(it) == square)
+  }
+  claim are_areas_of(@areas, @patches)
+
+pub fn Totals.new() -> Totals { Totals {} }
+
+pub fn Totals.add(edit self, patch: Patch) {
+  claim identical(@patches, old @patches + [patch])
+
+  @answered += 1
+  count_each(edit @counts, patch)
+  @pins.get_or_insert(pin(patch), 0) += 1
+  join(edit @areas, patch, @patches)
+  @patches = proof_only(@patches + [patch])
+}
+
+pub fn Totals.overall(self) -> Tally {
+  claim result.adds_up(@patches)
+
+  Tally.of(@answered, square => @counts.get(square) else 0)
+}
+
 // A tally for each group, largest first. Groups of the same size go in reading order, so that
 // nobody can tell which was answered first.
-pub fn tallies(patches: [Patch]) -> List<Tally> {
-  claim are_groups_of(result, patches)
-  claim (result.size > 1) == is_divided(patches)
+pub fn Totals.groups(self) -> List<Tally> {
+  claim are_groups_of(result, @patches)
+  claim (result.size > 1) == is_divided(@patches)
 
-  areas = territories(patches)
-  prove if areas.size > 1 { divides(areas[0], patches) }
-  prove (areas.size > 1) == is_divided(patches)
-  prove every area in areas {
-    every patch in patches { not cuts(area, patch) }
+  prove if @areas.size > 1 { divides(@areas[0], @patches) }
+  prove (@areas.size > 1) == is_divided(@patches)
+  prove every area in @areas {
+    every patch in @patches { not cuts(area, patch) }
   }
 
-  var found = areas.map(area => tally_within(area, patches))
-  proof tallies_are_groups(found, areas, patches)
+  var found = @areas.map(area => @within(area))
+  proof tallies_are_groups(found, @areas, @patches)
   found.sort_by(tally => (-Int(tally.answered), tally.counts.keys().map(it => (it.row, it.column))))
   found
 }
 
-fn tally_within(area: Set<Square>, patches: [Patch]) -> Tally {
-  proved require is_chosen(patches, area) and is_whole(patches, area)
-  proved require every patch in patches { not cuts(area, patch) }
+fn Totals.within(self, area: Set<Square>) -> Tally {
+  proved require is_chosen(@patches, area) and is_whole(@patches, area)
+  proved require every patch in @patches { not cuts(area, patch) }
   claim covers_just(result, area)
-  claim is_group(result, patches)
+  claim is_group(result, @patches)
 
-  group = Tally.of(patches.filter(it => it.has_any(area)))
-  proof tally_is_group(group, area, patches)
+  group = Tally.of(
+    area.keys().sum(square => @pins.get(square) else 0),
+    square => if area.has(square) { @counts.get(square) else 0 } else { 0 },
+  )
+  proof pins_add_up(@pins, area.keys(), @patches)
+  proof area_has_its_own_counts(area, @patches)
+  proof tally_is_group(group, area, @patches)
   group
 }
 
-// The squares that each group covers.
-fn territories(patches: [Patch]) -> List<Set<Square>> {
-  claim are_apart(result)
-  claim every patch in patches {
-    any area in result { area.has_all(patch) }
+fn count_each(edit counts: Map<Square, Size>, squares: Set<Square>) {
+  claim every square: Square {
+    (counts.get(square) else 0) == ((old counts).get(square) else 0) + Int(squares.has(square))
   }
 
-  claim every area in result { is_chosen(patches, area) and is_whole(patches, area) }
-
-  var areas = List<Set<Square>>()
-  for at, patch in patches {
-    invariant are_apart(areas)
-    invariant every done in patches[..at] {
-      any area in areas { area.has_all(done) }
+  for square in squares {
+    invariant every other: Square {
+      (counts.get(other) else 0)
+        == ((old counts).get(other) else 0) + Int(squares.has(other) and not _rest.has(other))
     }
 
-    invariant every area in areas { is_chosen(patches, area) }
-    invariant every area in areas { is_whole(patches, area) }
+    counts.get_or_insert(square, 0) += 1
+  }
+}
 
-    merged = merge(patch, areas)
-    prove merged.has_all(patch)
-    prove every area in areas {
-      if area.has_any(patch) { merged.has_all(area) }
-    }
+fn pin(patch: Patch) -> Square {
+  claim patch.has(result)
 
-    prove is_whole(patches, merged)
-    areas.retain(area => not area.has_any(patch))
-    areas.push(merged)
+  patch.keys().first() else panic("a patch has a square")
+}
+
+// Makes one area of the patch and all that it overlaps.
+fn join(edit areas: List<Set<Square>>, patch: Patch, earlier: ProofOnly<List<Patch>>) {
+  proved require are_areas_of(areas, earlier)
+  spec patches = earlier + [patch]
+  claim are_areas_of(areas, patches)
+
+  prove every area in areas { is_chosen(patches, area) and is_whole(patches, area) }
+  if areas.any(area => area.has_all(patch)) { return }  // Most answers add nothing to their area.
+
+  merged = merge(patch, areas)
+  prove merged.has_all(patch)
+  prove every area in areas {
+    if area.has_any(patch) { merged.has_all(area) }
   }
 
-  areas
+  prove is_whole(patches, merged)
+  areas.retain(area => not area.has_any(patch))
+  areas.push(merged)
 }
 
 // The patch, together with each area that it overlaps.

@@ -1,8 +1,10 @@
 import random
 import ./grid { squares }
-import ./tally { patches }
+import ./tally { patches, totals_of }
 
-fn sizes(answers: [Str]) -> List<Int> { tallies(patches(answers)).map(it => Int(it.answered)) }
+fn sizes(answers: [Str]) -> List<Int> {
+  totals_of(patches(answers)).groups().map(it => Int(it.answered))
+}
 
 expect sizes([]).is_empty()
 expect sizes(["A1:B2"]) == [1]
@@ -14,7 +16,7 @@ test "a chain of overlaps is one group, even if its link comes last" {
 }
 
 test "each group has a core of its own, and ties go in reading order" {
-  found = tallies(patches(["F5:G5", "F5", "A1:B1", "B1:C1"]))
+  found = totals_of(patches(["F5:G5", "F5", "A1:B1", "B1:C1"])).groups()
   expect found.map(it => Set.of(it.core())) == [squares("B1"), squares("F5")]
 }
 
@@ -51,17 +53,17 @@ fn count_divisions(answers: [Patch]) -> Int {
 
 test "the groups match a search of every division, and have each answer once" (dominoes: Few) {
   answers = dominoes.map(it => it.patch())
-  found = tallies(answers)
+  found = totals_of(answers).groups()
   expect 1 << found.size == count_divisions(answers)
   expect found.sum(it => Int(it.answered)) == answers.size
-  for square, count in Tally.of(answers).counts {
+  for square, count in totals_of(answers).overall().counts {
     expect found.map(it => it.count(square)).filter(it => it > 0) == [count]
   }
 }
 
 // `==` ignores a Map's order, which anyone who is sent a tally can see.
 fn as_sent(answers: [Patch]) -> List<(Size, List<(Square, Size)>)> {
-  found = [Tally.of(answers)] + tallies(answers)
+  found = [totals_of(answers).overall()] + totals_of(answers).groups()
   found.map(it => (it.answered, it.counts.map((square, count) => (square, count))))
 }
 

@@ -1,4 +1,4 @@
-// Counts the answers for one name, and says which squares are its core and its fringe.
+// How many people chose each square for one name, and which are its core and its fringe.
 import ./grid { Square }
 import ./patch { Patch }
 
@@ -7,24 +7,24 @@ pub type Zone = core | fringe | outside
 // `counts` has just the squares that someone chose.
 pub data Tally { answered: Size, counts: Map<Square, Size> }
 
-pub fn Tally.of(patches: [Patch]) -> Tally {
-  claim result.adds_up(patches)
+// A Map remembers the order in which it was filled. This goes in reading order, since going patch
+// by patch would show everyone which squares the first person chose.
+pub fn Tally.of(answered: Size, count_at: fn(Square) -> Size) -> Tally {
+  claim result.answered == answered
+  claim every square: Square { result.count(square) == count_at(square) }
 
-  // A Map remembers the order in which it was filled. Going patch by patch would therefore show
-  // everyone which squares the first person chose.
   var counts = Map<Square, Size>()
   squares = grid.largest.squares()
   for at, square in squares {
     invariant every other: Square {
-      (counts.get(other) else 0)
-        == if squares[..at].has(other) { patches.count(it => it.has(other)) } else { 0 }
+      (counts.get(other) else 0) == if squares[..at].has(other) { count_at(other) } else { 0 }
     }
 
-    count = patches.count(it => it.has(square))
+    count = count_at(square)
     if count > 0 { counts[square] = count }
   }
 
-  Tally { answered: patches.size, counts }
+  Tally { answered, counts }
 }
 
 // Whether it counts each of these answers once, and no others.
@@ -60,15 +60,17 @@ pub proof fn core_is_what_more_than_half_chose(tally: Tally, patches: [Patch], s
 }
 
 // A square is never called agreed when as many people left it out as chose it.
-pub proof fn core_outnumbers_the_rest(patches: [Patch], square: Square) {
-  claim if Tally.of(patches).zone(square) is :core {
+pub proof fn core_outnumbers_the_rest(tally: Tally, patches: [Patch], square: Square) {
+  require tally.adds_up(patches)
+  claim if tally.zone(square) is :core {
     patches.count(it => it.has(square)) > patches.count(it => not it.has(square))
   }
 }
 
 // No square that a resident chose is left off the diagram.
-pub proof fn no_choice_is_lost(patches: [Patch], square: Square) {
+pub proof fn no_choice_is_lost(tally: Tally, patches: [Patch], square: Square) {
+  require tally.adds_up(patches)
   claim every patch in patches {
-    if patch.has(square) { Tally.of(patches).zone(square) is not :outside }
+    if patch.has(square) { tally.zone(square) is not :outside }
   }
 }

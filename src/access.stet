@@ -3,6 +3,7 @@
 import calls
 import server/backend { Staff, User }
 import server/private_rows { Private }
+import ../share/finding { Counter, Finding }
 import ../share/sheet { Sheet }
 import ./roles { Role }
 import ./state { State, Survey }
@@ -71,36 +72,57 @@ pub fn own_sheet(db: State, user: User, survey_id: Str) -> Sheet {
   stored.read(private_rows.read_as(user.id)) else panic("a sheet is kept under its owner's id")
 }
 
-// Everyone's sheets, without their names.
-pub fn sheets_after_closing(db: State, survey_id: Str) -> List<Sheet> {
+// The totals of everyone's sheets for each name. It holds one sheet at a time, and gives out none.
+pub fn findings_after_closing(db: State, survey_id: Str) -> List<Finding> {
+  spec sheets = sheets_in(db, survey_id)
   claim succeeds == (db.surveys.row(survey_id) is some(asked) and asked.stage is :closed(_))
-  claim if succeeds { identical(result, sheets_in(db, survey_id)) }
-
-  if db.surveys.get(survey_id)?.stage is not some(:closed(_)) {
-    fail calls.forbidden("The answers stay hidden until the survey closes.")
+  claim if succeeds and db.surveys.row(survey_id) is some(asked) {
+    finding.are_counted_from(result, asked.plan.names, sheets)
+      and every i, name in asked.plan.names { result[i].sums_up(name, sheets) }
   }
 
-  rows = db.sheets.all().under(survey_id).to_list()
+  claim if fails refusal { identical(refusal, still_hidden()) }
+
+  some(Survey { plan, stage: :closed(_), .. }) = db.surveys.get(survey_id) else fail still_hidden()
+
+  var counters = plan.names.map(name => Counter(name))
+  for done, key in sheet_keys(db, survey_id) {
+    invariant counters.size == plan.names.size
+    invariant every i, counter in counters { counter.has_counted(plan.names[i], sheets[..done]) }
+
+    stored = db.sheets.get(key) else never
+    filled = stored.read(private_rows.read_as(stored.owner)) else never
+    prove identical(sheets[..done + 1], sheets[..done] + [filled])
+    finding.count_in_each(edit counters, filled)
+  }
+
+  counters.map(it => it.finding())
+}
+
+fn still_hidden() -> calls.CallError {
+  calls.forbidden("The answers stay hidden until the survey closes.")
+}
+
+fn sheet_keys(db: State, survey_id: Str) -> List<(Text, Text)> {
+  spec wanted = rows_in(db, survey_id).map(row => row.0)
+  claim identical(result, wanted)
+
+  keys = db.sheets.all().under(survey_id).keys()
 
   // The walk has the survey's rows and no others, and both are in the order of their keys.
-  spec wanted = rows_in(db, survey_id)
-  prove every row in rows {
-    row.0.0 == survey_id and identical(db.sheets.row(row.0), some(row.1))
+  prove every key in keys { key.0 == survey_id and db.sheets.row(key) is not none }
+  prove every key in keys {
+    any other in wanted { identical(key, other) }
   }
 
-  prove every row in rows {
-    any other in wanted { identical(row, other) }
+  prove every key in wanted {
+    any other in keys { identical(key, other) }
   }
 
-  prove every row in wanted {
-    any other in rows { identical(row, other) }
-  }
-
-  prove wanted.strictly_sorted((a, b) => a.0 < b.0)
-  prove rows.strictly_sorted((a, b) => a.0 < b.0)
-  proof same_members_sorted(rows, wanted, (a, b) => a.0 < b.0)
-
-  rows.map(((_, stored)) => copy stored.read(private_rows.read_as(stored.owner)) else never)
+  prove wanted.strictly_sorted((a, b) => a < b)
+  prove keys.strictly_sorted((a, b) => a < b)
+  proof same_members_sorted(keys, wanted, (a, b) => a < b)
+  keys
 }
 
 // ## What's saved, for claims to speak of

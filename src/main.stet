@@ -21,7 +21,7 @@ import ./state { database }
 // No other code can look inside a resident's sheet.
 claim never uses private_rows.read_as except [
   access.own_sheet,
-  access.sheets_after_closing,
+  access.findings_after_closing,
   state.State.invariants,
 ]
 

@@ -14,7 +14,6 @@ export query findings(user: User, db: State, id: Text) -> List<Finding> {
       and every i, name in asked.plan.names { result[i].sums_up(name, access.sheets_in(db, id)) }
   }
 
-  survey = access.survey(db, user, id)
-  sheets = access.sheets_after_closing(db, id)
-  survey.plan.names.map(name => Finding.of(name, sheets))
+  _ = access.survey(db, user, id)
+  access.findings_after_closing(db, id)
 }

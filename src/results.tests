@@ -112,7 +112,7 @@ test "the results of 2,000 of the largest sheets fit in a request's memory" {
 
 // Every open page asks for the results as the survey closes. A megabyte is room for the totals, and
 // not for a hundred bytes of each reply.
-test "the results keep nothing for each resident, whatever they drew" {
+test "the results keep nothing for each reply, whatever was drawn" {
   set_time_limit(5m)
   choices: List<Reply> = each(
     [Reply.unknown],

@@ -79,6 +79,45 @@ proof fn tally_is_group(group: Tally, area: Set<Square>, patches: [Patch]) {
   prove inside.size > 0
 }
 
+proof fn pins_add_up(pins: Map<Square, Size>, squares: [Square], patches: [Patch]) {
+  require every square: Square {
+    (pins.get(square) else 0) == patches.count(it => pin(it) == square)
+  }
+
+  require every later in 0..squares.size { not squares[..later].has(squares[later]) }
+  claim squares.sum(square => pins.get(square) else 0) == patches.count(it => squares.has(pin(it)))
+
+  if squares.size > 0 { pins_add_up(pins, squares[..squares.size - 1], patches) }
+}
+
+// No answer is partly in the area, so its pins and its counts are just those of its own answers.
+proof fn area_has_its_own_counts(area: Set<Square>, patches: [Patch]) {
+  require every patch in patches { not cuts(area, patch) }
+
+  spec inside = patches.filter(it => it.has_any(area))
+  claim inside.size == patches.count(it => area.keys().has(pin(it)))
+  claim every square: Square {
+    inside.count(it => it.has(square))
+      == if area.has(square) { patches.count(it => it.has(square)) } else { 0 }
+  }
+
+  if patches.last() is some(last) {
+    area_has_its_own_counts(area, patches[..patches.size - 1])
+    prove last.has_any(area) == area.keys().has(pin(last))
+    prove every square: Square {
+      if last.has(square) { last.has_any(area) == area.has(square) }
+    }
+  }
+}
+
+spec fn are_areas_of(areas: [Set<Square>], patches: [Patch]) -> Bool {
+  are_apart(areas)
+    and (every patch in patches {
+      any area in areas { area.has_all(patch) }
+    })
+    and every area in areas { is_chosen(patches, area) and is_whole(patches, area) }
+}
+
 // Whether the area has squares, and someone chose each of them.
 spec fn is_chosen(patches: [Patch], area: Set<Square>) -> Bool {
   not area.is_empty() and every square in area {
