@@ -1,3 +1,4 @@
+import tasks
 import ./grid { squares }
 
 test "a square, a block, a ring and a hook are each one patch, in any order" {
@@ -21,4 +22,12 @@ test "there are strays just when the squares aren't one patch" {
   chosen = block.filter(it => (bits >> (it.row * 3 + it.column)) & 1 == 1)
   expect strays(chosen).is_empty() == is_connected(chosen)
   expect is_connected(chosen.difference(strays(chosen)))
+}
+
+// The server tests every saved answer as it starts, and serves nobody until that's done.
+test "a thousand of the largest patches are tested in a second" {
+  whole = squares("A1:L12")
+  tasks.isolated(limits: tasks.Limits { cpu: :total(1s) }, () => {
+    for _ in 0..1_000 { expect is_connected(whole) }
+  })
 }
