@@ -1,3 +1,4 @@
+import random
 import tasks
 import ./grid { squares }
 
@@ -29,5 +30,16 @@ test "a thousand of the largest patches are tested in a second" {
   whole = squares("A1:L12")
   tasks.isolated(limits: tasks.Limits { cpu: :total(1s) }, () => {
     for _ in 0..1_000 { expect is_connected(whole) }
+  })
+}
+
+// A test counts CPU time in steps, so this doesn't depend on the machine.
+test "no shape or order of squares makes that slow" (seed: u32, size: u8) {
+  var listed = grid.largest.squares(), rng = random.new(seed)
+  rng.shuffle(edit listed)
+  listed.truncate(size)
+  chosen = Set.of(listed)
+  tasks.isolated(limits: tasks.Limits { cpu: :total(50ms) }, () => {
+    for _ in 0..50 { _ = is_connected(chosen) }
   })
 }
