@@ -28,6 +28,19 @@ pub fn Square.touches(self, other: Square) -> Bool {
   (@column - other.column).abs() + (@row - other.row).abs() == 1
 }
 
+// One of the squares that touches this one, if any does.
+pub fn Square.neighbor_in(self, squares: Set<Square>) -> Square? {
+  claim if result is some(next) { squares.has(next) and @touches(next) } else {
+    every other in squares { not @touches(other) }
+  }
+
+  for (right, down) in [(1, 0), (0, 1), (-1, 0), (0, -1)] {
+    if Square.at(@column + right, @row + down) is some(next) and squares.has(next) { return next }
+  }
+
+  none
+}
+
 pub fn Grid.has(self, square: Square) -> Bool { square.column < @columns and square.row < @rows }
 
 // The square at that place, or else the nearest one on the grid's edge.

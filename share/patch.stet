@@ -15,22 +15,32 @@ fn piece_at(squares: Set<Square>, start: Square) -> Set<Square> {
   proved require squares.has(start)
   claim result.has(start) and is_sealed(squares, result) and stays_with(squares, result, start)
 
-  var piece = Set.of([start]), left = copy squares
+  // `waiting` has the squares of the piece whose neighbors haven't been tried yet.
+  var piece = Set.of([start]), waiting: List<Square> = [start], left = copy squares
   left.swap_remove(start)
-  loop {
-    decreases left.size
+  while waiting.last() is some(reached) {
+    decreases 2 * left.size + waiting.size
     invariant stays_with(squares, piece, start)
     invariant every square: Square {
       left.has(square) == (squares.has(square) and not piece.has(square))
     }
 
     invariant piece.has(start) and squares.has_all(piece)
+    invariant every square in waiting { piece.has(square) }
+    invariant every inside in piece {
+      waiting.has(inside) or every other in left { not inside.touches(other) }
+    }
 
-    next =
-      left.keys().first_where(it => piece.any(reached => reached.touches(it))) else return piece
-    piece.add(next)
-    left.swap_remove(next)
+    if reached.neighbor_in(left) is some(next) {
+      piece.add(next)
+      left.swap_remove(next)
+      waiting.push(next)
+    } else {
+      _ = waiting.pop()
+    }
   }
+
+  piece
 }
 
 // The squares that are cut off from the largest piece, which the page points out.
