@@ -148,3 +148,58 @@ test "on a phone the map fits, and a finger can drag and then tap" {
     expect saved_reply(ann, id) == drawn("C1:E2 F1")
   })
 }
+
+// ## No tick is lost
+
+fn back_to_old_town(tab: BrowserTab) { tab.click(css("[role=tab]:first-child")) }
+
+test "squares that are ticked while a slow save is on its way stay ticked" {
+  play(() => {
+    (ann, id, tab) = ann_at_a_survey()
+    tick(tab, "C1")
+    tab.set_network(:lost_request(3))
+    tab.click("Save answer")
+    if each(true, false) {
+      tab.click("Riverside")
+      back_to_old_town(tab)
+    }
+
+    tick(tab, "D1 E1")
+    wait(45s)
+    expect saved_reply(ann, id) == drawn("C1")
+    expect tab.count(css(".tick")) == 3 and tab.is_visible("Old Town (not saved)")
+  })
+}
+
+test "Undo brings back the squares that a slip onto another button cleared" {
+  play(() => {
+    (ann, id, tab) = ann_at_a_survey()
+    if each(true, false) {
+      tick(tab, "C1 D1")
+      tab.click("I don't know this name")
+      back_to_old_town(tab)
+    } else {
+      answer(ann, id, drawn("C1 D1"))
+      tab.reload()
+      back_to_old_town(tab)
+      tab.click("Take back my reply")
+    }
+
+    expect tab.count(css(".tick")) == 0 and not tab.is_disabled("Undo")
+    tab.click("Undo")
+    tab.click("Save answer")
+    expect saved_reply(ann, id) == drawn("C1 D1")
+  })
+}
+
+test "a square that was ticked and unticked doesn't hide an answer from another device" {
+  play(() => {
+    (ann, id, tab) = ann_at_a_survey()
+    tick(tab, "C1 C1")
+    answer(ann, id, drawn("J7"))
+    expect becomes_true(5s, () => tab.is_visible("Your answer is saved: 1 square."))
+    close_now(signed_in("admin"), id)
+    expect becomes_true(5s, () => tab.is_visible("Closed"))
+    expect not tab.has_text(css("main"), "weren't counted")
+  })
+}
