@@ -1,6 +1,7 @@
 // A resident answers through the page.
 import test_tabs { BrowserTab, css, open_blank_tab }
 import server/scenarios { TestClient, becomes_true, wait }
+import ../share/grid { Square, square, squares }
 import ./account { joined, sign_in_by_form, signed_in }
 import ./answers { answer, drawn, saved_reply }
 import ./closing { close_now }
@@ -201,5 +202,54 @@ test "a square that was ticked and unticked doesn't hide an answer from another 
     close_now(signed_in("admin"), id)
     expect becomes_true(5s, () => tab.is_visible("Closed"))
     expect not tab.has_text(css("main"), "weren't counted")
+  })
+}
+
+type Move = toggle_d1 | toggle_e1 | look_away | save_slowly | wait_for_saves | slip | save_elsewhere
+type Moves = List<Move> where it.size <= 10
+
+fn saved_squares(resident: TestClient, id: Str) -> Set<Square> {
+  if saved_reply(resident, id) is some(:drawn(own)) { return own }
+  Set()
+}
+
+test "the map shows what the resident last drew, whatever else happens" (moves: Moves) {
+  set_time_limit(5m)
+  play(() => {
+    (ann, id, tab) = ann_at_a_survey()
+    tick(tab, "C1")
+    var drew = squares("C1")
+    for move in moves + [Move.wait_for_saves] {
+      match move {
+        :toggle_d1 | :toggle_e1 => {
+          name = if move is :toggle_d1 { "D1" } else { "E1" }
+          tick(tab, name)
+          if not drew.add(square(name)) { drew.swap_remove(square(name)) }
+        }
+        :look_away => tab.click("Riverside")
+        :save_slowly => if not tab.is_disabled("Save answer") {
+          tab.set_network(:lost_request(2))
+          tab.click("Save answer")
+        }
+        :wait_for_saves => wait(45s)
+        :slip => if not drew.is_empty() {
+          wait(45s)
+          is_new = saved_reply(ann, id) is none
+          tab.click(if is_new { "I don't know this name" } else { "Take back my reply" })
+          wait(45s)
+          back_to_old_town(tab)
+          if tab.count(css(".tick")) == 0 { tab.click("Undo") }
+        }
+        :save_elsewhere => {
+          wait(45s)
+          if saved_squares(ann, id) == drew { drew = squares("D1") }  // Unsaved squares stay.
+          answer(ann, id, drawn("D1"))
+          wait(5s)
+        }
+      }
+
+      back_to_old_town(tab)
+      expect squares("C1:E1").filter(it => tab.is_checked(it.name())) == drew
+    }
   })
 }
