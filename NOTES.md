@@ -44,4 +44,5 @@ Results:
 - Everyone can see how many people have taken part in an open survey, but not who.
 - Disabling an account doesn't take away its answers.
 - A drag ticks a rectangle, or unticks it if all of it was ticked. Squares count only once they're saved.
+- Taking a reply back, or saying that you don't know the name, clears the map, and Undo brings the squares back unsaved.
 - When one rival meaning is shown alone, its core is what more than half of that group chose, and is labeled so.

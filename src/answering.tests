@@ -205,6 +205,19 @@ test "a square that was ticked and unticked doesn't hide an answer from another 
   })
 }
 
+test "a save that's answered after its screen has gone counts, and brings no warning" {
+  play(() => {
+    (ann, id, tab) = ann_at_a_survey()
+    tick(tab, "C1")
+    tab.set_allowed(:dialogs, true)
+    tab.set_network(:lost_reply(3))
+    tab.click("Save answer")
+    if each(true, false) { close_now(signed_in("admin"), id) } else { tab.click("Account") }
+    wait(45s)
+    expect saved_reply(ann, id) == drawn("C1") and not tab.has_text(css("main"), "weren't counted")
+  })
+}
+
 type Move = toggle_d1 | toggle_e1 | look_away | save_slowly | wait_for_saves | slip | save_elsewhere
 type Moves = List<Move> where it.size <= 10
 
@@ -231,17 +244,18 @@ test "the map shows what the resident last drew, whatever else happens" (moves: 
           tab.set_network(:lost_request(2))
           tab.click("Save answer")
         }
-        :wait_for_saves => wait(45s)
+        :wait_for_saves => wait(15s)
         :slip => if not drew.is_empty() {
-          wait(45s)
+          wait(15s)
+          back_to_old_town(tab)
           is_new = saved_reply(ann, id) is none
           tab.click(if is_new { "I don't know this name" } else { "Take back my reply" })
-          wait(45s)
+          wait(15s)
           back_to_old_town(tab)
           if tab.count(css(".tick")) == 0 { tab.click("Undo") }
         }
         :save_elsewhere => {
-          wait(45s)
+          wait(15s)
           if saved_squares(ann, id) == drew { drew = squares("D1") }  // Unsaved squares stay.
           answer(ann, id, drawn("D1"))
           wait(5s)

@@ -24,16 +24,16 @@ pub view AnswerBoard(
   live shown = sketch.after_picking(drawing.squares, @dragged)
   live strays = patch.strays(@shown)
 
-  // Nothing is drawn during a save, since the sketch is put away when that ends.
   fn change(make_change: fn(edit Sketch)) -> Sketch {
     var changed = copy drawing
-    if not save.running { make_change(edit changed) }
+    make_change(edit changed)
     changed
   }
 
   action save(reply: Reply?) {
     skip if running
 
+    on.draw(drawing)  // so that Undo has a saved answer that's being taken back
     await Server.answers.save(survey.id, name, @decision.seen, reply)
     await on.save(reply)
   }
@@ -77,7 +77,7 @@ pub view AnswerBoard(
         <button
           class="ghost"
           disabled={@shown.is_empty()}
-          on.click={on.draw(change(it => it.pick(drawing.squares)))}
+          on.click={on.draw(change(it => it.clear()))}
         >
           "Clear"
         </button>

@@ -23,10 +23,11 @@ pub view Answering(survey: Survey, replies: Replies, edit sketches: Sketches) {
     await router.ask_before_leaving("You have squares that aren't saved. Leave anyway?")
   }
 
-  // The person may have chosen another tab while `name` was being saved.
+  // The person may have chosen another tab, or ticked more, while `name` was being saved.
   fn move_on(name: PlaceName) {
     toasts.show("Saved your reply for {name}.", kind: :success)
-    if @current == name and @waiting.first_where(it => it != name) is some(next) {
+    if @current != name or @unsaved.has(name) { return }
+    if @waiting.first_where(it => it != name) is some(next) {
       @current = next
       Window.focus("question")
     }
@@ -64,10 +65,10 @@ pub view Answering(survey: Survey, replies: Replies, edit sketches: Sketches) {
         survey={survey}
         name={name}
         saved={copy replies.get(name)}
-        drawing={@sketches.get(name) else Sketch.of(replies.get(name))}
+        drawing={Sketch.of(name, @sketches, replies)}
         on.draw={@sketches[name] = value}
         on.save={
-          _ = @sketches.swap_remove(name)
+          @sketches[name].mark_saved(value)
           if value is not none { move_on(name) }
         }
       />
