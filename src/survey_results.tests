@@ -112,6 +112,20 @@ test "rival meanings bring a warning, and each can be seen alone" {
   })
 }
 
+test "a group isn't named after a landmark that only one of its four chose" {
+  play(() => {
+    editor = signed_in("admin")
+    id = open_example(editor)
+    for i, old_town in ["I6:J7", "I6:J7", "I6:J7", "I2:I6", "A7"] {
+      answer(joined("resident{i}"), id, drawn(old_town))
+    }
+
+    close_now(editor, id)
+    expect editor.open_tab("/surveys/{id}?name=Old%20Town").texts(css(".meanings button"))
+      == ["4 people, around I6", "1 person, around A7"]
+  })
+}
+
 test "a page that's left open shows the results when the closing time comes" {
   play(() => {
     (id, ann) = (open_example(signed_in("admin"), Clock.now() + 2m), joined("ann"))
