@@ -30,7 +30,9 @@ pub fn Square.touches(self, other: Square) -> Bool {
 
 // One of the squares that touches this one, if any does.
 pub fn Square.neighbor_in(self, squares: Set<Square>) -> Square? {
-  claim if result is some(next) { squares.has(next) and @touches(next) } else {
+  claim if result is some(next) {
+    squares.has(next) and @touches(next)
+  } else {
     every other in squares { not @touches(other) }
   }
 

@@ -22,7 +22,8 @@ pub fn Sketch.of(name: PlaceName, sketches: Sketches, saved: Replies) -> Sketch 
   found
 }
 
-// Squares that were ticked during the save stay. If the reply has no squares, Undo brings them back.
+// Squares that were ticked during the save stay. If the reply has no squares, Undo brings them
+// back.
 pub fn Sketch.mark_saved(edit self, reply: read Reply?) {
   @base = squares_of(reply)
   if @base.is_empty() { @clear() }
