@@ -55,22 +55,27 @@ view Rivals(town: Plan, groups: List<Tally>, edit alone: Int?) {
   </p>
   <div class="meanings" role="group" aria-label="Meanings">
     for index, group in groups key index {
+      middle = center(town, group)
+      place: Text = town.landmarks.get(middle)?.label else middle.name()
       <button
         aria-pressed={@alone == index}
         on.click={@alone = if @alone == index { none } else { index }}
       >
         <Swatch zone={:core} meaning={index + 1}/>
-        "{group.answered.with_noun("person", "people")}, around {center(town, group)}"
+        "{group.answered.with_noun("person", "people")}, around {place}"
       </button>
     }
   </div>
 }
 
 // The landmark that most of a group chose, or else the square.
-fn center(town: Plan, group: Tally) -> Text {
-  best = group.counts.keys().max_by(it => (town.landmarks.has(it), group.count(it)))
+fn center(town: Plan, group: Tally) -> Square {
+  // A group is never placed where half of it or fewer drew, if more of it drew somewhere else.
+  claim 2 * group.count(result) > group.answered
+    or every square: Square { group.count(square) <= group.count(result) }
+
+  group.counts.keys().max_by(it => (town.landmarks.has(it), group.count(it)))
     else panic("a group has an answer, and so a square")
-  town.landmarks.get(best)?.label else best.name()
 }
 
 view Legend(counted: Tally, group: Int?) {
