@@ -46,3 +46,4 @@ Results:
 - A drag ticks a rectangle, or unticks it if all of it was ticked. Squares count only once they're saved.
 - Taking a reply back, or saying that you don't know the name, clears the map, and Undo brings the squares back unsaved.
 - When one rival meaning is shown alone, its core is what more than half of that group chose, and is labeled so.
+- A rival meaning is named after a landmark in that core, or else after the square that most of the group chose.

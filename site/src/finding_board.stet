@@ -68,13 +68,14 @@ view Rivals(town: Plan, groups: List<Tally>, edit alone: Int?) {
   </div>
 }
 
-// The landmark that most of a group chose, or else the square.
+// A landmark in the group's own core, or else the square that most of it chose.
 fn center(town: Plan, group: Tally) -> Square {
   // A group is never placed where half of it or fewer drew, if more of it drew somewhere else.
   claim 2 * group.count(result) > group.answered
     or every square: Square { group.count(square) <= group.count(result) }
 
-  group.counts.keys().max_by(it => (town.landmarks.has(it), group.count(it)))
+  group.counts.keys()
+      .max_by(it => (group.zone(it) is :core and town.landmarks.has(it), group.count(it)))
     else panic("a group has an answer, and so a square")
 }
 
