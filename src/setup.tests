@@ -30,6 +30,15 @@ test "a name can't be listed twice, however it's spelled" {
   })
 }
 
+test "a name that's pasted with a no-break space is still the same name" {
+  play(() => {
+    (editor, id) = new_draft()
+    editor.send(Server.setup.add_name(id, "Old Town"))
+    expect editor.send(Server.setup.add_name(id, "Old\u{a0}Town")) fails e
+      and e.message == "That name is already on the list."
+  })
+}
+
 test "of fourteen names that are added at once, twelve are kept" {
   play(() => {
     (editor, id) = new_draft()
