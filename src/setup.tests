@@ -1,4 +1,5 @@
 import tasks
+import unicode
 import server/scenarios { TestClient }
 import ../share/grid { square, squares }
 import ./account { signed_in }
@@ -36,6 +37,29 @@ test "a name that's pasted with a no-break space is still the same name" {
     editor.send(Server.setup.add_name(id, "Old Town"))
     expect editor.send(Server.setup.add_name(id, "Old\u{a0}Town")) fails e
       and e.message == "That name is already on the list."
+  })
+}
+
+test "nothing that's invisible makes a new name, or is enough for a name or a label" {
+  play(() => {
+    (editor, id) = new_draft()
+    editor.send(Server.setup.add_name(id, "Old Town"))
+    for code in 0..0x10000 {
+      unseen = Char.of(code) else continue
+      if not (code < 32 or unseen.is_space() or unicode.is_default_ignorable(unseen)) { continue }
+      typed: List<Text> = ["Old{unseen}Town", "Old Town{unseen}", "{unseen}"]
+      for name in typed.filter_map(it => PlaceName.of(it)) {
+        expect editor.send(Server.setup.add_name(id, name)) fails e and e.kind is :invalid
+      }
+
+      if plan.Label.of("{unseen}") is some(label) {
+        expect add_landmark(editor, id, square("A1"), label) fails e and e.kind is :invalid
+      }
+    }
+
+    distinct: List<PlaceName> = ["Öld Town", "Old-Town", "旧市街", "کوچه\u{200c}باغ", "🏘"]
+    for name in distinct { editor.send(Server.setup.add_name(id, name)) }
+    expect plan_of(editor, id).names[1..] == distinct
   })
 }
 
