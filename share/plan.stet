@@ -48,6 +48,17 @@ fn is_sound(grid: Grid, landmarks: Map<Square, Landmark>, names: [PlaceName]) ->
 // "Old Town" and "oldtown" have the same key.
 pub fn spelling_key(name: Str) -> Text { unicode.name_key(name).replace(" ", "") }
 
+// That key without anything that a reader can't see, which pasted text often has. New names and
+// labels go by this. The types above don't, or plans that are already saved might not load.
+pub fn visible_key(name: Str) -> Text {
+  unicode
+    .split_where(
+      spelling_key(name),
+      it => it.is_space() or unicode.category(it) is :control or unicode.is_default_ignorable(it),
+    )
+    .join("")
+}
+
 pub fn Plan.ground_at(self, square: Square) -> Ground { @ground.get(square) else :block }
 
 pub fn Plan.landmarks_in_reading_order(self) -> List<(Square, Landmark)> {

@@ -3,14 +3,15 @@
 import calls { Edit, Seen }
 import server/backend { Staff }
 import ../share/grid { Grid, Square }
-import ../share/plan { Ground, Landmark, max_landmarks, max_names, Plan, PlaceName, spelling_key }
+import ../share/plan { Ground, Landmark, max_landmarks, max_names, Plan, PlaceName, visible_key }
 import ./access
 import ./state { State }
 
 export mutation add_name(editor: Staff, edit db: State, id: Text, name: PlaceName) {
   var draft = access.draft(db, editor, id)
   names = draft.plan.names
-  if names.any(other => spelling_key(other) == spelling_key(name)) {
+  if visible_key(name).is_empty() { fail calls.invalid("Enter a name.", field: "name") }
+  if names.any(other => visible_key(other) == visible_key(name)) {
     fail calls.invalid("That name is already on the list.", field: "name")
   }
 
@@ -73,6 +74,7 @@ export mutation set_landmark(
   check_on_map(draft.plan, square)
   landmark = change.over(draft.plan.landmarks.swap_remove(square))
   if landmark is some(placed) {
+    if visible_key(placed.label).is_empty() { fail calls.invalid("Enter a label.") }
     if draft.plan.landmarks.size >= max_landmarks {
       fail calls.invalid("A map can have up to {max_landmarks} landmarks.")
     }
