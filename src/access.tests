@@ -122,6 +122,27 @@ test "after closing, not even an admin can tell who drew what, or in which order
   })
 }
 
+test "not even an admin can tell who took part, before closing or after" with scenarios {
+  set_time_limit(10m)
+  two_worlds.run(play, worlds => {
+    (admin, ann, bo) = (signed_in("admin"), joined("ann"), joined("bo"))
+    ids = [open_example(admin), open_example(admin)]
+    _ = worlds.secretly_either(
+      owner: ann,
+      outsiders: [admin, anonymous()],
+      () => take_part(ann, ids),
+      () => take_part(bo, ids),
+    )
+    close_now(admin, ids[0])
+    try_hard_writes([admin, anonymous()], admin, ids[1])
+  })
+}
+
+fn take_part(resident: TestClient, ids: [Text]) -> scenarios.Reply {
+  for id in ids { answer(resident, id, drawn("A1")) }
+  resident.post_call(Server.surveys.list())
+}
+
 // two_worlds can't make up these calls' arguments by itself.
 fn try_hard_writes(outsiders: [TestClient], editor: TestClient, open_id: Str) {
   (draft_id, spare_id) = (editor.send(Server.surveys.create(:blank, "Draft")), open_example(editor))
@@ -129,10 +150,12 @@ fn try_hard_writes(outsiders: [TestClient], editor: TestClient, open_id: Str) {
   resetting = Server.reset.set_password(reset_code("zed"), "another-password")
   for outsider in outsiders {
     (at, well) = (square("A1"), some(Landmark { label: "Well" }))
+    _ = outsider.post_call(Server.setup.resize(draft_id, Edit.of(plan.Plan {}.grid, grid.largest)))
     _ = outsider.post_call(Server.setup.paint(draft_id, squares("A1"), :park))
     _ = outsider.post_call(Server.setup.set_landmark(draft_id, at, Edit.of(none, well)))
     _ = outsider.post_call(Server.setup.remove_landmark(draft_id, at, Seen.of(well)))
     _ = outsider.post_call(Server.answers.save(open_id, "Riverside", Seen.of(none), drawn("H7")))
+    _ = outsider.post_call(Server.closing.reschedule(spare_id, Edit<Moment?>.of(none, none)))
     _ = outsider.post_call(Server.closing.close(spare_id, Seen.of(Stage.open(none))))
     _ = outsider.post_call(deleting)
     _ = outsider.post_call(resetting)

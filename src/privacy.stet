@@ -49,6 +49,50 @@ pub fn sheet_changes_no_reply(
   proof_only(identical(told, told_again) and identical(listed, listed_again))
 }
 
+// Nor can they tell whose it is, and so who has taken part.
+pub fn owner_changes_no_reply(
+  edit db: State,
+  user: User,
+  asked_id: Text,
+  survey_id: Text,
+  resident_id: Text,
+  absent_id: Text,
+  other_sheet: Private<Sheet>,
+) -> ProofOnly<Bool> fails nothing {
+  claim result
+
+  is_closed = db.surveys.get(survey_id)?.stage is some(:closed(_))
+  if is_closed or resident_id == user.id or absent_id == user.id { return proof_only(true) }
+  if not db.sheets.has((survey_id, resident_id)) or db.sheets.has((survey_id, absent_id)) {
+    return proof_only(true)
+  }
+
+  (told, listed) = (Told.of(db, user, asked_id), outcome(() => surveys.list(user, db)))
+  spec was = db
+  db.sheets.remove((survey_id, resident_id))
+  spec between = db
+  prove if asked_id != survey_id {
+    identical(access.rows_in(db, asked_id), access.rows_in(was, asked_id))
+  }
+
+  db.sheets.put((survey_id, absent_id), other_sheet)
+  prove if asked_id != survey_id {
+    identical(access.rows_in(db, asked_id), access.rows_in(between, asked_id))
+  }
+
+  prove every id: Text { access.participants(db, id) == access.participants(was, id) }
+  prove if asked_id != survey_id {
+    identical(access.sheets_in(db, asked_id), access.sheets_in(was, asked_id))
+  }
+
+  (told_again, listed_again) = (Told.of(db, user, asked_id), outcome(() => surveys.list(user, db)))
+  prove identical(listed, listed_again)
+  prove identical(told.survey, told_again.survey)
+  prove identical(told.replies, told_again.replies)
+  prove identical(told.findings, told_again.findings) by { cases asked_id == survey_id }
+  proof_only(identical(told, told_again) and identical(listed, listed_again))
+}
+
 // A resident can't tell a draft from no survey at all. `surveys.list` has its own claim for this.
 pub fn draft_changes_no_reply(
   edit db: State,
