@@ -1,11 +1,13 @@
 # Notes
 
 ## Open questions about the spec
-- **Who is a resident?** Anyone who joins with an email address that they've confirmed. Nothing checks where they live, and someone with two addresses can answer twice. A town that minds can have editors invite everyone (share/joining.stet).
+The first three can harm a real survey, so please settle them before a release.
+- **When do answers "fall into groups that don't overlap"?** When they can be divided so that no square is in two groups. We take that literally, so one resident can decide the warning. A stray answer brings it. If 50 people draw one corner and 50 another, one answer that covers both takes it away, and the verdict becomes "Agreed core". The alternative is to overlook a share of the answers, which the owner would have to choose.
+- **Who is a resident?** Anyone who joins with an email address that they've confirmed. Nothing checks where they live, and ann@ and ann+2@ are two residents, so one mailbox can answer many times and move a core. Disabling those accounts doesn't take their answers out. The alternative is to have editors invite everyone (share/joining.stet).
+- **What may be seen after closing?** Totals for each square, with no names. But if a name or a group has only one answer, its totals are that person's patch, and if it has two, each of them can work out the other's. So an editor who knows who answered first can close the survey and see their squares. The alternative is to hide results below some number of answers.
+- **Should unsaved squares outlast a reload?** They don't. The browser asks first, though a phone may not. Keeping them would leave a resident's squares on the device.
 - **Do squares that meet only at a corner connect?** We say no. They have to share a side.
 - **Who are "those who answered"?** The people who drew a patch for that name. Someone who skipped it, or said that they don't know it, doesn't count toward the half.
-- **When do answers "fall into groups that don't overlap"?** When they can be divided so that no square is in two groups. We take that literally: one stray answer is a group and brings the warning, and one answer that spans two camps joins them and takes it away. The warning gives each group's size, so that a reader can judge.
-- **What may be seen after closing?** Totals for each square, and never who drew what. But if a name or a group has only one answer, its totals are that person's patch, without their name.
 
 ## Rules that always hold
 Who may do what:
@@ -28,7 +30,7 @@ Surveys:
 - A survey that someone has taken part in can't be deleted.
 
 Results:
-- They count all of that survey's answers and no others, and never show who drew what, or who answered first.
+- They count all of that survey's answers and no others, and never say who drew what, or who answered first.
 - The core holds exactly the squares chosen by more than half of those who answered. Exactly half isn't enough.
 - The fringe holds every other square that anyone chose.
 - There's a warning exactly when the answers fall into groups that don't overlap.
@@ -44,6 +46,7 @@ Results:
 - Everyone can see how many people have taken part in an open survey, but not who.
 - Disabling an account doesn't take away its answers.
 - A drag ticks a rectangle, or unticks it if all of it was ticked. Squares count only once they're saved.
+- The map follows an answer that's saved on another device, unless it has unsaved squares. Saving those replaces that answer.
 - Taking a reply back, or saying that you don't know the name, clears the map, and Undo brings the squares back unsaved.
 - When one rival meaning is shown alone, its core is what more than half of that group chose, and is labeled so.
 - A rival meaning is named after a landmark in that core, or else after the square that most of the group chose.

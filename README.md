@@ -18,22 +18,22 @@ Anyone can join as a resident, with a code that's mailed to them, and `stet run`
 ## What's proved, and what's only tested
 | Rule | Proved | Only tested |
 |-|-|-|
-| Nobody sees anyone else's squares before closing | Until then, changing what's on a resident's sheet makes no difference to what anyone else gets from the four queries about surveys, even as a refusal. Besides the store's own check, only two functions can read a saved sheet. One reads the caller's own, and the other a closed survey's | That a write's reply, or any other route, gives nothing away |
-| The results never show who drew what | | That two residents can swap their answers, or give them in another order, and an admin is sent the same bytes |
+| Nobody sees anyone else's squares before closing | Until then, changing what's on a resident's sheet makes no difference to what anyone else gets from the four queries about surveys, even as a refusal. Besides the store's own check, only two functions can read a saved sheet. One reads the caller's own, and the other gives only a closed survey's totals | That a write's reply, or any other route, gives nothing away |
+| Nobody is told who took part, or who drew what. With very few answers they may work it out, as NOTES.md says | Before closing, if one resident takes part in place of another, that makes no difference to what anyone else gets from those queries | The same after closing. And that two residents can swap their answers, or give them in another order, and an admin is sent the same bytes |
 | Residents can't see drafts | A resident's list has every survey that has opened, and no others. Asking for a draft, its results or their answers to it is the same as if it didn't exist | That a write's reply, the rest of the list or any other route doesn't hint at one |
 | An answer is one connected patch | The test for a patch accepts exactly the connected sets of squares. It's part of the type, so it's checked on every call. Every saved answer is on its survey's grid, and for one of its names | The page's advice about stray squares |
-| An answer is saved as it was given | `save` accepts a reply that fits an open survey, if the resident has seen the one that it replaces. It stores just that reply, and changes no other name, sheet or survey | That it outlasts a crash, and is saved once if it's sent twice |
-| Each resident counts once per square | A closed survey's results have each of its names, and take in each of its sheets once, and no other survey's. A square's count is the number of those that have it for that name. The numbers who drew a name and who didn't know it are exact too. The store has room for one sheet for each resident, and only they can change it | The number shown as having taken part |
+| An answer is saved as it was given | `save` accepts a reply that fits an open survey, if the call also gives the one that it replaces. It stores just that reply, and changes no other name, sheet or survey | That it outlasts a crash, and is saved once if it's sent twice |
+| Each resident counts once per square | A closed survey's results have each of its names, and take in each of its sheets once, and no other survey's. A square's count is the number of those that have it for that name. The numbers who drew a name and who didn't know it are exact too. The store has room for one sheet for each resident, and only they can change it | The number shown as having taken part. That the results of 2,000 of the largest sheets fit in memory |
 | The core is what more than half chose | The core is exactly those squares, and the fringe is all the others that anyone chose. That goes for a name, and for each group by itself | |
 | There's a warning of groups that don't overlap | The verdict is "Rival meanings" exactly when a line can be drawn between the answers without cutting one, and "Agreed core" exactly when it can't and there's a core. Each answer is in just one group, no square is in two, and no group can be divided. A group's size and counts are those of its answers | The order of the groups |
 | Answers and closing | Answers change only while the survey is open and before its closing time. A closed survey stays closed, an opened one keeps its map and names, and one with answers isn't deleted. Only an editor changes a survey, apart from its closing on time | That it does close on time, and that an editor's changes are accepted and saved as they were sent |
 
 The proofs stop here:
-- **Nothing about the page is proved.** Its tests read back the diagrams, the figures and the warning.
-- **They cover the queries and mutations, and not what's round them.** Sign-in, accounts, giving roles and the JSON that's sent are only tested, as are races, lost replies and restarts. The proofs take the store's word for its tables, and say nothing of how long a reply takes, or of a call that panics.
+- **Only one thing about the page is proved:** the square that a group is named after is in its core, or else is one that it chose most. The page's tests read back the diagrams, the figures, the warning and what's ticked.
+- **They cover the queries and mutations, and not what's round them.** Sign-in, accounts, giving roles and the JSON that's sent are only tested, as are races, lost replies and restarts. The proofs take the store's word for its tables, and say nothing of how long a reply takes, or of a call that panics or runs out of memory.
 - **A new query isn't proved to keep a secret** until it's added to src/privacy.stet. The tests in src/access.tests find it by themselves.
 - **Some rules are checked at run time instead.** Those are a plan's limits on its names and landmarks, and that only an editor sets someone else's name. The server also checks, as it starts, that answers which another release saved fit their surveys. `stet check -v` lists the guards that remain, and counts none whose panic would end the server.
-- Whoever runs the server can read the answers on its disk.
+- Whoever runs the server can read the answers on its disk, and its log shows who answered and when.
 
 ## Finding your way
 - share/ has the rules as plain functions, which both sides use. Start with patch, tally and groups.

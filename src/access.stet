@@ -81,6 +81,7 @@ pub fn findings_after_closing(db: State, survey_id: Str) -> List<Finding> {
       and every i, name in asked.plan.names { result[i].sums_up(name, sheets) }
   }
 
+  // A refusal is always the same, so it gives nothing away.
   claim if fails refusal { identical(refusal, still_hidden()) }
 
   some(Survey { plan, stage: :closed(_), .. }) = db.surveys.get(survey_id) else fail still_hidden()
