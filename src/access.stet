@@ -21,14 +21,7 @@ pub fn surveys(db: State, user: User) -> List<(Text, Survey)> {
       == (db.surveys.row(id) is some(saved) and may_see(user, saved))
   }
 
-  rows = db.surveys.all().reversed().to_list()
-  prove every id: Text {
-    if db.surveys.row(id) is not none {
-      any row in rows { row.0 == id }
-    }
-  }
-
-  rows.filter(((_, survey)) => may_see(user, survey))
+  db.surveys.all().reversed().to_list().filter(((_, survey)) => may_see(user, survey))
 }
 
 pub fn survey(db: State, user: User, id: Str) -> Survey {
@@ -88,7 +81,6 @@ pub fn findings_after_closing(db: State, survey_id: Str) -> List<Finding> {
 
   var counters = plan.names.map(name => Counter(name))
   for done, key in sheet_keys(db, survey_id) {
-    invariant counters.size == plan.names.size
     invariant every i, counter in counters { counter.has_counted(plan.names[i], sheets[..done]) }
 
     stored = db.sheets.get(key) else never
@@ -112,16 +104,12 @@ fn sheet_keys(db: State, survey_id: Str) -> List<(Text, Text)> {
 
   // The walk has the survey's rows and no others, and both are in the order of their keys.
   prove every key in keys { key.0 == survey_id and db.sheets.row(key) is not none }
-  prove every key in keys {
-    any other in wanted { identical(key, other) }
-  }
 
   prove every key in wanted {
     any other in keys { identical(key, other) }
   }
 
   prove wanted.strictly_sorted((a, b) => a < b)
-  prove keys.strictly_sorted((a, b) => a < b)
   proof same_members_sorted(keys, wanted, (a, b) => a < b)
   keys
 }

@@ -33,9 +33,6 @@ pub fn sheet_changes_no_reply(
   (told, listed) = (Told.of(db, user, asked_id), outcome(() => surveys.list(user, db)))
   spec was = db
   db.sheets.put((survey_id, resident_id), other_sheet)
-  prove if asked_id != survey_id {
-    identical(access.rows_in(db, asked_id), access.rows_in(was, asked_id))
-  }
 
   prove if asked_id != survey_id {
     identical(access.sheets_in(db, asked_id), access.sheets_in(was, asked_id))
@@ -45,7 +42,6 @@ pub fn sheet_changes_no_reply(
   prove identical(listed, listed_again)
   prove identical(told.survey, told_again.survey)
   prove identical(told.replies, told_again.replies)
-  prove identical(told.findings, told_again.findings) by { cases asked_id == survey_id }
   proof_only(identical(told, told_again) and identical(listed, listed_again))
 }
 
@@ -113,7 +109,6 @@ pub fn draft_changes_no_reply(
   told_again = Told.of(db, user, asked_id)
   prove identical(told.survey, told_again.survey)
   prove identical(told.replies, told_again.replies)
-  prove identical(told.findings, told_again.findings) by { cases asked_id == draft_id }
   proof_only(identical(told, told_again))
 }
 

@@ -45,14 +45,6 @@ proof fn tallies_are_groups(found: [Tally], areas: [Set<Square>], patches: [Patc
   require every i, group in found { covers_just(group, areas[i]) }
   require every group in found { is_group(group, patches) }
   claim are_groups_of(found, patches)
-
-  prove every patch in patches {
-    any group in found { is_member(patch, group) }
-  }
-
-  prove every later in 0..found.size {
-    every earlier in 0..later { share_no_square(found[earlier], found[later]) }
-  }
 }
 
 proof fn tally_is_group(group: Tally, area: Set<Square>, patches: [Patch]) {
