@@ -1,6 +1,6 @@
 # Where Locals Draw It
 
-Many neighborhoods have a name but no border. An editor draws a small grid of town blocks, labels some landmarks and lists the names in question. Residents tick the squares that each name covers for them. When the survey closes, a shaded diagram shows each name's agreed core, its disputed fringe and any rival meanings. NOTES.md has the rules, and the open questions.
+Many neighborhoods have a name but no border. An editor draws a small grid of town blocks, labels some landmarks and lists the names in question. Residents tick the squares that each name covers for them. When the survey closes, a shaded diagram shows each name's agreed core, its disputed fringe and any rival meanings. NOTES.md has the rules.
 
 ## Starting it
 It's written in Stet. Its tests and `stet run --watch` need Node 22.15 or later, and a few tests need Chromium or Python 3.
@@ -15,11 +15,19 @@ Anyone can join as a resident, with a code that's mailed to them, and `stet run`
     stet test --thorough --scripts
     stet accept    # after a saved type changes
 
+## Its limits
+- **Results can give a patch away.** A lone answer's totals are that person's squares, and so are those of a patch that stands apart. Residents are told so beside the map.
+- **One answer can bring or remove the warning** of rival meanings, which is for groups that share no square.
+- **Disabling an account leaves its answers in,** since nobody may remove another's answer.
+- **A core can rest on few people,** since only those who drew a name count toward its half.
+- **A patch can't cross a corner.** Its squares have to join side to side.
+- **Unsaved squares don't outlast a reload.** The browser asks first, though a phone may not.
+
 ## What's proved, and what's only tested
 | Rule | Proved | Only tested |
 |-|-|-|
 | Nobody sees anyone else's squares before closing | Until then, changing what's on a resident's sheet makes no difference to what anyone else gets from the four queries about surveys, even as a refusal. Besides the store's own check, only two functions can read a saved sheet. One reads the caller's own, and the other gives only a closed survey's totals | That a write's reply, or any other route, gives nothing away |
-| Nobody is told who took part, or who drew what. With very few answers they may work it out, as NOTES.md says | Before closing, if one resident takes part in place of another, that makes no difference to what anyone else gets from those queries | The same after closing. And that two residents can swap their answers, or give them in another order, and an admin is sent the same bytes |
+| Nobody is told who took part, or who drew what. With very few answers they may work it out | Before closing, if one resident takes part in place of another, that makes no difference to what anyone else gets from those queries | The same after closing. And that two residents can swap their answers, or give them in another order, and an admin is sent the same bytes |
 | Residents can't see drafts | A resident's list has every survey that has opened, and no others. Asking for a draft, its results or their answers to it is the same as if it didn't exist | That a write's reply, the rest of the list or any other route doesn't hint at one |
 | An answer is one connected patch | The test for a patch accepts exactly the connected sets of squares. It's part of the type, so it's checked on every call. Every saved answer is on its survey's grid, and for one of its names | The page's advice about stray squares |
 | An answer is saved as it was given | `save` accepts a reply that fits an open survey, if the call also gives the one that it replaces. It stores just that reply, and changes no other name, sheet or survey | That it outlasts a crash, and is saved once if it's sent twice |
