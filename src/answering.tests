@@ -41,6 +41,16 @@ test "a resident goes through every name, and then takes one back" {
   })
 }
 
+test "the note beside the map says what closing can reveal" {
+  play(() => {
+    (_, _, tab) = ann_at_a_survey()
+    expect tab.has_text(
+      css(".aside-note"),
+      "If very few people draw a name, or your patch stands apart, others may work out which squares are yours.",
+    )
+  })
+}
+
 test "squares that meet at a corner are pointed out, and can't be saved until they're joined" {
   play(() => {
     (_, _, tab) = ann_at_a_survey()

@@ -91,7 +91,7 @@ pub view AnswerBoard(
       </div>
       <p class="aside-note">
         <Icon name={icons.lock}/>
-        "Nobody else sees your squares before the survey closes, not even an editor. After that, everyone sees the totals, with no names."
+        "Nobody else sees your squares before the survey closes, not even an editor. After that, everyone sees the totals, with no names. If very few people draw a name, or your patch stands apart, others may work out which squares are yours."
       </p>
     </aside>
   </div>
