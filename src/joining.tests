@@ -1,0 +1,153 @@
+// One mailbox is one resident, unless an editor invites another.
+import tasks
+import test_tabs { css, open_tab }
+import server/scenarios { Reply, TestClient, anonymous, checkpoint, kill, start }
+import ../share/grid { square }
+import ../share/tally { Tally }
+import ./account { join_by_form, joined, mailed_code_at, signed_in }
+import ./answers { answer, drawn }
+import ./closing { close_now }
+import ./main { play }
+import ./people { id_of, invited }
+import ./results
+import ./surveys { open_example }
+
+with scenarios
+
+fn post_join(address: Str, code: Text?) -> Reply {
+  anonymous().post_call(Server.account.join("Someone", address, "a-password", code))
+}
+
+fn ask_for_code(address: Str) -> Text {
+  since = checkpoint()
+  expect post_join(address, none).status() == 200
+  mailed_code_at(address, since)
+}
+
+fn is_refusal(reply: Reply) -> Bool {
+  reply.status() == 400
+    and reply.contains("That mailbox already has an account.")
+    and reply.contains("Someone who shares it can ask an editor for an invitation.")
+    and not reply.contains("@")
+}
+
+fn can_sign_in(address: Str) -> Bool {
+  anonymous().post_call(Server.account.sign_in(address, "a-password")).status() == 200
+}
+
+// Brings the right code. If that doesn't join, it has to be refused for its mailbox.
+fn can_join(address: Str) -> Bool {
+  reply = post_join(address, ask_for_code(address))
+  expect reply.status() == 200 or is_refusal(reply)
+  reply.status() == 200
+}
+
+fn old_town_after_closing(editor: TestClient, id: Str) -> Tally {
+  close_now(editor, id)
+  copy editor.send(Server.results.findings(id))[0].overall
+}
+
+test "one mailbox can't outvote its neighbors" {
+  play(() => {
+    editor = signed_in("admin")
+    id = open_example(editor)
+    for name in ["bo", "cy"] { answer(joined(name), id, drawn("C3")) }
+    answer(joined("ann"), id, drawn("J7"))
+    for alias in ["ann+2@example.com", "Ann+x+y@example.com"] {
+      expect not can_join(alias) and not can_sign_in(alias)
+    }
+
+    counted = old_town_after_closing(editor, id)
+    expect counted.answered == 3
+    expect counted.core() == [square("C3")] and counted.count(square("C3")) == 2
+    expect counted.fringe() == [square("J7")] and counted.count(square("J7")) == 1
+  })
+}
+
+test "an address is used as it was given, and no other alias is guessed at" {
+  play(() => {
+    expect can_join("di+maps@example.com")
+    expect can_sign_in("di+maps@example.com") and not can_sign_in("di@example.com")
+    for _ in 0..2 {
+      expect not can_join("di@example.com") and not can_join("di+news@example.com")
+      kill()
+      start([])
+    }
+
+    for other in ["di2@example.com", "d.i@example.com", "di+maps@example.org"] {
+      expect can_join(other)
+    }
+  })
+}
+
+test "a disabled account holds its mailbox, and so does an invitation until it's withdrawn" {
+  play(() => {
+    (editor, _) = invited("eve", :editor)
+    _ = joined("bo")
+    editor.send(Server.people.set_disabled(id_of(editor, "bo"), true))
+    expect not can_join("bo+back@example.com")
+
+    editor.send(Server.people.invite("Ed", "ed@example.com", :resident))
+    expect not can_join("ed+1@example.com")
+    editor.send(Server.people.withdraw(id_of(editor, "ed")))
+    expect can_join("ed+1@example.com")
+  })
+}
+
+test "the very same address is refused too, and told how to get in" {
+  play(() => {
+    signed_in("admin").send(Server.people.invite("Ed", "ed@example.com", :resident))
+    _ = joined("ann")
+    for (address, advice) in [("ann@example.com", "sign in"), ("ed@example.com", "open the link")] {
+      reply = post_join(address, ask_for_code(address))
+      expect is_refusal(reply) and reply.contains(advice)
+    }
+  })
+}
+
+test "an editor can invite someone who shares a mailbox, and both count" {
+  play(() => {
+    (editor, ann) = (signed_in("admin"), joined("ann"))
+    (id, (al, _)) = (open_example(editor), invited("ann+al"))
+    for resident in [ann, al] { answer(resident, id, drawn("C3")) }
+    counted = old_town_after_closing(editor, id)
+    expect counted.answered == 2 and counted.count(square("C3")) == 2
+  })
+}
+
+test "of two addresses of one mailbox that bring their codes at once, just one joins" {
+  play(() => {
+    addresses = ["flo+1@example.com", "flo+2@example.com"]
+    codes = addresses.map(address => ask_for_code(address))
+    simulate(only: [], () => {
+      replies = tasks.map_index(2, i => post_join(addresses[i], codes[i]))
+      expect replies.count(reply => reply.status() == 200) == 1
+      expect replies.count(reply => is_refusal(reply)) == 1
+      expect addresses.map(it => can_sign_in(it)) == replies.map(reply => reply.status() == 200)
+    })
+  })
+}
+
+test "without the right code, a mailbox that has an account gets the same reply as any other" {
+  play(() => {
+    _ = joined("flo+1")
+    codes: [Text?] = [none, "k7qm-2x9d-ht4b", ask_for_code("hal@example.com")]
+    for code in codes {
+      free = post_join("gus+3@example.com", code)
+      expect (free.status() == 200) == (code is none)
+      for taken in ["flo+3@example.com", "flo+1@example.com"] {
+        reply = post_join(taken, code)
+        expect (reply.status(), reply.body) == (free.status(), free.body)
+      }
+    }
+  })
+}
+
+test "the form says why someone can't join" with test_tabs {
+  play(() => {
+    (_, tab) = (joined("ann"), open_tab("/"))
+    join_by_form(tab, "ann+2")
+    expect tab.has_text(css("form"), "That mailbox already has an account.")
+    expect tab.has_text(css("form"), "Someone who shares it can ask an editor for an invitation.")
+  })
+}
