@@ -45,6 +45,29 @@ test "only an editor can tell what a member's email address is" with scenarios {
   })
 }
 
+test "without a code, nobody can tell from joining that a mailbox has an account" with scenarios {
+  set_time_limit(5m)
+  two_worlds.run(play, worlds => {
+    admin = signed_in("admin")
+    _ = worlds.secretly_either(
+      owner: admin,
+      outsiders: [anonymous()],
+      () => admin.post_call(Server.people.invite("Flo", "flo+1@example.com", :resident)),
+      () => admin.post_call(Server.people.invite("Flo", "gus+1@example.com", :resident)),
+    )
+    codes: [Text?] = [none, "k7qm-2x9d-ht4b", ""]
+    for address in ["flo+1@example.com", "flo+3@example.com", "FLO@example.com"] {
+      for code in codes {
+        for password in ["a-password", "short"] {
+          _ = anonymous().post_call(Server.account.join("Flo", address, password, code))
+        }
+      }
+    }
+
+    try_hard_writes([anonymous()], admin, open_example(admin))
+  })
+}
+
 test "before closing, not even an admin can tell what a resident drew, or for which name"
     with scenarios {
   set_time_limit(5m)

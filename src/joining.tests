@@ -1,7 +1,7 @@
 // One mailbox is one resident, unless an editor invites another.
 import tasks
 import test_tabs { css, open_tab }
-import server/scenarios { Reply, TestClient, anonymous, checkpoint, kill, start }
+import server/scenarios { Reply, TestClient, anonymous, checkpoint, kill, start, wait }
 import ../share/grid { square }
 import ../share/tally { Tally }
 import ./account { join_by_form, joined, mailed_code_at, signed_in }
@@ -149,5 +149,71 @@ test "the form says why someone can't join" with test_tabs {
     join_by_form(tab, "ann+2")
     expect tab.has_text(css("form"), "That mailbox already has an account.")
     expect tab.has_text(css("form"), "Someone who shares it can ask an editor for an invitation.")
+  })
+}
+
+// ## Any order of joins, invitations and removals
+// Each address is made from its mailbox, so the test never has to work one out.
+
+table Mailbox | owner: Str | domain: Str {
+  ann         | "ann"      | "example.com"
+  shorter     | "an"       | "example.com"
+  dotted      | "a.nn"     | "example.com"
+  elsewhere   | "ann"      | "example.org"
+}
+
+data Address { mailbox: Mailbox, tag: Tag, is_in_capitals: Bool }
+
+table Tag | text: Str {
+  plain   | ""
+  empty   | "+"
+  one     | "+n"
+  two     | "+x+y.z"
+}
+
+fn Address.spelled(self) -> Text {
+  address: Text = "{@mailbox.owner}{@tag.text}@{@mailbox.domain}"
+  if @is_in_capitals { address.upper_ascii() } else { address }
+}
+
+type Step = join(Address) | invite(Address) | disable_newest | withdraw_newest | restart
+type Steps = List<Step> where it.size <= 8
+
+test "someone joins just if no account has their mailbox, however it came by it" (steps: Steps) {
+  set_time_limit(5m)
+  play(() => {
+    admin = signed_in("admin")
+    var accounts = List<Address>()
+    for step in steps {
+      newest = copy admin.send(Server.people.list()).last() else panic("the admin is listed")
+      match step {
+        :join(address) => {
+          is_free = accounts.all(it => it.mailbox != address.mailbox)
+          expect can_join(address.spelled()) == is_free
+          if is_free { accounts.push(address) }
+        }
+        :invite(address) => if accounts.all(
+          it => (it.mailbox, it.tag) != (address.mailbox, address.tag)
+        ) {
+          admin.send(Server.people.invite("Someone", address.spelled(), :resident))
+          accounts.push(address)
+        }
+        :disable_newest => if newest.may_change {
+          admin.send(Server.people.set_disabled(newest.id, true))
+        }
+        :withdraw_newest => if newest.is_invited {
+          admin.send(Server.people.withdraw(newest.id))
+          _ = accounts.pop()
+        }
+        :restart => {
+          kill()
+          start([])
+        }
+      }
+
+      expect admin.send(Server.people.list())[1..].map(it => copy it.email)
+        == accounts.map(it => it.spelled())
+      wait(15m)  // An address is mailed only five codes in an hour.
+    }
   })
 }
