@@ -10,6 +10,11 @@ Who may do what:
 - An editor is a resident who can also set up, open, close and delete surveys, including another editor's, and invite or disable residents. They see no more of anyone's answers than a resident does.
 - An admin is an editor who also gives out roles.
 
+Joining:
+- Nobody joins uninvited with a mailbox that already has an account, even by two joins at once. That account may be disabled or only invited.
+- Two addresses are the same mailbox if they match, ignoring case, once everything from the first "+" up to the "@" is dropped. No other alias is guessed at.
+- Nobody without a mailed code learns from joining whether a mailbox has an account.
+
 Answers:
 - Nobody sees anyone else's squares before closing, not even an editor or an admin.
 - Each resident counts once per square for a name. Answering again replaces their answer, and leaves their other names alone.
@@ -30,6 +35,9 @@ Results:
 - There's a warning exactly when the answers fall into groups that share no square, so one answer can bring it or remove it.
 
 ## Other rules that a user would notice
+- A refused join says that the mailbox already has an account, and that someone who shares it can ask an editor for an invitation. It doesn't name the other address.
+- An editor can invite an address whose mailbox has an account, and ADMIN_EMAIL can be one too. Accounts that share a mailbox all sign in, and their answers all count.
+- Mail and sign-in use the address as it was given, with its "+".
 - A grid has 3 to 12 columns and 3 to 12 rows, so that a finger can hit a square on a phone.
 - A survey has up to 12 names and 20 landmarks, with at most one landmark on a square. It needs a name and a landmark to open.
 - Two names that differ only in case, spacing or invisible characters are the same name. A name or a label has to have something visible.

@@ -16,6 +16,7 @@ Anyone can join as a resident, with a code that's mailed to them, and `stet run`
     stet accept    # after a saved type changes
 
 ## Its limits
+- **Someone with two mailboxes can still answer twice.** A mailbox can join only once, so ann+2@ is refused if ann@ has an account, unless an editor invites it. No other alias is noticed, accounts that already share a mailbox keep their answers, and nothing checks where anyone lives.
 - **Results can give a patch away.** A lone answer's totals are that person's squares, and so are those of a patch that stands apart. Residents are told so beside the map.
 - **One answer can bring or remove the warning** of rival meanings, which is for groups that share no square.
 - **Disabling an account leaves its answers in,** since nobody may remove another's answer.
@@ -29,6 +30,7 @@ Anyone can join as a resident, with a code that's mailed to them, and `stet run`
 | Nobody sees anyone else's squares before closing | Until then, changing what's on a resident's sheet makes no difference to what anyone else gets from the four queries about surveys, even as a refusal. Besides the store's own check, only two functions can read a saved sheet. One reads the caller's own, and the other gives only a closed survey's totals | That a write's reply, or any other route, gives nothing away |
 | Nobody is told who took part, or who drew what. With very few answers they may work it out | Before closing, if one resident takes part in place of another, that makes no difference to what anyone else gets from those queries | The same after closing. And that two residents can swap their answers, or give them in another order, and an admin is sent the same bytes |
 | Residents can't see drafts | A resident's list has every survey that has opened, and no others. Asking for a draft, its results or their answers to it is the same as if it didn't exist | That a write's reply, the rest of the list or any other route doesn't hint at one |
+| One mailbox is one resident | | All of it: drawn runs of joins, invitations and removals against a plain list, two joins at once, and that a visitor with no code is sent the same bytes whether or not the mailbox has an account |
 | An answer is one connected patch | The test for a patch accepts exactly the connected sets of squares. It's part of the type, so it's checked on every call. Every saved answer is on its survey's grid, and for one of its names | The page's advice about stray squares |
 | An answer is saved as it was given | `save` accepts a reply that fits an open survey, if the call also gives the one that it replaces. It stores just that reply, and changes no other name, sheet or survey | That it outlasts a crash, and is saved once if it's sent twice |
 | Each resident counts once per square | A closed survey's results have each of its names, and take in each of its sheets once, and no other survey's. A square's count is the number of those that have it for that name. The numbers who drew a name and who didn't know it are exact too. The store has room for one sheet for each resident, and only they can change it | The number shown as having taken part. That the results of 2,000 of the largest sheets fit in memory |

@@ -1,8 +1,10 @@
 // Joining, signing in, and a user's own account.
-import calls
+import calls { CallError }
+import error
 import server/backend { Password, Session, User }
 import ../share/joining { anyone_may_join }
 import ./account_mail
+import ./mailbox
 import ./roles { Role }
 import ./state { database, State }
 
@@ -31,9 +33,19 @@ export mutation join(
   if not anyone_may_join { fail calls.forbidden("You need an invitation to join.") }
   account_mail.check_can_send()
   backend.sign_up_with_code(edit session, email, password, code, database, (draft, user) => {
+    // This runs only after the right code, and for one join at a time.
+    if mailbox.is_taken(draft.tx.members, user) { fail error.bad_request(mailbox_is_taken) }
     draft.state.names.insert(user.id, name)
-  })
+  }) catch CallError(refusal) {
+    // The very same address is refused before that, as taken, invited, or invited and disabled.
+    if refusal.code == "taken" { fail calls.invalid("{mailbox_is_taken} If it's yours, sign in.") }
+    if refusal.code != "invited" and refusal.kind is not :forbidden { fail refusal }
+    fail calls.invalid("{mailbox_is_taken} {refusal.message}")
+  }
 }
+
+const mailbox_is_taken =
+  "That mailbox already has an account. Someone who shares it can ask an editor for an invitation."
 
 export mutation sign_in(edit session: Session, email: Text, password: Password) by anyone {
   safe to repeat

@@ -1,13 +1,17 @@
 // One mailbox is one resident, unless an editor invites another.
 import tasks
 import test_tabs { css, open_tab }
+import server/members
+import server/rules
+import server/saved_state
 import server/scenarios { Reply, TestClient, anonymous, checkpoint, kill, start, wait }
 import ../share/grid { square }
 import ../share/tally { Tally }
 import ./account { join_by_form, joined, mailed_code_at, signed_in }
 import ./answers { answer, drawn }
 import ./closing { close_now }
-import ./main { play }
+import ./main { play, play_after }
+import ./state { database }
 import ./people { id_of, invited }
 import ./results
 import ./surveys { open_example }
@@ -94,12 +98,22 @@ test "a disabled account holds its mailbox, and so does an invitation until it's
   })
 }
 
-test "the very same address is refused too, and told how to get in" {
+test "the very same address is refused too, and told where its account stands" {
   play(() => {
-    signed_in("admin").send(Server.people.invite("Ed", "ed@example.com", :resident))
-    _ = joined("ann")
-    for (address, advice) in [("ann@example.com", "sign in"), ("ed@example.com", "open the link")] {
-      reply = post_join(address, ask_for_code(address))
+    (admin, _, _) = (signed_in("admin"), joined("ann"), joined("bo"))
+    for name in ["cy", "ed"] {
+      admin.send(Server.people.invite("Someone", "{name}@example.com", :resident))
+    }
+
+    for name in ["bo", "cy"] {
+      admin.send(Server.people.set_disabled(id_of(admin, name), true))
+    }
+
+    wait(1m)
+    for (name, advice) in [
+      ("ann", "sign in"), ("bo", "sign in"), ("cy", "disabled"), ("ed", "open the link"),
+    ] {
+      reply = post_join("{name}@example.com", ask_for_code("{name}@example.com"))
       expect is_refusal(reply) and reply.contains(advice)
     }
   })
@@ -134,7 +148,7 @@ test "without the right code, a mailbox that has an account gets the same reply 
     codes: [Text?] = [none, "k7qm-2x9d-ht4b", ask_for_code("hal@example.com")]
     for code in codes {
       free = post_join("gus+3@example.com", code)
-      expect (free.status() == 200) == (code is none)
+      expect (free.status() == 200) == (code is none) and not free.contains("mailbox")
       for taken in ["flo+3@example.com", "flo+1@example.com"] {
         reply = post_join(taken, code)
         expect (reply.status(), reply.body) == (free.status(), free.body)
@@ -150,6 +164,46 @@ test "the form says why someone can't join" with test_tabs {
     expect tab.has_text(css("form"), "That mailbox already has an account.")
     expect tab.has_text(css("form"), "Someone who shares it can ask an editor for an invitation.")
   })
+}
+
+test "a newcomer whose reply is lost isn't told that their own mailbox is taken" with test_tabs {
+  play(() => {
+    tab = open_tab("/")
+    tab.set_network(:lost_reply(1), only: `"code":"`)
+    join_by_form(tab, "ann+2")
+    wait(45s)
+    expect can_sign_in("ann+2@example.com")
+    expect tab.has_text(css("form"), "Your account may have been created.")
+  })
+}
+
+// Saves these accounts as a release that didn't compare mailboxes would have.
+fn save_accounts(addresses: [Text]) {
+  with saved_state.Store = database.open(state.store_options) {
+    password = members.hash_password("a-password", database)
+    database.change(rules.no_caller(), (_, tx) => {
+      for address in addresses {
+        member = members.add_account(edit tx, address, password, database)
+        members.confirm_address(edit tx, member.id, address, members.allowed_by_app(), database)
+      }
+    })
+  }
+}
+
+test "accounts that already share a mailbox still sign in and count, however many came first" {
+  earlier =
+    List.filled_by(1_200, i => "resident{i}@example.com") + ["ann@example.com", "ann+2@example.com"]
+  play_after(
+    () => save_accounts(earlier),
+    () => {
+      editor = signed_in("admin")
+      id = open_example(editor)
+      for name in ["ann", "ann+2"] { answer(signed_in(name), id, drawn("C3")) }
+      counted = old_town_after_closing(editor, id)
+      expect counted.answered == 2 and counted.count(square("C3")) == 2
+      expect not can_join("ann+3@example.com") and can_join("bo@example.com")
+    },
+  )
 }
 
 // ## Any order of joins, invitations and removals
