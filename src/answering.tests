@@ -10,13 +10,13 @@ import ./surveys { open_example }
 
 with scenarios, test_tabs
 
-fn ann_at_a_survey() -> (TestClient, Text, BrowserTab) {
+pub fn ann_at_a_survey() -> (TestClient, Text, BrowserTab) {
   (id, ann) = (open_example(signed_in("admin")), joined("ann"))
   tab = ann.open_tab("/surveys/{id}")
   (ann, id, tab)
 }
 
-fn tick(tab: BrowserTab, names: Str) {
+pub fn tick(tab: BrowserTab, names: Str) {
   for name in names.words() { tab.click(css("#square-{name}")) }
 }
 
@@ -162,7 +162,7 @@ test "on a phone the map fits, and a finger can drag and then tap" {
 
 // ## No tick is lost
 
-fn back_to_old_town(tab: BrowserTab) { tab.click(css("[role=tab]:first-child")) }
+pub fn back_to_old_town(tab: BrowserTab) { tab.click(css("[role=tab]:first-child")) }
 
 test "squares that are ticked while a slow save is on its way stay ticked" {
   play(() => {
