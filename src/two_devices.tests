@@ -2,6 +2,8 @@
 import test_server { every_time }
 import test_tabs { BrowserTab, css }
 import server/scenarios { TestClient, wait }
+import ../share/grid { Square, square, squares }
+import ../share/patch { Patch }
 import ../share/plan { PlaceName }
 import ../share/sheet { Reply }
 import ./answering { ann_at_a_survey, back_to_old_town, tick }
@@ -169,5 +171,105 @@ test "with no unsaved squares, a press is stopped only if the map changed while 
     }
 
     expect not is_warned_by(laptop, "Take back my reply") and saved_reply(ann, id) is none
+  })
+}
+
+// ## Any order of ticks, looks and saves
+
+type PhoneReply = d1 | j7 | unknown | taken_back
+
+type Move =
+  | toggle_c1
+  | toggle_d1
+  | look_away
+  | phone(PhoneReply)
+  | phone_for_the_flats(PhoneReply)
+  | press_save
+  | press_other_button
+  | toggle_d1_during_a_slow_save
+
+type Moves = List<Move> where it.size <= 8
+
+fn PhoneReply.reply(self) -> Reply? {
+  match self {
+    :d1 => drawn("D1")
+    :j7 => drawn("J7")
+    :unknown => Reply.unknown
+    :taken_back => none
+  }
+}
+
+// Old Town as the rules have it. `owes_warning` is whether the phone has changed the reply
+// since the unsaved squares began, and no press has said so yet.
+data Model { ticked: Set<Square> = Set(), saved: Reply? = none, owes_warning: Bool = false }
+
+fn Model.saved_squares(self) -> Set<Square> {
+  if @saved is some(:drawn(own)) { return own }
+  Set()
+}
+
+fn Model.has_unsaved(self) -> Bool { @ticked != @saved_squares() }
+
+fn Model.toggle(edit self, laptop: BrowserTab, name: Str) {
+  back_to_old_town(laptop)
+  tick(laptop, name)
+  if not @ticked.add(square(name)) { @ticked.swap_remove(square(name)) }
+}
+
+fn Model.press(edit self, laptop: BrowserTab, button: Str, reply: Reply?) {
+  back_to_old_town(laptop)
+  expect is_warned_by(laptop, button) == @owes_warning
+  if not @owes_warning {
+    @saved = reply
+    @ticked = @saved_squares()
+  }
+
+  @owes_warning = false
+}
+
+test "a press is stopped just if the phone has changed the reply under its squares" (moves: Moves) {
+  set_time_limit(5m)
+  play(() => {
+    (ann, id, laptop) = ann_at_a_survey()
+    var model = Model {}
+    for move in [Move.toggle_c1] + moves + [Move.press_other_button] {
+      to_save = if model.has_unsaved() { Patch.of(model.ticked) } else { none }
+      match move {
+        :toggle_c1 => model.toggle(laptop, "C1")
+        :toggle_d1 => model.toggle(laptop, "D1")
+        :look_away => look_at_riverside(laptop)
+        :phone(given) => if given.reply() != model.saved {
+          save_on_phone(ann, id, given.reply())
+          model.owes_warning = model.has_unsaved()
+          model.saved = given.reply()
+          if not model.owes_warning { model.ticked = model.saved_squares() }
+
+          // A map that has changed before her eyes stops a press too, which is tested above.
+          if not model.has_unsaved() { look_at_riverside(laptop) }
+        }
+        :phone_for_the_flats(given) => save_on_phone(ann, id, given.reply(), "The Flats")
+        :press_save => if to_save is some(whole) {
+          model.press(laptop, "Save answer", Reply.drawn(whole))
+        }
+        :press_other_button => if model.saved is none {
+          model.press(laptop, "I don't know this name", Reply.unknown)
+        } else {
+          model.press(laptop, "Take back my reply", none)
+        }
+        :toggle_d1_during_a_slow_save => if to_save is some(whole) and not model.owes_warning {
+          laptop.set_network(:lost_reply(2))
+          model.press(laptop, "Save answer", Reply.drawn(whole))
+          model.toggle(laptop, "D1")
+          wait(15s)
+        }
+      }
+
+      if not model.has_unsaved() { model.owes_warning = false }
+      expect saved_reply(ann, id) == model.saved
+      if laptop.is_visible("Where is Old Town, to you?") {
+        expect squares("C1 D1 J7").filter(it => laptop.is_checked(css("#square-{it.name()}")))
+          == model.ticked
+      }
+    }
   })
 }
