@@ -1,7 +1,7 @@
 # Notes
 
 ## Open questions about the spec
-None.
+- **Should a change that was undone again stop a press, if this window never heard of it?** It doesn't. Say that a phone gives a reply and takes it back while the laptop is asleep. The laptop's first press then saves, since the reply is just the one that it showed. Noticing that would mean saving a count of each resident's changes, even after they've taken everything back.
 
 ## Rules that always hold
 Who may do what:
@@ -20,6 +20,7 @@ Answers:
 - Each resident counts once per square for a name. Answering again replaces their answer, and leaves their other names alone.
 - An answer is one connected patch, on the survey's grid, for one of its names. Squares that meet only at a corner don't connect.
 - Nobody can give, change or remove someone else's answer, so disabling an account leaves its answers in.
+- A reply that was saved on one device is never replaced from another that has neither shown it to the resident nor warned them.
 - Answers change only while the survey is open, and before its closing time.
 
 Surveys:
@@ -47,7 +48,10 @@ Results:
 - A closing time is optional, has to be in the future, and can be moved or removed until it comes.
 - Everyone can see how many people have taken part in an open survey, but not who.
 - A drag ticks a rectangle, or unticks it if all of it was ticked. Squares count only once they're saved, and unsaved ones don't outlast a reload.
-- The map follows an answer that's saved on another device, unless it has unsaved squares. Saving those replaces that answer.
+- The map follows an answer that's saved on another device, unless it has unsaved squares.
+- If another device has given, changed or taken back a reply since its unsaved squares began, the first press of "Save answer", "Take back my reply" or "I don't know this name" saves nothing, whichever names were looked at. It keeps the ticks, and warns that pressing again replaces that reply. The warning stays until that press, or until the reply changes again.
+- With no unsaved squares, a change that arrives while that name is showing can stop a press in the same way. This window's own saves never do, and nor does a change to another name.
+- While a name's reply is being saved, another press for that name does nothing.
 - Taking a reply back, or saying that you don't know the name, clears the map, and Undo brings the squares back unsaved.
 - Results are shown however few answered. The note beside the map says that others may then work out which squares are yours.
 - When one rival meaning is shown alone, its core is what more than half of that group chose, and is labeled so.

@@ -134,6 +134,53 @@ test "a refused press keeps the ticks, even if the phone has just done the same 
   })
 }
 
+test "a warning that comes while another name is showing is there when she goes back" {
+  play(() => {
+    (ann, id, laptop) = ann_at_a_survey()
+    tick(laptop, "C1")
+    laptop.set_network(:late_request(1s))
+    laptop.click("Save answer")
+    look_at_riverside(laptop)
+    save_on_phone(ann, id, drawn("J7"))
+    expect laptop.is_visible("Your reply for Old Town wasn't saved.") and not shows_warning(laptop)
+    back_to_old_town(laptop)
+    expect shows_warning(laptop)
+    laptop.set_network(:lost_reply(2))  // It goes at the press, and not when the save ends.
+    expect not is_warned_by(laptop, "Save answer") and saved_reply(ann, id) == drawn("C1")
+  })
+}
+
+test "a phone's answer that comes just after a slow save is shown, or else warned of" {
+  play(() => {
+    (ann, id, laptop) = ann_at_a_survey()
+    has_ticked_more = each(true, false)
+    tick(laptop, "C1")
+    laptop.set_network(:lost_reply(3))
+    laptop.click("Save answer")
+    if has_ticked_more { tick(laptop, "D1") }
+    save_on_phone(ann, id, drawn("J7"))
+    wait(45s)
+    back_to_old_town(laptop)
+    expect laptop.is_checked("J7") == not has_ticked_more
+    expect is_warned_by(laptop, "Take back my reply") == has_ticked_more
+  })
+}
+
+test "her own save brings no warning even if the page is slow to fetch it" {
+  play(() => {
+    (ann, id, laptop) = ann_at_a_survey()
+    tick(laptop, "C1")
+    laptop.set_network(:lost_request(every_time), only: "/_calls/live")
+    laptop.click("Save answer")
+    wait(10s)
+    back_to_old_town(laptop)
+    tick(laptop, "D1")
+    laptop.set_network(:ok)
+    wait(30s)
+    expect not is_warned_by(laptop, "Save answer") and saved_reply(ann, id) == drawn("C1 D1")
+  })
+}
+
 test "a slow save of her own brings no warning, whatever she does meanwhile" {
   play(() => {
     (ann, id, laptop) = ann_at_a_survey()

@@ -1,15 +1,17 @@
 // Where a resident ticks the squares for one name.
-import calls
+import calls { Seen }
 import icons { Icon }
 import ../../share/grid { Square }
 import ../../share/patch { Patch }
 import ../../share/plan { PlaceName }
 import ../../share/sheet { Reply }
-import ../../src/answers
 import ../../src/surveys { Survey }
 import ./picker { Picker }
 import ./sketch { Sketch }
 import ./town_map { Outline }
+
+// A reply, or none to take one back, and the one that it's meant to replace.
+pub data Decision { seen: Seen<Reply?>, reply: Reply? }
 
 pub view AnswerBoard(
   survey: Survey,
@@ -17,10 +19,10 @@ pub view AnswerBoard(
   saved: Reply?,
   drawing: Sketch,
   on.draw: Sketch,
-  on.save: Reply?,
+  on.save: Decision,
 ) {
   var dragged = Set<Square>()
-  live decision = calls.deciding_on(saved)
+  live decision = calls.deciding_on(drawing.seen)
   live shown = sketch.after_picking(drawing.squares, @dragged)
   live strays = patch.strays(@shown)
 
@@ -30,13 +32,7 @@ pub view AnswerBoard(
     changed
   }
 
-  action save(reply: Reply?) {
-    skip if running
-
-    on.draw(drawing)  // so that Undo has a saved answer that's being taken back
-    await Server.answers.save(survey.id, name, @decision.seen, reply)
-    await on.save(reply)
-  }
+  fn save(reply: Reply?) { on.save(Decision { seen: @decision.seen, reply }) }
 
   <div class="board">
     <hgroup>
@@ -58,7 +54,14 @@ pub view AnswerBoard(
       }
     </Picker>
     <aside class="stack">
-      <div role="status"><Advice ticked={@shown} strays={@strays} saved={saved}/></div>
+      <div role="status" class="stack">
+        <Advice ticked={@shown} strays={@strays} saved={saved}/>
+        if drawing.shows_warning {
+          <p class="alert warning">
+            "You've changed this answer elsewhere, in another window or on another device, so nothing was saved. Press again to replace it."
+          </p>
+        }
+      </div>
       <div class="row">
         <button
           class="primary"

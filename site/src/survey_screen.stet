@@ -7,7 +7,7 @@ import ./answering { Answering }
 import ./editor_actions { EditorActions }
 import ./layout { Shell }
 import ./setup_board { SetupBoard }
-import ./sketch { Sketches, unsaved_names }
+import ./sketch { Sketch, Sketches, unsaved_names }
 import ./survey_results { SurveyResults }
 import ./survey_status { SurveyStatus }
 
@@ -25,6 +25,13 @@ view SurveyScreen(id: Text, edit name: Text = "") at "/surveys/{id}" in Shell {
     run while @survey.stage is not :closed(_)
 
     await Server.follow_changes()
+  }
+
+  // Every sketch hears of each change, whichever name is showing.
+  task follow_replies {
+    restart on @replies
+
+    for asked in @sketches.keys() { @sketches[asked] = Sketch.of(asked, @sketches, @replies) }
   }
 
   <title>{@survey.heading.title}</title>
@@ -45,7 +52,14 @@ view SurveyScreen(id: Text, edit name: Text = "") at "/surveys/{id}" in Shell {
   }
   match @survey.stage {
     :draft => <SetupBoard survey={@survey}/>
-    :open(_) => <Answering key={id} survey={@survey} replies={@replies} sketches={edit @sketches}/>
+    :open(_) => <Answering
+      key={id}
+      survey={@survey}
+      replies={@replies}
+      sketches={edit @sketches}
+      // A refusal brings the newest replies, which Answering isn't given until it's drawn again.
+      on.warn={@sketches[value].warn_of(copy @replies.get(value))}
+    />
     :closed(_) => <SurveyResults survey={@survey} replies={@replies} name={edit @name}/>
   }
 }
