@@ -1,0 +1,73 @@
+// The longest names fit a phone.
+import calls { Seen }
+import test_tabs { BrowserTab, BoundingBox, css }
+import server/scenarios { TestClient, wait }
+import ../share/plan { PlaceName }
+import ./account { signed_in }
+import ./answering { tick }
+import ./closing { close_now }
+import ./main { play }
+import ./setup
+import ./surveys
+
+with scenarios, test_tabs
+
+// A draft of the example town, with these names in place of its own.
+fn draft_with(editor: TestClient, names: [PlaceName]) -> Text {
+  id = editor.send(Server.surveys.create(:example, "Millbrook"))
+  for name in editor.send(Server.surveys.get(id)).plan.names {
+    editor.send(Server.setup.remove_name(id, name))
+  }
+
+  for name in names { editor.send(Server.setup.add_name(id, name)) }
+  id
+}
+
+fn open_draft(editor: TestClient, id: Str) {
+  editor.send(Server.surveys.open(id, Seen.of(editor.send(Server.surveys.get(id)).plan), none))
+}
+
+fn is_inside(inner: BoundingBox, outer: BoundingBox) -> Bool {
+  outer.x <= inner.x
+    and inner.x + inner.width <= outer.x + outer.width
+    and outer.y <= inner.y
+    and inner.y + inner.height <= outer.y + outer.height
+}
+
+// Each tab is on the screen, and holds its name and `marks` marks of the usual size.
+fn expect_whole_tabs(phone: BrowserTab, names: [Str], marks: Int) {
+  expect not phone.overflows_horizontally(css("html"))
+  expect not phone.overflows_horizontally(css("[role=tablist], [role=tab]"))
+  for i, name in names {
+    tab: Text = "[role=tab]:nth-child({i + 1})"
+    expect phone.has_text(css(tab), name)
+    area = phone.bounding_box(css(tab))
+    expect is_inside(area, phone.bounding_box(css("[role=tablist]")))
+    expect phone.bounding_boxes(css("{tab} svg"))
+        .count(it => is_inside(it, area) and it.width >= 14.0)
+      == marks
+  }
+}
+
+test "on a phone, each tab shows its whole name and its mark" {
+  play(() => {
+    editor = signed_in("admin")
+    names: [PlaceName] = [
+      "WEST MEADOWBROOK AND WAREHOUSE DOWNTOWNS",
+      "WWWWWWWWWWWWWWWWWWWWWWWWWWWWWWWWWWWWWWWW",
+    ]
+    id = draft_with(editor, names)
+    open_draft(editor, id)
+    phone = editor.open_tab("/surveys/{id}")
+    phone.resize(360, 800)
+    expect_whole_tabs(phone, [names[0], names[1]], marks: 1)
+    tick(phone, "C1")
+    phone.click("Save answer")
+    tick(phone, "C1")
+    expect_whole_tabs(phone, [names[0], names[1]], marks: 1)
+
+    close_now(editor, id)
+    wait(2s)
+    expect_whole_tabs(phone, ["Overview", names[0], names[1]], marks: 0)
+  })
+}
