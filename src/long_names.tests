@@ -71,3 +71,42 @@ test "on a phone, each tab shows its whole name and its mark" {
     expect_whole_tabs(phone, ["Overview", names[0], names[1]], marks: 0)
   })
 }
+
+// Nothing that holds a name may be wider than its place.
+fn expect_nothing_cut_off(phone: BrowserTab) {
+  for holder in ["html", "main", "hgroup", "li", ".alert", "[role=status]"] {
+    if phone.count(css(holder)) > 0 { expect not phone.overflows_horizontally(css(holder)) }
+  }
+}
+
+test "the most and the widest names fit every screen that shows them, in any script" {
+  set_time_limit(2m)
+  play(() => {
+    editor = signed_in("admin")
+    (letter, width) = (each("W", "W ", "-", "町", "🏘", "ش", "﷽"), each(320, 360, 1000))
+    names = List.filled_by(plan.max_names, i => {
+      PlaceName.of("{letter.repeat(38 / letter.char_count())}{i.zero_pad(2)}")
+        else panic("that's 40 long")
+    })
+
+    id = draft_with(editor, names)
+    phone = editor.open_tab("/surveys/{id}")
+    phone.resize(width, 800)
+    expect_nothing_cut_off(phone)
+
+    open_draft(editor, id)
+    wait(2s)
+    tick(phone, "C1")
+    phone.click("Save answer")
+    tick(phone, "C1")
+    expect_whole_tabs(phone, names.map(it => it[..]), marks: 1)
+    expect_nothing_cut_off(phone)
+
+    close_now(editor, id)
+    wait(2s)
+    expect_whole_tabs(phone, ["Overview"] + names.map(it => it[..]), marks: 0)
+    expect_nothing_cut_off(phone)
+    phone.click(css("[role=tab]:nth-child(2)"))
+    expect_nothing_cut_off(phone)
+  })
+}
