@@ -42,6 +42,7 @@ Results:
 - A grid has 3 to 12 columns and 3 to 12 rows, so that a finger can hit a square on a phone.
 - A survey has up to 12 names and 20 landmarks, with at most one landmark on a square. It needs a name and a landmark to open.
 - Two names that differ only in case, spacing or invisible characters are the same name. A name or a label has to have something visible.
+- Every name shows whole in its tab, with its mark, even on a phone 360 pixels wide. A long one wraps.
 - Parks and water only help people find their way. They can be ticked like any other square.
 - A grid shrinks from the right and the bottom, and can't shrink past a landmark.
 - The title and the introduction can be corrected at any time.

@@ -15,7 +15,10 @@
   --curb: 5%;
 }
 
-h1, h2, h3 { font-family: var(--font-heading); overflow-wrap: anywhere }
+h1, h2, h3 { font-family: var(--font-heading) }
+
+/* These can hold a name, which may be one word that's wider than a phone. */
+h1, h2, h3, [role=tab], .alert, .toast { overflow-wrap: anywhere }
 
 /* A card's one link or button covers all of it. */
 .cards { display: grid; grid-template-columns: repeat(auto-fill, minmax(min(100%, 18rem), 1fr)); gap: 1rem; padding: 0; list-style: none }
@@ -30,7 +33,9 @@ h1, h2, h3 { font-family: var(--font-heading); overflow-wrap: anywhere }
 .survey-status { display: flex; flex-wrap: wrap; align-items: center; gap: .25rem .5rem; color: var(--muted-foreground) }
 .introduction { max-width: 70ch; white-space: pre-line; overflow-wrap: anywhere }
 
+/* Tabs wrap, and so does a name that's too long for a row of its own. */
 [role=tablist] { flex-wrap: wrap; row-gap: 0 }
+[role=tab] { max-width: 100%; height: auto; padding-block: .5rem; white-space: normal; text-align: start }
 
 /* A board is a heading, a map and a panel. On a wide screen, the map is beside the other two. */
 .board { display: grid; grid-template-columns: minmax(0, 1fr); gap: 1rem 2rem; align-items: start }

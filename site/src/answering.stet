@@ -66,7 +66,7 @@ pub view Answering(survey: Survey, replies: Replies, edit sketches: Sketches, on
   >
     // A tab keeps its width, so that the map doesn't move at the first tick.
     view label(name) {
-      {name}
+      <span>{name}</span>
       if @unsaved.has(name) {
         <Icon name={icons.pencil} class="warning"/>
         <span class="sr-only">" (not saved)"</span>

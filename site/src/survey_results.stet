@@ -35,7 +35,7 @@ view ResultTabs(survey: Survey, findings: List<Finding>, replies: Replies, edit 
     on.select={@name = value}
   >
     view label(item) {
-      if item.is_empty() { "Overview" } else { {item} }
+      <span>if item.is_empty() { "Overview" } else { {item} }</span>
     }
   </tabs.Tabs>
   <tabs.Panel id="results">
