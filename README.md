@@ -1,6 +1,6 @@
 # Where Locals Draw It
 
-Many neighborhoods have a name but no border. An editor draws a small grid of town blocks, labels some landmarks and lists the names in question. Residents tick the squares that each name covers for them. When the survey closes, a shaded diagram shows each name's agreed core, its disputed fringe and any rival meanings. NOTES.md has the rules.
+Many neighborhoods have a name but no border. An editor draws a small grid of town blocks, labels some landmarks and lists the names in question. Residents tick the squares that each name covers for them. When the survey closes, a shaded diagram shows each name's agreed core, its disputed fringe and any rival meanings. NOTES.md has the rules, and an open question.
 
 ## Starting it
 It's written in Stet. Its tests and `stet run --watch` need Node 22.15 or later, and a few tests need Chromium or Python 3.
@@ -33,14 +33,14 @@ Anyone can join as a resident, with a code that's mailed to them, and `stet run`
 | One mailbox is one resident | | All of it: drawn runs of joins, invitations and removals against a plain list, two joins at once, and that a visitor with no code is sent the same bytes whether or not the mailbox has an account |
 | An answer is one connected patch | The test for a patch accepts exactly the connected sets of squares. It's part of the type, so it's checked on every call. Every saved answer is on its survey's grid, and for one of its names | The page's advice about stray squares |
 | An answer is saved as it was given | `save` accepts a reply that fits an open survey, if the call also gives the one that it replaces. It stores just that reply, and changes no other name, sheet or survey | That it outlasts a crash, and is saved once if it's sent twice |
-| No answer is replaced unawares | `save` succeeds only if the call gives the reply that it replaces. When the page hears of a new reply, it keeps any unsaved squares, and takes that reply as seen only if it sent it, or the map now has its squares | That a press gives the reply that was seen, and when the warning shows. Drawn runs of ticks, looks and saves on two devices are compared with a plain model |
+| No answer is replaced unawares | `save` succeeds only if the call gives the reply that it replaces. When the page hears of a new reply, it keeps any squares that it holds as unsaved, and takes that reply as seen only if it sent it, or the map now has its squares | Which squares are unsaved, that a press gives the reply that was seen, and when the warning shows. Drawn runs of ticks, looks and saves on two devices are compared with a plain model |
 | Each resident counts once per square | A closed survey's results have each of its names, and take in each of its sheets once, and no other survey's. A square's count is the number of those that have it for that name. The numbers who drew a name and who didn't know it are exact too. The store has room for one sheet for each resident, and only they can change it | The number shown as having taken part. That the results of 2,000 of the largest sheets fit in memory |
 | The core is what more than half chose | The core is exactly those squares, and the fringe is all the others that anyone chose. That goes for a name, and for each group by itself | |
 | There's a warning of groups that don't overlap | The verdict is "Rival meanings" exactly when a line can be drawn between the answers without cutting one, and "Agreed core" exactly when it can't and there's a core. Each answer is in just one group, no square is in two, and no group can be divided. A group's size and counts are those of its answers | The order of the groups |
 | Answers and closing | Answers change only while the survey is open and before its closing time. A closed survey stays closed, an opened one keeps its map and names, and one with answers isn't deleted. Only an editor changes a survey, apart from its closing on time | That it does close on time, and that an editor's changes are accepted and saved as they were sent |
 
 The proofs stop here:
-- **Little about the page is proved.** Besides how it hears of a reply, there's only that the square that a group is named after is in its core, or else is one that it chose most. The page's tests read back the diagrams, the figures, the warning and what's ticked.
+- **Little about the page is proved.** One part is how it hears of a reply, as above. The other is that the square that a group is named after is in its core, or else is one that it chose most. The page's tests read back the diagrams, the figures, the warnings and what's ticked, and measure the longest names on a phone.
 - **They cover the queries and mutations, and not what's round them.** Sign-in, accounts, giving roles and the JSON that's sent are only tested, as are races, lost replies and restarts. The proofs take the store's word for its tables, and say nothing of how long a reply takes, or of a call that panics or runs out of memory.
 - **A new query isn't proved to keep a secret** until it's added to src/privacy.stet. The tests in src/access.tests find it by themselves.
 - **Some rules are checked at run time instead.** Those are a plan's limits on its names and landmarks, and that only an editor sets someone else's name. The server also checks, as it starts, that answers which another release saved fit their surveys. `stet check -v` lists the guards that remain, and counts none whose panic would end the server.
