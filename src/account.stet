@@ -38,7 +38,10 @@ export mutation join(
     draft.state.names.insert(user.id, name)
   }) catch CallError(refusal) {
     // The very same address is refused before that, as taken, invited, or invited and disabled.
-    if refusal.code == "taken" { fail calls.invalid("{mailbox_is_taken} If it's yours, sign in.") }
+    if refusal.code == "taken" {
+      fail calls.invalid("{mailbox_is_taken} If it's yours, sign in.")
+    }
+
     if refusal.code != "invited" and refusal.kind is not :forbidden { fail refusal }
     fail calls.invalid("{mailbox_is_taken} {refusal.message}")
   }

@@ -34,7 +34,10 @@ pub view Answering(survey: Survey, replies: Replies, edit sketches: Sketches, on
     await Server.answers.save(survey.id, name, decision.seen, decision.reply) catch error {
       if error.kind is not :uncertain { @sketches[name].mark_not_saved() }
       if error.code != "changed_elsewhere" { fail error }
-      if @current != name { toasts.show("Your reply for {name} wasn't saved.", kind: :error) }
+      if @current != name {
+        toasts.show("Your reply for {name} wasn't saved.", kind: :error)
+      }
+
       return await on.warn(name)
     }
 

@@ -35,7 +35,9 @@ view ResultTabs(survey: Survey, findings: List<Finding>, replies: Replies, edit 
     on.select={@name = value}
   >
     view label(item) {
-      <span>if item.is_empty() { "Overview" } else { {item} }</span>
+      <span>
+        if item.is_empty() { "Overview" } else { {item} }
+      </span>
     }
   </tabs.Tabs>
   <tabs.Panel id="results">
