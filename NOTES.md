@@ -1,7 +1,7 @@
 # Notes
 
 ## Open questions about the spec
-- **Should a change that was undone again stop a press, if this window never heard of it?** It doesn't. Say that a phone gives a reply and takes it back while the laptop is asleep. The laptop's first press then saves, since the reply is just the one that it showed. Noticing that would mean saving a count of each resident's changes, even after they've taken everything back.
+None.
 
 ## Rules that always hold
 Who may do what:
@@ -33,7 +33,14 @@ Results:
 - They count all of that survey's answers and no others, and never say who drew what, or who answered first.
 - The core holds exactly the squares chosen by more than half of those who answered. Exactly half isn't enough. Only those who drew the name count, and not those who skipped it or don't know it.
 - The fringe holds every other square that anyone chose.
-- There's a warning exactly when the answers fall into groups that share no square, so one answer can bring it or remove it.
+- There's a warning exactly when the answers fall into groups that share no square, whatever the badge, so one answer can bring it or remove it.
+
+Meanings, which are found by the rule in README.md:
+- The badge is "Rival meanings" exactly when a name has two or more meanings. Otherwise it goes by the name's core.
+- No answer belongs to two meanings, and no square is in two hearts.
+- A rival meaning has at least two people, and a tenth of those who drew the name.
+- A name's own counts, core and fringe take in every answer, even one in no meaning.
+- Meanings show nothing before closing, and never depend on who drew what or who answered first.
 
 ## Other rules that a user would notice
 - A refused join says that the mailbox already has an account, and that someone who shares it can ask an editor for an invitation. It doesn't name the other address.
@@ -51,9 +58,15 @@ Results:
 - A drag ticks a rectangle, or unticks it if all of it was ticked. Squares count only once they're saved, and unsaved ones don't outlast a reload.
 - The map follows an answer that's saved on another device, unless it has unsaved squares.
 - If another device has given, changed or taken back a reply since its unsaved squares began, the first press of "Save answer", "Take back my reply" or "I don't know this name" saves nothing, whichever names were looked at. It keeps the ticks, and warns that pressing again replaces that reply. The warning stays until that press, or until the reply changes again.
+- A change that was undone before this window heard of it needn't stop a press.
 - With no unsaved squares, a change that arrives while that name is showing can stop a press in the same way. This window's own saves never do, and nor does a change to another name.
 - While a name's reply is being saved, another press for that name does nothing.
 - Taking a reply back, or saying that you don't know the name, clears the map, and Undo brings the squares back unsaved.
 - Results are shown however few answered. The note beside the map says that others may then work out which squares are yours.
-- When one rival meaning is shown alone, its core is what more than half of that group chose, and is labeled so.
-- A rival meaning is named after a landmark in that core, or else after the square that most of the group chose.
+- The warning of groups gives their sizes, largest first. A group can't be shown alone.
+- The figures count each name's meanings and its groups, in separate columns.
+- A name with rival meanings has a numbered button for each, and says how many answers belong to none, if any. Whoever drew it is told which meaning their answer belongs to, or that it's in none.
+- Its diagram and its card mark each heart in that meaning's color, and shade the other squares gray. The large diagram puts each heart's number on its start.
+- A meaning that's shown alone has its own counts, fringe and landmarks. Its core is what more than half of its people chose, and is labeled so.
+- A name with one meaning has one color, no marked heart and no buttons, and doesn't say whose answers belong to it.
+- "Download the meanings (CSV)" has a row for each square that each meaning's people chose, even for a name's only meaning. Rows go by name as listed, then meaning, then reading order, and their counts and zones are the meaning's own.

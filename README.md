@@ -1,6 +1,6 @@
 # Where Locals Draw It
 
-Many neighborhoods have a name but no border. An editor draws a small grid of town blocks, labels some landmarks and lists the names in question. Residents tick the squares that each name covers for them. When the survey closes, a shaded diagram shows each name's agreed core, its disputed fringe and any rival meanings. NOTES.md has the rules, and an open question.
+Many neighborhoods have a name but no border. An editor draws a small grid of town blocks, labels some landmarks and lists the names in question. Residents tick the squares that each name covers for them. When the survey closes, a shaded diagram shows each name's agreed core, its disputed fringe and any rival meanings. NOTES.md has the rules.
 
 ## Starting it
 It's written in Stet. Its tests and `stet run --watch` need Node 22.15 or later, and a few tests need Chromium or Python 3.
@@ -15,10 +15,22 @@ Anyone can join as a resident, with a code that's mailed to them, and `stet run`
     stet test --thorough --scripts
     stet accept    # after a saved type changes
 
+## How meanings are found
+Begin with all of a name's drawn answers.
+1. The *start* is the square that most of the answers left include. Ties go to reading order: top row first, then leftmost.
+2. After the first meaning, stop unless at least two of the answers left include the start, and they're at least a tenth of all who drew the name.
+3. The *heart* is the squares chosen by more than half of the answers left that include the start.
+4. Every answer left that includes any square of the heart belongs to this meaning. Set those aside, and repeat.
+
+Answers left at the end belong to no meaning. The meanings are numbered from 1, largest first, with ties in the order found. Each is "around" the landmark in its heart that most of its people chose, with ties in reading order, or else its start. A name with two or more has the badge "Rival meanings". Results are worked out when they're read, so this goes for surveys that have already closed too.
+
 ## Its limits
 - **Someone with two mailboxes can still answer twice.** A mailbox can join only once, so ann+2@ is refused if ann@ has an account, unless an editor invites it. No other alias is noticed, accounts that already share a mailbox keep their answers, and nothing checks where anyone lives.
 - **Results can give a patch away.** A lone answer's totals are that person's squares, and so are those of a patch that stands apart. Residents are told so beside the map.
-- **One answer can bring or remove the warning** of rival meanings, which is for groups that share no square.
+- **An answer in no meaning may be worked out from the totals,** by taking the meanings' counts away from the name's.
+- **A meaning held by under a tenth goes unnamed,** and so does one person's, unless it's the first to be found.
+- **A few scattered answers can look like rivals.** With 20 answers or fewer, two that share a square can be enough.
+- **One answer can bring or remove the warning** of groups that share no square. That's separate from the badge.
 - **Disabling an account leaves its answers in,** since nobody may remove another's answer.
 - **A core can rest on few people,** since only those who drew a name count toward its half.
 - **A patch can't cross a corner.** Its squares have to join side to side.
