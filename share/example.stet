@@ -1,9 +1,9 @@
 // A made-up town, which an editor can start from to try the app.
-import ./finding { Finding }
+import ./finding { Counter, Finding }
 import ./grid { Grid, Square, square, squares }
-import ./groups { Totals }
 import ./patch { Patch }
 import ./plan { Ground, Landmark, Plan }
+import ./sheet { Sheet }
 
 pub fn town() -> Plan {
   Plan {
@@ -36,10 +36,12 @@ fn landmarks() -> Map<Square, Landmark> {
 // A made-up result, which shows a visitor what the app does. It's never saved.
 pub fn old_town() -> Finding {
   answers = "C2:E4 B2:D4 C2:D5 B3:E4 C1:E3 C3:D4 B2:E5 C2:F3 A3:D5"
-  var totals = Totals()
+  var counter = Counter("Old Town")
   for names in answers.words() {
-    totals.add(Patch.of(squares(names)) else panic("a rectangle is one patch"))
+    var filled = Sheet {}
+    filled.replies[counter.name] = :drawn(Patch.of(squares(names)) else panic("a rectangle is one patch"))
+    counter.add(filled)
   }
 
-  Finding { name: "Old Town", overall: totals.overall(), groups: totals.groups(), unknown: 0 }
+  counter.finding()
 }

@@ -3,19 +3,27 @@ part proofs/finding
 
 import ./grid { Square }
 import ./groups { Totals }
+import ./meanings { Meaning }
+import ./packed { Packed }
 import ./patch { Patch }
 import ./plan { PlaceName }
 import ./sheet { Sheet }
 import ./tally { Tally }
 
-// `unknown` is how many people said that they don't know the name.
-pub data Finding { key name: PlaceName, overall: Tally, groups: List<Tally>, unknown: Int }
+pub data Finding {
+  key name: PlaceName,
+  overall: Tally,
+  meanings: List<Meaning>,  // in the order found
+  groups: List<Tally>,
+  unknown: Int,  // how many people said that they don't know the name
+}
 
 // Works out one name's finding a sheet at a time, since a town's sheets don't fit in memory at
-// once.
+// once. Meanings need several looks at each answer, so it keeps those packed.
 pub type Counter {
   pub readonly name: PlaceName,
   drawn: Totals = Totals(),
+  answers: List<Packed> = [],
   unknown: Int = 0,
   pub readonly sheets: ProofOnly<List<Sheet>> = proof_only([]),
 }
@@ -28,7 +36,10 @@ pub fn Counter.add(edit self, filled: Sheet) {
   claim @name == old @name and identical(@sheets, old @sheets + [filled])
 
   match filled.replies.get(@name) {
-    some(:drawn(own)) => @drawn.add(own)
+    some(:drawn(own)) => {
+      @drawn.add(own)
+      @answers.push(Packed.of(own))
+    }
     some(:unknown) => @unknown += 1
     none => {}
   }
@@ -53,7 +64,13 @@ pub fn Counter.finding(self) -> Finding {
   claim result.sums_up(@name, @sheets)
 
   proof each_sheet_gives_one_answer(@name, @sheets)
-  Finding { name: @name, overall: @drawn.overall(), groups: @drawn.groups(), unknown: @unknown }
+  Finding {
+    name: @name,
+    overall: @drawn.overall(),
+    meanings: meanings.find(@answers),
+    groups: @drawn.groups(),
+    unknown: @unknown,
+  }
 }
 
 pub table Verdict | title: Str {

@@ -1,5 +1,4 @@
-// Adds up the answers for one name, and sorts them into groups that don't overlap, which are its
-// rival meanings.
+// Adds up the answers for one name, and sorts them into groups that don't overlap.
 part proofs/groups
 
 import ./grid { Square }

@@ -89,7 +89,10 @@ pub fn findings_after_closing(db: State, survey_id: Str) -> List<Finding> {
     finding.count_in_each(edit counters, filled)
   }
 
-  counters.map(it => it.finding())
+  // Each counter is freed as soon as it has given its finding.
+  var found = List<Finding>()
+  for counter in take counters { found.push(counter.finding()) }
+  found
 }
 
 fn still_hidden() -> calls.CallError {

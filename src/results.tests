@@ -112,7 +112,7 @@ test "the results of 2,000 of the largest sheets fit in a request's memory" {
 
 // Every open page asks for the results as the survey closes. A megabyte is room for the totals, and
 // not for a hundred bytes of each reply.
-test "the results keep nothing for each reply, whatever was drawn" {
+test "the results keep only a few bytes for each reply, whatever was drawn" {
   set_time_limit(5m)
   choices: List<Reply> = each(
     [Reply.unknown],
@@ -123,6 +123,18 @@ test "the results keep nothing for each reply, whatever was drawn" {
   db = town_survey(1_000, resident => copy choices[resident % choices.size])
   found = findings_within(1 << 20, db)
   expect found.map(it => it.overall.answered + it.unknown) == List.filled(12, 1_000)
+}
+
+test "2,000 residents in ten columns give each of twelve names ten meanings" {
+  set_time_limit(5m)
+  columns = List.filled_by(10, i => grid.column_name(grid.largest.nearest(i, 0).column))
+  db = town_survey(2_000, resident => drawn("{columns[resident % 10]}1:{columns[resident % 10]}12"))
+  found = findings_within(routes.config().memory, db)
+  expect found.size == 12
+  for each_name in found {
+    expect each_name.meanings.map(it => (it.start.name(), it.heart.size, Int(it.counted.answered)))
+      == columns.map(column => (Text("{column}1"), 12, 200))
+  }
 }
 
 // ## A plain model

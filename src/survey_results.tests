@@ -10,7 +10,7 @@ import ./surveys { open_example }
 with scenarios, test_tabs
 
 // In Old Town, C3 has four of four, D3 has three, D4 has exactly half and B3 has one. The Flats has
-// two meanings, and nobody draws Riverside.
+// two groups, and nobody draws Riverside.
 fn ann_at_the_results() -> BrowserTab {
   editor = signed_in("admin")
   id = open_example(editor)
@@ -40,7 +40,7 @@ test "the overview sums up each name, and leads to its diagram" {
     expect tab.texts(css(".survey-status small"))[0].starts_with("5 participants · Mar 1, 2027")
     expect tab.texts(css(".cards .badge")) == ["Agreed core", "Rival meanings", "No answers"]
     expect tab.texts(css("tbody tr > *")).join(" ")
-      == "Old Town 4 1 2 2 1 The Flats 3 0 1 4 2 Riverside 0 0 0 0 0"
+      == "Old Town 4 1 2 2 1 1 The Flats 3 0 1 4 1 2 Riverside 0 0 0 0 0 0"
     expect tab.count(css(".shade[data-zone=core]")) == 3 and tab.count(css(".shade")) == 9
     tab.click(css("h3 a", text: "The Flats"))
     expect tab.texts(css("h2")) == ["The Flats"]

@@ -1,7 +1,7 @@
 // The lemmas about groups, and what they need to know of each group's area.
 part of groups
 
-// Nobody is counted for two rival meanings, and a group leaves out nobody who chose its squares.
+// Nobody is counted for two groups, and a group leaves out nobody who chose its squares.
 pub proof fn groups_count_everyone_once(found: [Tally], patches: [Patch], square: Square) {
   require are_groups_of(found, patches)
   claim every patch in patches {

@@ -41,7 +41,7 @@ pub view Overview(survey: Survey, findings: List<Finding>) {
   </div>
 }
 
-pub data Row { name: Text, answered: Int, unknown: Int, core: Int, fringe: Int, groups: Int }
+pub data Row { name: Text, answered: Int, unknown: Int, core: Int, fringe: Int, meanings: Int, groups: Int }
 
 pub Row is fields.Fields
 
@@ -52,6 +52,7 @@ fn Row.of(found: Finding) -> Row {
     unknown: found.unknown,
     core: found.overall.core().size,
     fringe: found.overall.fringe().size,
+    meanings: found.meanings.size,
     groups: found.groups.size,
   }
 }
@@ -63,7 +64,8 @@ view Figures(findings: List<Finding>) {
     data_table.column("unknown", "Didn't know it"),
     data_table.column("core", "Core squares"),
     data_table.column("fringe", "Fringe squares"),
-    data_table.column("groups", "Meanings"),
+    data_table.column("meanings", "Meanings"),
+    data_table.column("groups", "Groups"),
   ]
   live table = data_table.table(findings.map(it => Row.of(it)), row => row.name, @columns)
 
