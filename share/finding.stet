@@ -81,9 +81,19 @@ pub table Verdict | title: Str {
 }
 
 pub fn Finding.verdict(self) -> Verdict {
-  if @groups.size > 1 { return :rivals }
+  if @meanings.size > 1 { return :rivals }
   if @overall.answered == 0 { return :unanswered }
   if @overall.core().is_empty() { :no_core } else { :agreed }
+}
+
+// The meanings by their numbers, from 1, or none of them unless they're rivals.
+pub fn Finding.rivals(self) -> List<Meaning> {
+  if @verdict() is :rivals { meanings.by_number(@meanings) } else { [] }
+}
+
+// How many answers belong to no meaning.
+pub fn Finding.left_over(self) -> Int {
+  @overall.answered - @meanings.sum(it => Int(it.counted.answered))
 }
 
 // ## What's proved

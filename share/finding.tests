@@ -16,13 +16,15 @@ fn verdict_on(answers: [Str]) -> Verdict {
   uptown_in(sheets).verdict()
 }
 
-test "answers can overlap in a chain and still have no core" {
-  expect verdict_on(["A1:B1", "B1:C1", "C1:D1", "D1:E1"]) is :no_core
+test "answers can overlap in a chain and still have no core, or have rival meanings" {
+  expect verdict_on(["A1:B1", "A1:A2", "B1:C1", "A2:A3"]) is :no_core
+  expect verdict_on(["A1:B1", "B1:C1", "C1:D1", "D1:E1"]) is :rivals
 }
 
 test "a core doesn't hide a rival meaning" {
   expect verdict_on(["A1", "A1", "A1"]) is :agreed
-  expect verdict_on(["A1", "A1", "A1", "B1"]) is :rivals
+  expect verdict_on(["A1", "A1", "A1", "B1"]) is :agreed
+  expect verdict_on(["A1", "A1", "A1", "B1", "B1"]) is :rivals
 }
 
 test "people who don't know a name, or skipped it, make no group and don't count toward the half" {

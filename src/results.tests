@@ -162,7 +162,8 @@ const names: List<PlaceName> = ["Old Town", "The Flats"]
 fn expect_finding(found: Finding, choices: [Choice]) {
   expect found.unknown == choices.count(it => it is :unknown)
   expect found.overall.answered == choices.size - found.unknown
-  expect (found.verdict() is :rivals) == (choices.has(:west) and choices.has(:east))
+  expect (found.groups.size > 1) == (choices.has(:west) and choices.has(:east))
+  expect found.meanings.size == min(1, found.overall.answered)  // Two people can't be rivals.
   for name in ["A1", "B1", "C1", "D1"] {
     expect found.overall.count(square(name)) == choices.count(it => it.squares.contains(name))
   }

@@ -29,7 +29,7 @@ fn ann_at_the_results() -> BrowserTab {
 }
 
 // The sides of a square that have a line of this kind.
-fn lined_sides(tab: BrowserTab, name: Str, kind: Str) -> Text {
+pub fn lined_sides(tab: BrowserTab, name: Str, kind: Str) -> Text {
   sides = ["north", "east", "south", "west"]
   sides.filter(side => tab.count(css("[data-square={name}] {kind}.{side}")) == 1).join(" ")
 }
@@ -38,7 +38,7 @@ test "the overview sums up each name, and leads to its diagram" {
   play(() => {
     tab = ann_at_the_results()
     expect tab.texts(css(".survey-status small"))[0].starts_with("5 participants · Mar 1, 2027")
-    expect tab.texts(css(".cards .badge")) == ["Agreed core", "Rival meanings", "No answers"]
+    expect tab.texts(css(".cards .badge")) == ["Agreed core", "Agreed core", "No answers"]
     expect tab.texts(css("tbody tr > *")).join(" ")
       == "Old Town 4 1 2 2 1 1 The Flats 3 0 1 4 1 2 Riverside 0 0 0 0 0 0"
     expect tab.count(css(".shade[data-zone=core]")) == 3 and tab.count(css(".shade")) == 9
@@ -76,7 +76,7 @@ test "the diagram shows each square's count, and exactly half is fringe" {
     ]
     expect tab.texts(css("aside li p, aside li .badge"))
       == ["Market", "4 of 4", "Town Hall", "2 of 4"]
-    expect tab.count(css(".rivals")) == 0
+    expect tab.count(css(".rivals, .groups")) == 0
   })
 }
 
@@ -92,37 +92,17 @@ test "a line goes round the core, and another round the reader's own answer" {
   })
 }
 
-test "rival meanings bring a warning, and each can be seen alone" {
+test "groups that don't overlap bring a warning, and none is offered alone" {
   play(() => {
     tab = ann_at_the_results()
     tab.click(css("[role=tab]", text: "The Flats"))
     tab.reload()
-    expect tab.has_text(css(".rivals"), "fall into 2 groups that don't overlap")
-    expect tab.texts(css(".meanings button"))
-      == ["2 people, around Old Mill", "1 person, around A7"]
-    expect tab.texts(css(".shade[data-meaning='1']")) == ["1", "2", "1"]
-    expect tab.count(css(".shade[data-meaning='2'][data-zone=fringe]")) == 2
-    tab.click("1 person, around A7")
-    expect tab.is_visible("Core for this group alone")
-    expect ["A7", "H6"].map(it => lined_sides(tab, it, ".outline")) == ["north south west", ""]
-    expect tab.count(css(".shade")) == 2 and tab.count(css(".shade[data-zone=core]")) == 2
+    expect tab.texts(css(".alert"))
+      == ["The answers fall into 2 groups that don't overlap, of 2 people and 1."]
+    expect tab.count(css(".meanings button")) == 0
 
     tab.click(css("[role=tab]", text: "Riverside"))
     expect tab.texts(css(".turnout")) == ["0 people drew it."] and tab.count(css(".shade")) == 0
-  })
-}
-
-test "a group isn't named after a landmark that only one of its four chose" {
-  play(() => {
-    editor = signed_in("admin")
-    id = open_example(editor)
-    for i, old_town in ["I6:J7", "I6:J7", "I6:J7", "I2:I6", "A7"] {
-      answer(joined("resident{i}"), id, drawn(old_town))
-    }
-
-    close_now(editor, id)
-    expect editor.open_tab("/surveys/{id}?name=Old%20Town").texts(css(".meanings button"))
-      == ["4 people, around I6", "1 person, around A7"]
   })
 }
 

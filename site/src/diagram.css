@@ -24,3 +24,17 @@
 
 .swatch { --share: 30%; flex: none; width: 1.1rem; height: 1.1rem; border-radius: 3px }
 .swatch[data-zone=core] { --share: 100% }
+
+.meaning-number {
+  display: grid;
+  flex: none;
+  place-items: center;
+  min-width: 1.6em;
+  height: 1.6em;
+  border-radius: 1em;
+  background: var(--hue);
+  color: white;
+  font-size: .8rem;
+  font-weight: 700;
+  line-height: 1;
+}

@@ -64,3 +64,7 @@ view Shade(found: Finding, counted: Tally, square: Square, children: view(), ...
 pub view Swatch(zone: Zone, meaning: Int = 1) {
   <span class="swatch" data-zone={zone.name} data-meaning="{meaning}"></span>
 }
+
+pub view MeaningNumber(number: Int) {
+  <span class="meaning-number" data-meaning="{number}">"{number}"</span>
+}

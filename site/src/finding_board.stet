@@ -2,22 +2,24 @@
 import icons { Icon }
 import ../../share/finding { Finding }
 import ../../share/grid { Square }
+import ../../share/meanings
 import ../../share/plan { Plan }
 import ../../share/tally { Tally }
-import ./diagram { Diagram, Swatch }
+import ./diagram { Diagram, MeaningNumber, Swatch }
 import ./town_map { SymbolIcon }
 
 pub view FindingBoard(town: Plan, found: Finding, own: Set<Square>) {
-  var alone: Int? = none  // The index of the one group that's being shown.
+  var alone: Int? = none  // The index of the one rival meaning that's being shown.
   var shows_own = false
-  live counted = if @alone is some(index) { found.groups[index] } else { found.overall }
+  live counted = if @alone is some(index) { found.rivals()[index].counted } else { found.overall }
 
   <div class="board">
     <div class="stack">
       <hgroup><h2><em>{found.name}</em></h2><p class="turnout">{turnout(found)}</p></hgroup>
       if found.verdict() is :rivals {
-        <Rivals town={town} groups={found.groups} alone={edit @alone}/>
+        <Rivals town={town} found={found} own={own} alone={edit @alone}/>
       }
+      if found.groups.size > 1 { <GroupsWarning groups={found.groups}/> }
     </div>
     <Diagram
       town={town}
@@ -27,7 +29,7 @@ pub view FindingBoard(town: Plan, found: Finding, own: Set<Square>) {
     />
     if found.overall.answered > 0 {
       <aside class="stack">
-        <Legend counted={@counted} group={@alone}/>
+        <Legend counted={@counted} alone={@alone}/>
         if not own.is_empty() {
           <label>
             <input type="checkbox" role="switch" checked={edit @shows_own}/>"Outline my answer"
@@ -39,49 +41,67 @@ pub view FindingBoard(town: Plan, found: Finding, own: Set<Square>) {
   </div>
 }
 
+fn people(count: Int) -> Text { count.with_noun("person", "people") }
+
 fn turnout(found: Finding) -> Text {
-  drew = found.overall.answered.with_noun("person", "people")
+  drew = people(found.overall.answered)
   if found.unknown == 0 { return "{drew} drew it." }
   "{drew} drew it, and {found.unknown} didn't know the name."
 }
 
-view Rivals(town: Plan, groups: List<Tally>, edit alone: Int?) {
+view Rivals(town: Plan, found: Finding, own: Set<Square>, edit alone: Int?) {
+  live rivals = found.rivals()
+  live left_over = found.left_over()
+
   <p class="alert warning rivals">
-    <Icon name={icons.triangle_alert}/>
+    <Icon name={icons.split}/>
     <span>
       <strong>"Rival meanings. "</strong>
-      "The answers fall into {groups.size} groups that don't overlap. Choose one to see it alone."
+      "People use this name for {@rivals.size} different places. Each has a heart: the squares that most of those who drew its busiest square agree on. Choose a meaning to see it alone."
     </span>
   </p>
   <div class="meanings" role="group" aria-label="Meanings">
-    for index, group in groups key index {
-      middle = center(town, group)
-      place: Text = town.landmarks.get(middle)?.label else middle.name()
+    for index, meaning in @rivals key index {
+      words: Text = "{people(meaning.counted.answered)}, around {meaning.around(town)}"
       <button
+        aria-label="Meaning {index + 1}: {words}"
         aria-pressed={@alone == index}
         on.click={@alone = if @alone == index { none } else { index }}
       >
-        <Swatch zone={:core} meaning={index + 1}/>
-        "{group.answered.with_noun("person", "people")}, around {place}"
+        <MeaningNumber number={index + 1}/>
+        <span class="words">{words}</span>
       </button>
     }
   </div>
+  if @left_over > 0 {
+    <p class="belonging">"{@left_over.with_noun("answer belongs", "answers belong")} to no meaning."</p>
+  }
+  if not own.is_empty() {
+    <p class="belonging">
+      match meanings.number_for(found.meanings, own) {
+        some(number) => "Your answer belongs to meaning {number}."
+        none => "Your answer is in none of these meanings."
+      }
+    </p>
+  }
 }
 
-// A landmark in the group's own core, or else the square that most of it chose.
-fn center(town: Plan, group: Tally) -> Square {
-  // A group is never placed where half of it or fewer drew, if more of it drew somewhere else.
-  claim 2 * group.count(result) > group.answered
-    or every square: Square { group.count(square) <= group.count(result) }
+// There are at least two groups, and the largest comes first.
+view GroupsWarning(groups: List<Tally>) {
+  live sizes: List<Text> = [people(groups[0].answered)] + groups[1..].map(it => Text("{it.answered}"))
+  live last = @sizes.size - 1
 
-  group.counts.keys()
-      .max_by(it => (group.zone(it) is :core and town.landmarks.has(it), group.count(it)))
-    else panic("a group has an answer, and so a square")
+  <p class="alert warning groups">
+    <Icon name={icons.triangle_alert}/>
+    <span>
+      "The answers fall into {groups.size} groups that don't overlap, of {@sizes[..@last].join(", ")} and {@sizes[@last]}."
+    </span>
+  </p>
 }
 
-view Legend(counted: Tally, group: Int?) {
-  live meaning = (group else 0) + 1
-  live whose = if group is none { "" } else { " for this group alone" }
+view Legend(counted: Tally, alone: Int?) {
+  live meaning = (alone else 0) + 1
+  live whose = if alone is none { "" } else { " for this meaning alone" }
   live core = counted.core().size
   live fringe = counted.fringe().size
 

@@ -1,0 +1,165 @@
+// Reads a name's meanings back from the page, for answers that were worked out by hand.
+import test_tabs { BrowserTab, css }
+import server/scenarios { TestClient }
+import ../share/example
+import ./account { joined, signed_in }
+import ./answers { answer, drawn }
+import ./closing { close_now }
+import ./main { play }
+import ./survey_results { lined_sides }
+import ./surveys { open_example }
+
+with scenarios, test_tabs
+
+// `residents` are in the order of their answers. The editor drew nothing.
+data Closed { id: Text, editor: TestClient, residents: List<TestClient> }
+
+// Each word is another resident's answer for Old Town, and "?" says that they don't know the name.
+fn closed_with(answers: Str) -> Closed {
+  editor = signed_in("admin")
+  id = open_example(editor)
+  var residents = List<TestClient>()
+  for word in answers.words() {
+    resident = joined("resident{residents.size}")
+    answer(resident, id, if word == "?" { :unknown } else { drawn(word) })
+    residents.push(resident)
+  }
+
+  close_now(editor, id)
+  Closed { id, editor, residents }
+}
+
+fn Closed.overview(self) -> BrowserTab { @editor.open_tab("/surveys/{@id}") }
+
+fn Closed.old_town(self, reader: TestClient) -> BrowserTab {
+  reader.open_tab("/surveys/{@id}?name=Old%20Town")
+}
+
+fn badge(overview: BrowserTab) -> Text { overview.texts(css(".cards .badge"))[0] }
+
+// The last two figures in a row of the table, which are its meanings and its groups.
+fn figures(overview: BrowserTab, row: Int = 1) -> List<Text> {
+  overview.texts(css("tbody tr:nth-child({row}) > :nth-last-child(-n + 2)"))
+}
+
+fn buttons(tab: BrowserTab) -> List<Text> { tab.texts(css(".meanings button .words")) }
+
+// The names of the squares that hold such an element, in reading order.
+fn squares_with(tab: BrowserTab, selector: Str) -> Text {
+  names = example.town().grid.squares().map(it => it.name())
+  names.filter(name => tab.count(css("[data-square={name}] {selector}")) > 0).join(" ")
+}
+
+fn core(tab: BrowserTab) -> Text { squares_with(tab, ".shade[data-zone=core]") }
+
+fn said_of(tab: BrowserTab, name: Str) -> Text? {
+  tab.attribute(css("[data-square={name}] .shade"), "aria-label")
+}
+
+fn warning(sizes: Str, groups: Int = 2) -> List<Text> {
+  ["The answers fall into {groups} groups that don't overlap, of {sizes}."]
+}
+
+const one_stray = "C2:E4 B2:D4 C2:D5 B3:E4 C1:E3 C3:D4 J7"
+const school_and_mill = "A6:B7 A5:C6 B6:C7 H5:I6 H6:J7 G6:H7 A1:J7"
+const green_and_mill = "A1 A1 A1 A1 H6:I6 H6:I6 H6:I6 H5:H6 I6:J6 E1"
+
+test "one stray answer brings the warning of groups, but no rival meaning" {
+  play(() => {
+    closed = closed_with(one_stray)
+    overview = closed.overview()
+    expect overview.texts(css(".cards .badge")) == ["Agreed core", "No answers", "No answers"]
+    expect overview.texts(css("thead th"))[5..] == ["Meanings", "Groups"]
+    expect figures(overview) == ["1", "2"] and figures(overview, row: 2) == ["0", "0"]
+
+    tab = closed.old_town(closed.residents[6])
+    expect core(tab) == "C2 D2 C3 D3 C4 D4" and said_of(tab, "J7") == "J7: 1 of 7, fringe"
+    expect tab.texts(css(".alert")) == warning("6 people and 1")
+    expect tab.count(css(".meanings, .belonging")) == 0
+  })
+}
+
+test "an answer that covers the map doesn't hide rival meanings, and each can be seen alone" {
+  play(() => {
+    closed = closed_with(school_and_mill)
+    overview = closed.overview()
+    expect badge(overview) == "Rival meanings" and figures(overview) == ["2", "1"]
+
+    tab = closed.old_town(closed.residents[6])
+    expect tab.has_text(css(".rivals"), "Rival meanings.") and tab.count(css(".groups")) == 0
+    expect tab.has_text(css(".rivals"), "Each has a heart")
+    expect buttons(tab) == ["4 people, around High School", "3 people, around Old Mill"]
+    expect tab.texts(css(".meanings .meaning-number")) == ["1", "2"]
+    expect tab.texts(css(".belonging")) == ["Your answer belongs to meaning 1."]
+    expect core(tab) == "B6 H6"
+    expect tab.texts(css(".shade[data-zone=core]")) == ["4", "4"]
+
+    tab.click("Meaning 2: 3 people, around Old Mill")
+    expect squares_with(tab, ".shade") == "H5 I5 G6 H6 I6 J6 G7 H7 I7 J7"
+    expect tab.texts(css(".shade")).join(" ") == "1 1 1 3 2 1 1 2 1 1"
+    expect core(tab) == "H6 I6 H7"
+    expect ["H6", "B6"].map(it => lined_sides(tab, it, ".outline")) == ["north west", ""]
+    expect tab.is_visible("Core for this meaning alone")
+    expect tab.texts(css(".legend dd")) == [
+      "3 squares, chosen by more than half: at least 2 of 3.",
+      "7 squares, chosen by half or fewer.",
+    ]
+    expect tab.texts(css("aside li p, aside li .badge")) == ["Old Mill", "3 of 3"]
+
+    tab.click("Meaning 2: 3 people, around Old Mill")
+    expect core(tab) == "B6 H6" and tab.count(css(".shade")) == 70
+  })
+}
+
+test "a rival needs two people and a tenth of those who drew, but the warning doesn't" {
+  set_time_limit(5m)
+  (at_market, at_corner, wanted, sizes) = each(
+    (18, 2, "Rival meanings", "18 people and 2"),
+    (19, 2, "Agreed core", "19 people and 2"),
+    (1, 1, "No agreed core", "1 person and 1"),
+  )
+  play(() => {
+    closed = closed_with("C3 ".repeat(at_market) + "J7 ".repeat(at_corner) + "? ? ? ? ?")
+    (overview, tab) = (closed.overview(), closed.old_town(closed.editor))
+    expect badge(overview) == wanted and tab.texts(css(".groups")) == warning(sizes)
+    if at_market == 18 {
+      expect buttons(tab) == ["18 people, around Market", "2 people, around J7"]
+    } else {
+      expect buttons(tab).is_empty() and figures(overview) == ["1", "2"]
+    }
+  })
+}
+
+test "a meaning's own core can be smaller than its heart" {
+  play(() => {
+    closed = closed_with("B3:E3 B3:E3 B3:E3 B3:D3 C3 C3 D3:D4 D3:D4 E3:E4 E3:E4")
+    tab = closed.old_town(closed.editor)
+    expect buttons(tab) == ["8 people, around Market", "2 people, around E3"]
+    expect core(tab) == "C3 D3" and tab.count(css(".groups")) == 0
+    tab.click("Meaning 1: 8 people, around Market")
+    expect core(tab) == "C3 D3" and said_of(tab, "B3")?.starts_with("B3: 4 of 8, fringe") == true
+  })
+}
+
+test "whoever drew the name is told which meaning is theirs, or that none is" {
+  play(() => {
+    closed = closed_with(green_and_mill)
+    tab = closed.old_town(closed.editor)
+    expect buttons(tab) == ["5 people, around Old Mill", "4 people, around The Green"]
+    expect tab.texts(css(".belonging")) == ["1 answer belongs to no meaning."]
+    expect core(tab) == "" and tab.texts(css(".groups")) == warning("5 people, 4 and 1", groups: 3)
+    expect [0, 8, 9].map(who => closed.old_town(closed.residents[who]).texts(css(".belonging"))[1])
+      == [
+        "Your answer belongs to meaning 2.",
+        "Your answer belongs to meaning 1.",
+        "Your answer is in none of these meanings.",
+      ]
+  })
+}
+
+test "a meaning isn't named after a landmark that only one of its four chose" {
+  play(() => {
+    closed = closed_with("I6:J7 I6:J7 I6:J7 I2:I6 A7 A7")
+    expect buttons(closed.old_town(closed.editor)) == ["4 people, around I6", "2 people, around A7"]
+  })
+}
