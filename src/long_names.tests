@@ -27,7 +27,7 @@ fn open_draft(editor: TestClient, id: Str) {
   editor.send(Server.surveys.open(id, Seen.of(editor.send(Server.surveys.get(id)).plan), none))
 }
 
-fn is_inside(inner: BoundingBox, outer: BoundingBox) -> Bool {
+pub fn is_inside(inner: BoundingBox, outer: BoundingBox) -> Bool {
   outer.x <= inner.x
     and inner.x + inner.width <= outer.x + outer.width
     and outer.y <= inner.y

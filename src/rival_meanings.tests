@@ -5,6 +5,7 @@ import ../share/example
 import ./account { joined, signed_in }
 import ./answers { answer, drawn }
 import ./closing { close_now }
+import ./long_names { is_inside }
 import ./main { play }
 import ./survey_results { lined_sides }
 import ./surveys { open_example }
@@ -51,6 +52,10 @@ fn squares_with(tab: BrowserTab, selector: Str) -> Text {
 }
 
 fn core(tab: BrowserTab) -> Text { squares_with(tab, ".shade[data-zone=core]") }
+
+fn heart(tab: BrowserTab, number: Int) -> Text {
+  squares_with(tab, ".heart[data-meaning='{number}']")
+}
 
 fn said_of(tab: BrowserTab, name: Str) -> Text? {
   tab.attribute(css("[data-square={name}] .shade"), "aria-label")
@@ -136,8 +141,9 @@ test "a meaning's own core can be smaller than its heart" {
     tab = closed.old_town(closed.editor)
     expect buttons(tab) == ["8 people, around Market", "2 people, around E3"]
     expect core(tab) == "C3 D3" and tab.count(css(".groups")) == 0
+    expect heart(tab, 1) == "B3 C3 D3" and heart(tab, 2) == "E3 E4"
     tab.click("Meaning 1: 8 people, around Market")
-    expect core(tab) == "C3 D3" and said_of(tab, "B3")?.starts_with("B3: 4 of 8, fringe") == true
+    expect core(tab) == "C3 D3" and said_of(tab, "B3") == "B3: 4 of 8, fringe, heart of meaning 1"
   })
 }
 
@@ -161,5 +167,69 @@ test "a meaning isn't named after a landmark that only one of its four chose" {
   play(() => {
     closed = closed_with("I6:J7 I6:J7 I6:J7 I2:I6 A7 A7")
     expect buttons(closed.old_town(closed.editor)) == ["4 people, around I6", "2 people, around A7"]
+  })
+}
+
+test "the diagram and the card mark each heart in its color, and the diagram numbers it" {
+  play(() => {
+    closed = closed_with(school_and_mill)
+    (overview, tab) = (closed.overview(), closed.old_town(closed.editor))
+    for shown in [overview, tab] {
+      expect heart(shown, 1) == "A6 B6 C6 B7" and heart(shown, 2) == "H6 I6 H7"
+      expect shown.count(css(".shade[data-meaning='0']")) == 70 - 7 and core(shown) == "B6 H6"
+    }
+
+    expect overview.count(css(".pin")) == 0
+    expect squares_with(tab, ".pin") == "B6 H6" and tab.texts(css(".pin")) == ["1", "2"]
+
+    tab.click("Meaning 1: 4 people, around High School")
+    expect tab.count(css(".shade[data-meaning='1']")) == 70 and tab.texts(css(".pin")) == ["1"]
+    expect squares_with(tab, ".heart") == "A6 B6 C6 B7"
+  })
+}
+
+test "a heart's color and number go by its size, and not by when it was found" {
+  play(() => {
+    closed = closed_with(green_and_mill)
+    tab = closed.old_town(closed.editor)
+    expect heart(tab, 1) == "H6 I6" and heart(tab, 2) == "A1"
+    expect squares_with(tab, ".pin") == "A1 H6" and tab.texts(css(".pin")) == ["2", "1"]
+  })
+}
+
+test "a name with one meaning has one color, even if it has two groups" {
+  play(() => {
+    closed = closed_with(one_stray)
+    for shown in [closed.overview(), closed.old_town(closed.editor)] {
+      expect shown.count(css(".shade[data-meaning='1']")) == shown.count(css(".shade"))
+      expect shown.count(css(".heart, .pin")) == 0
+    }
+  })
+}
+
+test "ten meanings fit a phone, and each heart has its number" {
+  set_time_limit(5m)
+  play(() => {
+    row = "A1 B1 C1 D1 E1 F1 G1 H1 I1 J1"
+    closed = closed_with("{row} {row}")
+    phone = closed.old_town(closed.editor)
+    phone.resize(360, 800)
+    places = ["The Green"] + row.words().list()[1..]
+    expect buttons(phone) == places.map(it => Text("2 people, around {it}"))
+    expect not phone.overflows_horizontally(css("html"))
+    expect not phone.overflows_horizontally(css(".meanings, .meanings button"))
+
+    for i, name in row.words().list() {
+      button: Text = ".meanings button:nth-child({i + 1})"
+      area = phone.bounding_box(css(button))
+      expect is_inside(area, phone.bounding_box(css(".board")))
+      expect is_inside(phone.bounding_box(css("{button} .words")), area)
+      expect phone.texts(css("[data-square={name}] .pin")) == ["{i + 1}"]
+      expect is_inside(
+        phone.bounding_box(css("[data-square={name}] .pin")),
+        phone.bounding_box(css(".squares")),
+      )
+      expect heart(phone, i + 1) == name
+    }
   })
 }

@@ -1,8 +1,15 @@
-[data-meaning] { --hue: #57534e; print-color-adjust: exact }
+/* There are at most ten meanings, since a rival has a tenth of the answers. */
+[data-meaning] { --hue: light-dark(#57534e, #7a736d); print-color-adjust: exact }
 [data-meaning="1"] { --hue: var(--ink) }
 [data-meaning="2"] { --hue: #6142b8 }
 [data-meaning="3"] { --hue: #096b64 }
 [data-meaning="4"] { --hue: #a61e6b }
+[data-meaning="5"] { --hue: #1c62c9 }
+[data-meaning="6"] { --hue: #8a6a00 }
+[data-meaning="7"] { --hue: #3b7d17 }
+[data-meaning="8"] { --hue: #c8102e }
+[data-meaning="9"] { --hue: #0a7a9e }
+[data-meaning="10"] { --hue: #a32cc4 }
 
 /* The shading jumps at one half, so that the core never fades into the fringe. */
 [data-zone] { background: color-mix(in oklab, var(--hue) var(--strength), light-dark(#fff6ea, #2e2a26)) }
@@ -21,6 +28,12 @@
   line-height: 1;
   font-variant-numeric: tabular-nums;
 }
+
+/* A small meaning's heart is shaded faintly, so it has a rim in its full color. */
+.heart { box-shadow: inset 0 0 0 clamp(2px, 6cqw, 4px) var(--hue) }
+.heart:not(:empty) { padding: 7cqw 9cqw }
+.pin { position: absolute; right: -2px; bottom: -2px; z-index: 3; pointer-events: none }
+.pin .meaning-number { font-size: clamp(.55rem, 20cqw, .8rem); box-shadow: 0 0 0 1.5px white }
 
 .swatch { --share: 30%; flex: none; width: 1.1rem; height: 1.1rem; border-radius: 3px }
 .swatch[data-zone=core] { --share: 100% }

@@ -1,31 +1,41 @@
 // The shaded diagram for one name. A square is darker the more people chose it, the core has a line
-// round it, and each rival meaning has a color of its own.
+// round it, and each rival meaning's heart has a color of its own.
 import ../../share/finding { Finding }
 import ../../share/grid { Square }
+import ../../share/meanings { Meaning }
 import ../../share/plan { Plan }
 import ../../share/tally { Tally, Zone }
 import ./town_map { describe, Outline, Thumbnail, TownMap }
 
-// `counted` is the finding's overall tally, or else one group's. `own` is the reader's answer.
-pub view Diagram(town: Plan, found: Finding, counted: Tally, own: Set<Square> = Set()) {
+// `counted` is the finding's overall tally, or else that of the rival meaning at the index `alone`.
+// `own` is the reader's answer.
+pub view Diagram(town: Plan, found: Finding, counted: Tally, alone: Int? = none, own: Set<Square> = Set()) {
   live core = Set.of(counted.core())
+  live rivals = found.rivals()
+  live base = base_color(found, alone)
 
   <TownMap town={town} label="Where people drew {found.name}">
     view layer(square) {
       count = counted.count(square)
       if count > 0 {
+        heart = heart_at(@rivals, alone, square)
+        whose: Text = if heart is some(number) { ", heart of meaning {number}" } else { "" }
         words: Text =
-          "{describe(town, square)}: {count} of {counted.answered}, {counted.zone(square).name}"
+          "{describe(town, square)}: {count} of {counted.answered}, {counted.zone(square).name}{whose}"
         <Shade
-          found={found}
           counted={counted}
           square={square}
+          heart={heart}
+          base={@base}
           role="img"
           aria-label={words}
           data-tip={words}
         >
           "{count}"
         </Shade>
+        if heart is some(number) and @rivals[number - 1].start == square {
+          <span class="pin" aria-hidden="true"><MeaningNumber number={number}/></span>
+        }
       }
       <Outline square={square} area={@core}/>
       <Outline square={square} area={own} is_dashed={true}/>
@@ -35,24 +45,37 @@ pub view Diagram(town: Plan, found: Finding, counted: Tally, own: Set<Square> = 
 
 pub view SmallDiagram(town: Plan, found: Finding) {
   live core = Set.of(found.overall.core())
+  live rivals = found.rivals()
+  live base = base_color(found, none)
 
   <Thumbnail town={town}>
     view layer(square) {
       if found.overall.count(square) > 0 {
-        <Shade found={found} counted={found.overall} square={square}/>
+        <Shade counted={found.overall} square={square} heart={heart_at(@rivals, none, square)} base={@base}/>
       }
       <Outline square={square} area={@core}/>
     }
   </Thumbnail>
 }
 
-view Shade(found: Finding, counted: Tally, square: Square, children: view(), ...span) {
-  live meaning = found.groups.find_where(it => it.count(square) > 0) else 0
+// The number of the rival meaning whose heart is marked at this square, if any.
+fn heart_at(rivals: [Meaning], alone: Int?, square: Square) -> Int? {
+  index = try rivals.find_where(it => it.heart.has(square))
+  if alone is none or alone == index { index + 1 } else { none }
+}
 
+// The number of the meaning whose color is used outside the hearts. It's none for gray.
+pub fn base_color(found: Finding, alone: Int?) -> Int? {
+  if alone is some(index) { return index + 1 }
+  if found.verdict() is :rivals { none } else { 1 }
+}
+
+view Shade(counted: Tally, square: Square, heart: Int?, base: Int?, children: view(), ...span) {
   <span
     class="shade"
+    class.heart={heart is not none}
     data-zone={counted.zone(square).name}
-    data-meaning="{@meaning + 1}"
+    data-meaning="{heart else base else 0}"
     style.--share="{100 * counted.count(square) / max(1, counted.answered)}%"
     ...
   >
@@ -60,9 +83,9 @@ view Shade(found: Finding, counted: Tally, square: Square, children: view(), ...
   </span>
 }
 
-// A sample of a zone's shading. Meanings are numbered from 1.
-pub view Swatch(zone: Zone, meaning: Int = 1) {
-  <span class="swatch" data-zone={zone.name} data-meaning="{meaning}"></span>
+// A sample of a zone's shading. Meanings are numbered from 1, and none is gray.
+pub view Swatch(zone: Zone, meaning: Int? = 1) {
+  <span class="swatch" data-zone={zone.name} data-meaning="{meaning else 0}"></span>
 }
 
 pub view MeaningNumber(number: Int) {

@@ -5,7 +5,7 @@ import ../../share/grid { Square }
 import ../../share/meanings
 import ../../share/plan { Plan }
 import ../../share/tally { Tally }
-import ./diagram { Diagram, MeaningNumber, Swatch }
+import ./diagram { base_color, Diagram, MeaningNumber, Swatch }
 import ./town_map { SymbolIcon }
 
 pub view FindingBoard(town: Plan, found: Finding, own: Set<Square>) {
@@ -25,11 +25,12 @@ pub view FindingBoard(town: Plan, found: Finding, own: Set<Square>) {
       town={town}
       found={found}
       counted={@counted}
+      alone={@alone}
       own={if @shows_own { own } else { Set() }}
     />
     if found.overall.answered > 0 {
       <aside class="stack">
-        <Legend counted={@counted} alone={@alone}/>
+        <Legend counted={@counted} color={base_color(found, @alone)} is_alone={@alone is not none}/>
         if not own.is_empty() {
           <label>
             <input type="checkbox" role="switch" checked={edit @shows_own}/>"Outline my answer"
@@ -57,7 +58,7 @@ view Rivals(town: Plan, found: Finding, own: Set<Square>, edit alone: Int?) {
     <Icon name={icons.split}/>
     <span>
       <strong>"Rival meanings. "</strong>
-      "People use this name for {@rivals.size} different places. Each has a heart: the squares that most of those who drew its busiest square agree on. Choose a meaning to see it alone."
+      "People use this name for {@rivals.size} different places. Each has a heart, marked in its color: its most popular square, and any others that most people who chose that one chose too. Choose a meaning to see it alone."
     </span>
   </p>
   <div class="meanings" role="group" aria-label="Meanings">
@@ -99,14 +100,13 @@ view GroupsWarning(groups: List<Tally>) {
   </p>
 }
 
-view Legend(counted: Tally, alone: Int?) {
-  live meaning = (alone else 0) + 1
-  live whose = if alone is none { "" } else { " for this meaning alone" }
+view Legend(counted: Tally, color: Int?, is_alone: Bool) {
+  live whose = if is_alone { " for this meaning alone" } else { "" }
   live core = counted.core().size
   live fringe = counted.fringe().size
 
   <dl class="legend">
-    <dt><Swatch zone={:core} meaning={@meaning}/>"Core{@whose}"</dt>
+    <dt><Swatch zone={:core} meaning={color}/>"Core{@whose}"</dt>
     <dd>
       if @core == 0 {
         "No square was chosen by more than half."
@@ -114,7 +114,7 @@ view Legend(counted: Tally, alone: Int?) {
         "{@core.with_noun("square", "squares")}, chosen by more than half: at least {counted.majority()} of {counted.answered}."
       }
     </dd>
-    <dt><Swatch zone={:fringe} meaning={@meaning}/>"Fringe{@whose}"</dt>
+    <dt><Swatch zone={:fringe} meaning={color}/>"Fringe{@whose}"</dt>
     <dd>
       if @fringe == 0 {
         "No square is disputed."
