@@ -1,7 +1,7 @@
 # Notes
 
 ## Open questions about the spec
-None.
+- **Should the first download stop putting an apostrophe before column E's squares?** It has always written E1 as 'E1, since its CSV writer takes that for a number, and Excel shows the apostrophe. That download was to stay unchanged, so it still does. The download of meanings writes E1, so the two files don't match on those squares. Mending it takes one word in site/src/spreadsheet.stet.
 
 ## Rules that always hold
 Who may do what:

@@ -67,6 +67,7 @@ fn warning(sizes: Str, groups: Int = 2) -> List<Text> {
 
 const one_stray = "C2:E4 B2:D4 C2:D5 B3:E4 C1:E3 C3:D4 J7"
 const school_and_mill = "A6:B7 A5:C6 B6:C7 H5:I6 H6:J7 G6:H7 A1:J7"
+const heart_beyond_core = "B3:E3 B3:E3 B3:E3 B3:D3 C3 C3 D3:D4 D3:D4 E3:E4 E3:E4"
 const green_and_mill = "A1 A1 A1 A1 H6:I6 H6:I6 H6:I6 H5:H6 I6:J6 E1"
 
 test "one stray answer brings the warning of groups, but no rival meaning" {
@@ -137,7 +138,7 @@ test "a rival needs two people and a tenth of those who drew, but the warning do
 
 test "a meaning's own core can be smaller than its heart" {
   play(() => {
-    closed = closed_with("B3:E3 B3:E3 B3:E3 B3:D3 C3 C3 D3:D4 D3:D4 E3:E4 E3:E4")
+    closed = closed_with(heart_beyond_core)
     tab = closed.old_town(closed.editor)
     expect buttons(tab) == ["8 people, around Market", "2 people, around E3"]
     expect core(tab) == "C3 D3" and tab.count(css(".groups")) == 0
@@ -231,5 +232,58 @@ test "ten meanings fit a phone, and each heart has its number" {
       )
       expect heart(phone, i + 1) == name
     }
+  })
+}
+
+// The lines of the file that the overview's button downloads.
+fn download(closed: Closed, what: Str) -> List<Text> {
+  overview = closed.overview()
+  overview.click("Download the {what} (CSV)")
+  file = copy overview.downloads().last() else panic("nothing was downloaded")
+  expect file.body.starts_with("\u{feff}")  // Reading it as lines drops this.
+  file.text().lines().map(it => Text(it))
+}
+
+test "the second download has each meaning's squares, and the first still has everyone's" {
+  play(() => {
+    closed = closed_with(green_and_mill)
+    expect download(closed, "meanings") == [
+      "Name,Meaning,Around,People,Square,Landmark,Chose it,Zone,Heart",
+      "Old Town,1,Old Mill,5,H5,,1,fringe,no",
+      "Old Town,1,Old Mill,5,H6,Old Mill,4,core,yes",
+      "Old Town,1,Old Mill,5,I6,,4,core,yes",
+      "Old Town,1,Old Mill,5,J6,,1,fringe,no",
+      "Old Town,2,The Green,4,A1,The Green,4,core,yes",
+    ]
+    expect download(closed, "counts") == [
+      "Name,Square,Landmark,Chose it,Drew the name,Zone",
+      "Old Town,A1,The Green,4,10,fringe",
+      `"Old Town","'E1","","1","10","fringe"`,  // NOTES.md asks about this apostrophe.
+      "Old Town,H5,,1,10,fringe",
+      "Old Town,H6,Old Mill,4,10,fringe",
+      "Old Town,I6,,4,10,fringe",
+      "Old Town,J6,,1,10,fringe",
+    ]
+  })
+}
+
+test "a name's only meaning is downloaded too" {
+  play(() => {
+    expect download(closed_with("J7 C3"), "meanings")[1..]
+      == ["Old Town,1,Market,1,C3,Market,1,core,yes"]
+  })
+}
+
+test "the download tells a heart from a core, and writes column E's squares plainly" {
+  play(() => {
+    expect download(closed_with(heart_beyond_core), "meanings")[1..] == [
+      "Old Town,1,Market,8,B3,,4,fringe,yes",
+      "Old Town,1,Market,8,C3,Market,6,core,yes",
+      "Old Town,1,Market,8,D3,,6,core,yes",
+      "Old Town,1,Market,8,E3,,3,fringe,no",
+      "Old Town,1,Market,8,D4,Town Hall,2,fringe,no",
+      "Old Town,2,E3,2,E3,,2,core,yes",
+      "Old Town,2,E3,2,E4,,2,core,yes",
+    ]
   })
 }

@@ -60,6 +60,20 @@ test "the spreadsheet has each square's count" {
   })
 }
 
+test "the meanings' spreadsheet goes by name as listed" {
+  play(() => {
+    tab = ann_at_the_results()
+    tab.click("Download the meanings (CSV)")
+    expect tab.downloads()[0].name == "Millbrook meanings.csv"
+    expect tab.downloads()[0].text().lines()[4..] == [
+      "Old Town,1,Market,4,D4,Town Hall,2,fringe,no",
+      "The Flats,1,Old Mill,2,H5,,1,fringe,no",
+      "The Flats,1,Old Mill,2,H6,Old Mill,2,core,yes",
+      "The Flats,1,Old Mill,2,I6,,1,fringe,no",
+    ]
+  })
+}
+
 test "the diagram shows each square's count, and exactly half is fringe" {
   play(() => {
     tab = ann_at_the_results()

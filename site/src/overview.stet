@@ -31,11 +31,19 @@ pub view Overview(survey: Survey, findings: List<Finding>) {
     <div class="row no-print">
       <button
         on.click={Files.download(
-          File([spreadsheet.as_csv(survey.plan, findings)], "{survey.heading.title}.csv")
+          File([spreadsheet.counts_csv(survey.plan, findings)], "{survey.heading.title}.csv")
         )}
       >
         <Icon name={icons.download}/>
         "Download the counts (CSV)"
+      </button>
+      <button
+        on.click={Files.download(
+          File([spreadsheet.meanings_csv(survey.plan, findings)], "{survey.heading.title} meanings.csv")
+        )}
+      >
+        <Icon name={icons.download}/>
+        "Download the meanings (CSV)"
       </button>
     </div>
   </div>
