@@ -1,12 +1,13 @@
 // Reads a name's meanings back from the page, for answers that were worked out by hand.
 import test_tabs { BrowserTab, css }
-import server/scenarios { TestClient }
+import server/scenarios { TestClient, kill, start }
 import ../share/example
 import ./account { joined, signed_in }
 import ./answers { answer, drawn }
 import ./closing { close_now }
 import ./long_names { is_inside }
 import ./main { play }
+import ./results
 import ./survey_results { lined_sides }
 import ./surveys { open_example }
 
@@ -285,5 +286,44 @@ test "the download tells a heart from a core, and writes column E's squares plai
       "Old Town,2,E3,2,E3,,2,core,yes",
       "Old Town,2,E3,2,E4,,2,core,yes",
     ]
+  })
+}
+
+test "who drew what, and in which order, makes no difference to the bytes that are sent" {
+  play(() => {
+    closed = closed_with(school_and_mill)
+    (admin, id) = (closed.editor, open_example(closed.editor))
+    for who, word in school_and_mill.words().list().reversed() {
+      answer(joined("newcomer{who}"), id, drawn(word))
+    }
+
+    close_now(admin, id)
+    kill()
+    start([])
+    sent = [closed.id, id].map(it => admin.post_call(Server.results.findings(it)))
+    expect sent[0].status() == 200 and sent[0].body == sent[1].body
+    expect buttons(closed.old_town(admin))
+      == ["4 people, around High School", "3 people, around Old Mill"]
+  })
+}
+
+test "before closing, nobody is sent or shown a meaning, a heart or a badge" {
+  play(() => {
+    admin = signed_in("admin")
+    id = open_example(admin)
+    var readers: List<TestClient> = [copy admin]
+    for who, word in school_and_mill.words().list() {
+      resident = joined("resident{who}")
+      answer(resident, id, drawn(word))
+      readers.push(resident)
+    }
+
+    for reader in [readers[0], readers[7]] {
+      expect reader.send(Server.results.findings(id)) fails e and e.kind is :forbidden
+      tab = reader.open_tab("/surveys/{id}?name=Old%20Town")
+      expect tab.is_visible("Save answer")
+        and tab.count(css(".shade, .pin, .meanings, .cards")) == 0
+      expect not tab.screen().lower_ascii().contains("meaning")
+    }
   })
 }
