@@ -39,7 +39,8 @@ pub fn old_town() -> Finding {
   var counter = Counter("Old Town")
   for names in answers.words() {
     var filled = Sheet {}
-    filled.replies[counter.name] = :drawn(Patch.of(squares(names)) else panic("a rectangle is one patch"))
+    filled.replies[counter.name] =
+      :drawn(Patch.of(squares(names)) else panic("a rectangle is one patch"))
     counter.add(filled)
   }
 

@@ -9,7 +9,13 @@ import ./town_map { describe, Outline, Thumbnail, TownMap }
 
 // `counted` is the finding's overall tally, or else that of the rival meaning at the index `alone`.
 // `own` is the reader's answer.
-pub view Diagram(town: Plan, found: Finding, counted: Tally, alone: Int? = none, own: Set<Square> = Set()) {
+pub view Diagram(
+  town: Plan,
+  found: Finding,
+  counted: Tally,
+  alone: Int? = none,
+  own: Set<Square> = Set(),
+) {
   live core = Set.of(counted.core())
   live rivals = found.rivals()
   live base = base_color(found, alone)
@@ -20,8 +26,7 @@ pub view Diagram(town: Plan, found: Finding, counted: Tally, alone: Int? = none,
       if count > 0 {
         heart = heart_at(@rivals, alone, square)
         whose: Text = if heart is some(number) { ", heart of meaning {number}" } else { "" }
-        words: Text =
-          "{describe(town, square)}: {count} of {counted.answered}, {counted.zone(square).name}{whose}"
+        words: Text = "{describe(town, square)}: {count} of {counted.answered}, {counted.zone(square).name}{whose}"
         <Shade
           counted={counted}
           square={square}
@@ -51,7 +56,12 @@ pub view SmallDiagram(town: Plan, found: Finding) {
   <Thumbnail town={town}>
     view layer(square) {
       if found.overall.count(square) > 0 {
-        <Shade counted={found.overall} square={square} heart={heart_at(@rivals, none, square)} base={@base}/>
+        <Shade
+          counted={found.overall}
+          square={square}
+          heart={heart_at(@rivals, none, square)}
+          base={@base}
+        />
       }
       <Outline square={square} area={@core}/>
     }

@@ -75,7 +75,9 @@ view Rivals(town: Plan, found: Finding, own: Set<Square>, edit alone: Int?) {
     }
   </div>
   if @left_over > 0 {
-    <p class="belonging">"{@left_over.with_noun("answer belongs", "answers belong")} to no meaning."</p>
+    <p class="belonging">
+      "{@left_over.with_noun("answer belongs", "answers belong")} to no meaning."
+    </p>
   }
   if not own.is_empty() {
     <p class="belonging">
@@ -89,7 +91,8 @@ view Rivals(town: Plan, found: Finding, own: Set<Square>, edit alone: Int?) {
 
 // There are at least two groups, and the largest comes first.
 view GroupsWarning(groups: List<Tally>) {
-  live sizes: List<Text> = [people(groups[0].answered)] + groups[1..].map(it => Text("{it.answered}"))
+  live sizes: List<Text> =
+    [people(groups[0].answered)] + groups[1..].map(it => Text("{it.answered}"))
   live last = @sizes.size - 1
 
   <p class="alert warning groups">

@@ -39,7 +39,10 @@ pub view Overview(survey: Survey, findings: List<Finding>) {
       </button>
       <button
         on.click={Files.download(
-          File([spreadsheet.meanings_csv(survey.plan, findings)], "{survey.heading.title} meanings.csv")
+          File(
+            [spreadsheet.meanings_csv(survey.plan, findings)],
+            "{survey.heading.title} meanings.csv",
+          )
         )}
       >
         <Icon name={icons.download}/>
@@ -49,7 +52,15 @@ pub view Overview(survey: Survey, findings: List<Finding>) {
   </div>
 }
 
-pub data Row { name: Text, answered: Int, unknown: Int, core: Int, fringe: Int, meanings: Int, groups: Int }
+pub data Row {
+  name: Text,
+  answered: Int,
+  unknown: Int,
+  core: Int,
+  fringe: Int,
+  meanings: Int,
+  groups: Int,
+}
 
 pub Row is fields.Fields
 
