@@ -28,6 +28,7 @@ pub type Counter {
   pub readonly sheets: ProofOnly<List<Sheet>> = proof_only([]),
 }
   claim identical(@drawn.patches, answers_for(@name, @sheets))
+  claim identical(meanings.patches_of(@answers), @drawn.patches)
   claim @unknown == @sheets.count(it => it.replies.get(@name) is some(:unknown))
 
 pub fn Counter.new(name: PlaceName) -> Counter { Counter { name } }
@@ -106,6 +107,7 @@ pub spec fn Finding.sums_up(self, name: PlaceName, sheets: [Sheet]) -> Bool {
     and @overall.answered == sheets.count(it => it.replies.get(name) is some(:drawn(_)))
     and (every square: Square { @overall.count(square) == choosers(name, sheets, square) })
     and @overall.adds_up(answers)
+    and meanings.are_meanings_of(@meanings, answers)
     and groups.are_groups_of(@groups, answers)
     and (@groups.size > 1) == groups.is_divided(answers)
 }
@@ -118,20 +120,27 @@ spec fn choosers(name: PlaceName, sheets: [Sheet], square: Square) -> Int {
   sheets.count(it => it.replies.get(name) is some(:drawn(own)) and own.has(square))
 }
 
-// There's a warning just when the answers fall into groups that don't overlap, even if there's a
-// core.
+// The badge says "Rival meanings" just when the rule finds two or more, even if there's a core.
+// The groups make no difference to it.
 pub proof fn verdict_fits_the_answers(found: Finding, name: PlaceName, sheets: [Sheet]) {
   require found.sums_up(name, sheets)
 
   spec answers = answers_for(name, sheets)
   spec has_core = any square: Square { 2 * choosers(name, sheets, square) > answers.size }
-  claim (found.verdict() is :rivals) == groups.is_divided(answers)
+  claim (found.verdict() is :rivals) == (found.meanings.size >= 2)
   claim (found.verdict() is :unanswered) == (answers.size == 0)
-  claim (found.verdict() is :agreed) == (has_core and not groups.is_divided(answers))
+  claim (found.verdict() is :agreed) == (has_core and found.meanings.size < 2)
 
   prove every square: Square {
     found.overall.core().has(square) == (2 * choosers(name, sheets, square) > answers.size)
   } by {
     tally.core_is_what_more_than_half_chose(found.overall, answers, square)
   }
+}
+
+pub proof fn left_over_are_in_no_meaning(found: Finding, name: PlaceName, sheets: [Sheet]) {
+  require found.sums_up(name, sheets)
+  claim found.left_over() == meanings.left_by(found.meanings, answers_for(name, sheets)).size
+
+  meanings.nobody_counts_twice(found.meanings, answers_for(name, sheets))
 }

@@ -4,6 +4,7 @@ import ./patch { Patch }
 
 pub type Packed { rows: [u16; grid.max_side], pub readonly patch: ProofOnly<Patch> }
   claim every square: Square { is_set(@rows, square) == @patch.has(square) }
+  claim not @patch.is_empty()
 
 pub fn Packed.of(patch: Patch) -> Packed {
   claim identical(result.patch, patch)
