@@ -17,8 +17,9 @@ pub fn find(answers: [Packed]) -> List<Meaning> {
 
   var found = List<Meaning>(), left = answers.list()
   while most_chosen(left) is some(start) {
-    invariant identical(patches_of(left), left_by(found, patches))
+    // The rule has been followed so far, and `left` has just the answers that it leaves.
     invariant follow_the_rule(found, patches)
+    invariant identical(patches_of(left), left_by(found, patches))
 
     at_start = left.count(it => it.has(start))
     proof counts_unpacked(left, start)
@@ -26,7 +27,6 @@ pub fn find(answers: [Packed]) -> List<Meaning> {
 
     meaning = grown_from(start, left)
     proof sets_aside(left, meaning, found, patches)
-    proof rule_goes_on(found, meaning, patches)
     left.retain(it => not reaches(it, meaning.heart))
     found.push(meaning)
   }
@@ -222,7 +222,6 @@ pub proof fn rivals_have_two_people_and_a_tenth(found: [Meaning], patches: [Patc
 
   heart_was_chosen(found[turn], found[..turn], patches)
   prove is_next(found[0], found[..0], patches) and is_next(found[1], found[..1], patches)
-  prove identical(left_by(found[..0], patches), patches)
   prove choosers(left_by(found[..1], patches), found[1].start) <= choosers(patches, found[1].start)
 }
 

@@ -44,13 +44,6 @@ proof fn sets_aside(left: [Packed], meaning: Meaning, earlier: [Meaning], patche
   left_by_one_more(earlier, meaning, patches)
 }
 
-proof fn rule_goes_on(earlier: [Meaning], meaning: Meaning, patches: [Patch]) {
-  require follow_the_rule(earlier, patches) and is_next(meaning, earlier, patches)
-  claim follow_the_rule(earlier + [meaning], patches)
-
-  prove every i in 0..=earlier.size { identical((earlier + [meaning])[..i], earlier[..i]) }
-}
-
 proof fn belongs_if_left_and_in_heart(found: [Meaning], turn: Int, patches: [Patch]) {
   require 0 <= turn < found.size
   claim identical(
@@ -71,8 +64,6 @@ proof fn sizes_add_up(found: [Meaning], done: Int, patches: [Patch]) {
   if done > 0 {
     sizes_add_up(found, done - 1, patches)
     left_by_one_more(found[..done - 1], found[done - 1], patches)
-    prove identical(found[..done], found[..done - 1] + [found[done - 1]])
-    prove is_next(found[done - 1], found[..done - 1], patches)
   }
 }
 
@@ -97,10 +88,7 @@ proof fn same_are_left(one: [Meaning], patches: [Patch], other: [Meaning], shuff
     choosers(left_by(one, patches), square) == choosers(left_by(other, shuffled), square)
   }
 
-  prove every patch in shuffled { is_left(patch, one) == is_left(patch, other) }
-
   filter_same(shuffled, it => is_left(it, one), it => is_left(it, other))
-  permutation_filter(patches, shuffled, it => is_left(it, one))
 }
 
 proof fn next_are_alike(one: Meaning, left: [Patch], other: Meaning, shuffled: [Patch]) {
