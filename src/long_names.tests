@@ -1,10 +1,13 @@
 // The longest names fit a phone.
-import calls { Seen }
+import calls { Edit, Seen }
 import test_tabs { BrowserTab, BoundingBox, css }
 import server/scenarios { TestClient, wait }
-import ../share/plan { PlaceName }
-import ./account { signed_in }
+import ../share/example
+import ../share/grid { square }
+import ../share/plan { Label, Landmark, PlaceName }
+import ./account { joined, signed_in }
 import ./answering { tick }
+import ./answers { answer, drawn }
 import ./closing { close_now }
 import ./main { play }
 import ./setup
@@ -109,6 +112,36 @@ test "the most and the widest names fit every screen that shows them, in any scr
     expect_whole_tabs(phone, ["Overview"] + names.map(it => it[..]), has_marks: false)
     expect_nothing_cut_off(phone)
     phone.click(css("[role=tab]:nth-child(2)"))
+    expect_nothing_cut_off(phone)
+  })
+}
+
+test "ten meanings fit a phone on the largest grid, even around the widest label" {
+  set_time_limit(5m)
+  play(() => {
+    editor = signed_in("admin")
+    id = draft_with(editor, ["Old Town"])
+    label = Label.of(each("W", "﷽").repeat(20)) else panic("that's 20 long")
+    _ = editor.send(Server.setup.resize(id, Edit.of(example.town().grid, grid.largest)))
+    _ = editor.send(
+      Server.setup.set_landmark(id, square("E9"), Edit.of(none, some(Landmark { label })))
+    )
+    open_draft(editor, id)
+    for who, column in "A B C D E F G H I J ".repeat(2).words().list() {
+      answer(joined("resident{who}"), id, drawn("{column}1:{column}12"))
+    }
+
+    close_now(editor, id)
+    phone = editor.open_tab("/surveys/{id}?name=Old%20Town")
+    phone.resize(360, 800)
+    expect phone.texts(css(".meanings .words"))[4] == "2 people, around {label}"
+    expect phone.count(css(".pin")) == 10
+    expect_nothing_cut_off(phone)
+    expect is_inside(
+      phone.bounding_box(css(".meanings button:nth-child(5) .words")),
+      phone.bounding_box(css(".meanings button:nth-child(5)")),
+    )
+    phone.click("Overview")
     expect_nothing_cut_off(phone)
   })
 }

@@ -68,3 +68,4 @@ findings = with_server(lambda: call("results/findings", id=survey_id))
 assert [found["name"] for found in findings] == NAMES
 for found in findings:
     assert found["overall"] == {"answered": 1, "counts": [[square, 1] for square in SQUARES]}, found
+    assert found["meanings"] == [{"start": SQUARES[0], "heart": SQUARES, "counted": found["overall"]}], found
