@@ -1,6 +1,6 @@
 # Where Locals Draw It
 
-Many neighborhoods have a name but no border. An editor draws a small grid of town blocks, labels some landmarks and lists the names in question. Residents tick the squares that each name covers for them. When the survey closes, a shaded diagram shows each name's agreed core, its disputed fringe and any rival meanings. NOTES.md has the rules.
+Many neighborhoods have a name but no border. An editor draws a small grid of town blocks, labels some landmarks and lists the names in question. Residents tick the squares that each name covers for them. When the survey closes, a shaded diagram shows each name's agreed core, its disputed fringe and any rival meanings. NOTES.md has the rules, and an open question.
 
 ## Starting it
 It's written in Stet. Its tests and `stet run --watch` need Node 22.15 or later, and a few tests need Chromium or Python 3.
@@ -47,19 +47,22 @@ Answers left at the end belong to no meaning. The meanings are numbered from 1, 
 | An answer is saved as it was given | `save` accepts a reply that fits an open survey, if the call also gives the one that it replaces. It stores just that reply, and changes no other name, sheet or survey | That it outlasts a crash, and is saved once if it's sent twice |
 | No answer is replaced unawares | `save` succeeds only if the call gives the reply that it replaces. When the page hears of a new reply, it keeps any squares that it holds as unsaved, and takes that reply as seen only if it sent it, or the map now has its squares | Which squares are unsaved, that a press gives the reply that was seen, and when the warning shows. Drawn runs of ticks, looks and saves on two devices are compared with a plain model |
 | Each resident counts once per square | A closed survey's results have each of its names, and take in each of its sheets once, and no other survey's. A square's count is the number of those that have it for that name. The numbers who drew a name and who didn't know it are exact too. The store has room for one sheet for each resident, and only they can change it | The number shown as having taken part. That the results of 2,000 of the largest sheets fit in memory |
-| The core is what more than half chose | The core is exactly those squares, and the fringe is all the others that anyone chose. That goes for a name, and for each group by itself | |
-| There's a warning of groups that don't overlap | The verdict is "Rival meanings" exactly when a line can be drawn between the answers without cutting one, and "Agreed core" exactly when it can't and there's a core. Each answer is in just one group, no square is in two, and no group can be divided. A group's size and counts are those of its answers | The order of the groups |
+| The core is what more than half chose | The core is exactly those squares, and the fringe is all the others that anyone chose. That goes for a name, and for each meaning by itself | |
+| Meanings follow the rule above | A closed survey's results have just the starts, hearts and counts that the four steps give. They're numbered largest first, and each is around the square that the rule says. An answer is given the number of the meaning that counted it, or none, and the number left over is exact | That meanings of the same size are numbered in the order found. That the page looks up the reader's own answer. Drawn sets of answers are also compared with a plain model |
+| The badge can be quoted | It's "Rival meanings" exactly when there are two or more meanings, and otherwise goes by the name's core. Every rival has at least two people and a tenth of those who drew the name. No answer belongs to two meanings, and no square is in two hearts | |
+| Meanings don't depend on who answered, or when | The same answers in any order give the same meanings, with the same starts, hearts and counts | That their squares are sent in the same order too |
+| There's a warning of groups that don't overlap | There are two or more groups exactly when a line can be drawn between the answers without cutting one. Each answer is in just one group, no square is in two, and no group can be divided. A group's size and counts are those of its answers | The order of the groups, and that the page warns when there are two or more |
 | Answers and closing | Answers change only while the survey is open and before its closing time. A closed survey stays closed, an opened one keeps its map and names, and one with answers isn't deleted. Only an editor changes a survey, apart from its closing on time | That it does close on time, and that an editor's changes are accepted and saved as they were sent |
 
 The proofs stop here:
-- **Little about the page is proved.** One part is how it hears of a reply, as above. The other is that the square that a group is named after is in its core, or else is one that it chose most. The page's tests read back the diagrams, the figures, the warnings and what's ticked, and measure the longest names on a phone.
+- **Little about the page is proved.** The parts that are proved are how it hears of a reply, and how it numbers and places meanings, as above. The page's tests read back the diagrams, the hearts, the figures, the warnings, both downloads and what's ticked, and measure the longest names and ten meanings on a phone. The colors themselves were only looked at.
 - **They cover the queries and mutations, and not what's round them.** Sign-in, accounts, giving roles and the JSON that's sent are only tested, as are races, lost replies and restarts. The proofs take the store's word for its tables, and say nothing of how long a reply takes, or of a call that panics or runs out of memory.
 - **A new query isn't proved to keep a secret** until it's added to src/privacy.stet. The tests in src/access.tests find it by themselves.
 - **Some rules are checked at run time instead.** Those are a plan's limits on its names and landmarks, and that only an editor sets someone else's name. The server also checks, as it starts, that answers which another release saved fit their surveys. `stet check -v` lists the guards that remain, and counts none whose panic would end the server.
 - Whoever runs the server can read the answers on its disk, and its log shows who answered and when.
 
 ## Finding your way
-- share/ has the rules as plain functions, which both sides use. Start with patch, tally and groups.
+- share/ has the rules as plain functions, which both sides use. Start with patch, tally, meanings and groups.
 - src/ is the server. state.stet has the saved data and its rules, access.stet says who may see what, and privacy.stet proves what stays hidden. The page's tests are here too, since they run the server.
 - site/ is the page, which starts in site/src/app.stet.
 
