@@ -14,7 +14,7 @@ import ./surveys { open_example }
 with scenarios, test_tabs
 
 // `residents` are in the order of their answers. The editor drew nothing.
-data Closed { id: Text, editor: TestClient, residents: List<TestClient> }
+pub data Closed { id: Text, editor: TestClient, residents: List<TestClient> }
 
 // Each word is another resident's answer for Old Town, and "?" says that they don't know the name.
 fn closed_with(answers: Str) -> Closed {
@@ -31,9 +31,9 @@ fn closed_with(answers: Str) -> Closed {
   Closed { id, editor, residents }
 }
 
-fn Closed.overview(self) -> BrowserTab { @editor.open_tab("/surveys/{@id}") }
+pub fn Closed.overview(self) -> BrowserTab { @editor.open_tab("/surveys/{@id}") }
 
-fn Closed.old_town(self, reader: TestClient) -> BrowserTab {
+pub fn Closed.old_town(self, reader: TestClient) -> BrowserTab {
   reader.open_tab("/surveys/{@id}?name=Old%20Town")
 }
 
@@ -237,7 +237,7 @@ test "ten meanings fit a phone, and each heart has its number" {
 }
 
 // The lines of the file that the overview's button downloads.
-fn download(closed: Closed, what: Str) -> List<Text> {
+pub fn download(closed: Closed, what: Str) -> List<Text> {
   overview = closed.overview()
   overview.click("Download the {what} (CSV)")
   file = copy overview.downloads().last() else panic("nothing was downloaded")

@@ -1,0 +1,54 @@
+// The two downloads can be matched by square.
+import csv
+import test_tabs
+import server/scenarios
+import ../share/example
+import ../share/grid { square }
+import ../share/plan { Landmark, Plan }
+import ./main { play }
+import ./rival_meanings { Closed, download }
+import ./towns { closed_in }
+
+with scenarios, test_tabs
+
+// The download's rows, with the heading first.
+fn cells(closed: Closed, what: Str) -> List<List<Text>> {
+  csv.rows(download(closed, what).join("\n"), ',')
+}
+
+// A column's cells, with spaces between them.
+fn column(rows: [List<Text>], heading: Str) -> Text {
+  at = rows[0].find(heading) else panic("there's no such column")
+  rows[1..].map(row => Text(row[at])).join(" ")
+}
+
+const round_e3 = "D3:E3 E3:F3 E3:E4"
+
+test "both downloads write column E's squares as the map names them" {
+  play(() => {
+    closed = closed_in(example.town(), round_e3)
+    expect cells(closed, "counts").map(row => row.join(",")) == [
+      "Name,Square,Landmark,Chose it,Drew the name,Zone",
+      "Old Town,D3,,1,3,fringe",
+      "Old Town,E3,,3,3,core",
+      "Old Town,F3,,1,3,fringe",
+      "Old Town,E4,,1,3,fringe",
+    ]
+    expect column(cells(closed, "meanings"), "Square") == "D3 E3 F3 E4"
+  })
+}
+
+test "a label keeps its apostrophe beside a square that has none" {
+  play(() => {
+    var town = example.town()
+    town.landmarks[square("E3")] = Landmark { label: "=1+1" }
+    town.landmarks[square("D3")] = Landmark { label: "7-11" }
+    closed = closed_in(town, round_e3)
+    for rows in [cells(closed, "counts"), cells(closed, "meanings")] {
+      expect column(rows[..3], "Landmark") == "'7-11 '=1+1"
+      expect column(rows[..3], "Square") == "D3 E3"
+    }
+
+    expect column(cells(closed, "meanings"), "Around") == "'=1+1 '=1+1 '=1+1 '=1+1"
+  })
+}

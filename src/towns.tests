@@ -1,0 +1,41 @@
+// Sets up a closed survey on any map, for the tests that read its results.
+import calls { Edit, Seen }
+import server/scenarios { TestClient }
+import ../share/plan { Plan }
+import ./account { joined, signed_in }
+import ./answers { answer, drawn }
+import ./closing { close_now }
+import ./rival_meanings { Closed }
+import ./setup
+import ./surveys
+
+pub fn open_town(editor: TestClient, town: Plan) -> Text {
+  id = editor.send(Server.surveys.create(:blank, "Millbrook"))
+  _ = editor.send(Server.setup.resize(id, Edit.of(Plan {}.grid, town.grid)))
+  for square, ground in town.ground {
+    editor.send(Server.setup.paint(id, Set.of([square]), ground))
+  }
+
+  for square, landmark in town.landmarks {
+    _ = editor.send(Server.setup.set_landmark(id, square, Edit.of(none, some(landmark))))
+  }
+
+  for name in town.names { editor.send(Server.setup.add_name(id, name)) }
+  editor.send(Server.surveys.open(id, Seen.of(editor.send(Server.surveys.get(id)).plan), none))
+  id
+}
+
+// Each word is another resident's answer for Old Town.
+pub fn closed_in(town: Plan, answers: Str) -> Closed {
+  editor = signed_in("admin")
+  id = open_town(editor, town)
+  var residents = List<TestClient>()
+  for word in answers.words() {
+    resident = joined("resident{residents.size}")
+    answer(resident, id, drawn(word))
+    residents.push(resident)
+  }
+
+  close_now(editor, id)
+  Closed { id, editor, residents }
+}
