@@ -1,6 +1,6 @@
 // The two downloads can be matched by square.
 import csv
-import test_tabs
+import test_tabs { css }
 import server/scenarios
 import ../share/example
 import ../share/grid { square }
@@ -50,5 +50,24 @@ test "a label keeps its apostrophe beside a square that has none" {
     }
 
     expect column(cells(closed, "meanings"), "Around") == "'=1+1 '=1+1 '=1+1 '=1+1"
+  })
+}
+
+test "every square of the largest grid has one name, on the page and in both downloads" {
+  play(() => {
+    var town = Plan { grid: grid.largest, names: ["Old Town"] }
+    town.landmarks[square("E12")] = Landmark { label: "E12" }
+    closed = closed_in(town, "A1:L12")
+    letters = "A B C D E F G H I J K L".words().list()
+    names = List.filled_by(144, i => Text("{letters[i % 12]}{i / 12 + 1}"))
+    for rows in [cells(closed, "counts"), cells(closed, "meanings")] {
+      expect rows.size == 1 + 144 and column(rows, "Square") == names.join(" ")
+    }
+
+    tab = closed.old_town(closed.editor)
+    for i, name in names {
+      said = tab.attribute(css(".square:nth-child({i + 1}) .shade"), "aria-label") else ""
+      expect said.starts_with("{name}:") or said.starts_with("{name},")
+    }
   })
 }

@@ -1,6 +1,9 @@
 import ../../share/example
-import ../../share/grid { square }
-import ../../share/plan { Label, Landmark }
+import ../../share/finding { Counter }
+import ../../share/grid { Square, square }
+import ../../share/patch { Patch }
+import ../../share/plan { Label, Landmark, PlaceName }
+import ../../share/sheet { Sheet }
 
 test "a spreadsheet can't run or convert the label that a meaning is around" {
   label: Label = each("=1+1", "7-11")
@@ -9,3 +12,42 @@ test "a spreadsheet can't run or convert the label that a meaning is around" {
   rows = meanings_csv(town, [example.old_town()]).lines()
   expect rows.size > 1 and rows[1..].all(row => row.contains("\"1\",\"'{label}\","))
 }
+
+// A name or a label, and how a download has to write it.
+table Words | typed: Str | written: Str {
+  word      | "Mill"     | "Mill"
+  equals    | "=1+1"     | "'=1+1"
+  at_sign   | "@SUM(1)"  | "'@SUM(1)"
+  plus      | "+A1*2"    | "'+A1*2"
+  minus     | "-A1*2"    | "'-A1*2"
+  date      | "7-11"     | "'7-11"
+  zeros     | "007"      | "'007"
+  exponent  | "E3"       | "'E3"
+}
+
+test "on any square, only a name or a label is ever guarded, and it always is if it needs to be" {
+  for at in grid.largest.squares() {
+    for words in Words.all {
+      name = PlaceName.of(words.typed) else panic("that's short enough")
+      var town = Plan { grid: grid.largest }
+      found = [only_answer(name, at)]
+      (guarded, plain) = (words.written, at.name())
+      expect first_row(counts_csv(town, found))[..3] == [guarded, plain, ""]
+      expect first_row(meanings_csv(town, found))[..6] == [guarded, "1", plain, "1", plain, ""]
+
+      town.landmarks[at] = Landmark { label: Label.of(name) else panic("that's short enough") }
+      expect first_row(counts_csv(town, found))[..3] == [guarded, plain, guarded]
+      expect first_row(meanings_csv(town, found))[..6]
+        == [guarded, "1", guarded, "1", plain, guarded]
+    }
+  }
+}
+
+fn only_answer(name: PlaceName, at: Square) -> Finding {
+  var counter = Counter(name), filled = Sheet {}
+  filled.replies[name] = :drawn(Patch.of(Set.of([at])) else panic("a square is one patch"))
+  counter.add(filled)
+  counter.finding()
+}
+
+fn first_row(file: Str) -> List<Text> { csv.rows(file.lines()[1], ',')[0] }
