@@ -1,7 +1,7 @@
 # Notes
 
 ## Open questions about the spec
-- **Should the first download stop putting an apostrophe before column E's squares?** It has always written E1 as 'E1, since its CSV writer takes that for a number, and Excel shows the apostrophe. That download was to stay unchanged, so it still does. The download of meanings writes E1, so the two files don't match on those squares. Mending it takes one word in site/src/spreadsheet.stet.
+None.
 
 ## Rules that always hold
 Who may do what:
@@ -33,6 +33,7 @@ Results:
 - They count all of that survey's answers and no others, and never say who drew what, or who answered first.
 - The core holds exactly the squares chosen by more than half of those who answered. Exactly half isn't enough. Only those who drew the name count, and not those who skipped it or don't know it.
 - The fringe holds every other square that anyone chose.
+- A square has the same name on the page and in both downloads, and no name or label in either can run as a formula.
 - There's a warning exactly when the answers fall into groups that share no square, whatever the badge, so one answer can bring it or remove it.
 
 Meanings, which are found by the rule in README.md:
@@ -70,3 +71,4 @@ Meanings, which are found by the rule in README.md:
 - A meaning that's shown alone has its own counts, fringe and landmarks. Its core is what more than half of its people chose, and is labeled so.
 - A name with one meaning has one color, no marked heart and no buttons, and doesn't say whose answers belong to it.
 - "Download the meanings (CSV)" has a row for each square that each meaning's people chose, even for a name's only meaning. Rows go by name as listed, then meaning, then reading order, and their counts and zones are the meaning's own.
+- In both downloads, a name or a label that a spreadsheet would run or change, such as =1+1 or 7-11, has an apostrophe before it. A square never does.

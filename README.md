@@ -1,6 +1,6 @@
 # Where Locals Draw It
 
-Many neighborhoods have a name but no border. An editor draws a small grid of town blocks, labels some landmarks and lists the names in question. Residents tick the squares that each name covers for them. When the survey closes, a shaded diagram shows each name's agreed core, its disputed fringe and any rival meanings. NOTES.md has the rules, and an open question.
+Many neighborhoods have a name but no border. An editor draws a small grid of town blocks, labels some landmarks and lists the names in question. Residents tick the squares that each name covers for them. When the survey closes, a shaded diagram shows each name's agreed core, its disputed fringe and any rival meanings. NOTES.md has the rules.
 
 ## Starting it
 It's written in Stet. Its tests and `stet run --watch` need Node 22.15 or later, and a few tests need Chromium or Python 3.

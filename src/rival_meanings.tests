@@ -259,7 +259,7 @@ test "the second download has each meaning's squares, and the first still has ev
     expect download(closed, "counts") == [
       "Name,Square,Landmark,Chose it,Drew the name,Zone",
       "Old Town,A1,The Green,4,10,fringe",
-      `"Old Town","'E1","","1","10","fringe"`,  // NOTES.md asks about this apostrophe.
+      "Old Town,E1,,1,10,fringe",
       "Old Town,H5,,1,10,fringe",
       "Old Town,H6,Old Mill,4,10,fringe",
       "Old Town,I6,,4,10,fringe",

@@ -7,9 +7,12 @@ import ../../share/plan { Plan }
 // Without this, Excel garbles accented letters.
 const byte_order_mark = "\u{feff}"
 
+// :words keeps a name or a label such as 7-11 from becoming a date, but would write E3 as 'E3.
+const square_format = csv.ColumnFormat.general
+
 // It has a row for each square that anyone chose for each name.
 pub fn counts_csv(town: Plan, findings: [Finding]) -> Text {
-  var writer = csv.Writer.for_people(',', [:words, :words, :words])
+  var writer = csv.Writer.for_people(',', [:words, square_format, :words])
   writer.write_row(["Name", "Square", "Landmark", "Chose it", "Drew the name", "Zone"])
   for found in findings {
     for square, count in found.overall.counts {
@@ -41,14 +44,14 @@ pub fn meanings_csv(town: Plan, findings: [Finding]) -> Text {
 }
 
 fn meaning_rows(town: Plan, name: Str, number: Int, meaning: Meaning) -> Text {
-  // As :words, a label such as 7-11 is kept from becoming a date, but E3 would be written 'E3.
   around: csv.ColumnFormat = if town.landmarks.has(meaning.center(town)) {
     :words
   } else {
-    :general
+    square_format
   }
 
-  var writer = csv.Writer.for_people(',', [:words, :general, around, :general, :general, :words])
+  var writer =
+    csv.Writer.for_people(',', [:words, :general, around, :general, square_format, :words])
   for square, count in meaning.counted.counts {
     cells: List<Text> = [
       name,
