@@ -52,9 +52,9 @@ fn squares_with(tab: BrowserTab, selector: Str) -> Text {
   names.filter(name => tab.count(css("[data-square={name}] {selector}")) > 0).join(" ")
 }
 
-fn core(tab: BrowserTab) -> Text { squares_with(tab, ".shade[data-zone=core]") }
+pub fn core(tab: BrowserTab) -> Text { squares_with(tab, ".shade[data-zone=core]") }
 
-fn heart(tab: BrowserTab, number: Int) -> Text {
+pub fn heart(tab: BrowserTab, number: Int) -> Text {
   squares_with(tab, ".heart[data-meaning='{number}']")
 }
 

@@ -1,6 +1,6 @@
 // Sets up a closed survey on any map, for the tests that read its results.
 import calls { Edit, Seen }
-import server/scenarios { TestClient }
+import server/scenarios { TestClient, wait }
 import ../share/plan { Plan }
 import ./account { joined, signed_in }
 import ./answers { answer, drawn }
@@ -31,6 +31,7 @@ pub fn closed_in(town: Plan, answers: Str) -> Closed {
   id = open_town(editor, town)
   var residents = List<TestClient>()
   for word in answers.words() {
+    if residents.size % 500 == 499 { wait(1h) }  // Only 600 an hour may join from one address.
     resident = joined("resident{residents.size}")
     answer(resident, id, drawn(word))
     residents.push(resident)

@@ -36,7 +36,7 @@ pub view Diagram(
           aria-label={words}
           data-tip={words}
         >
-          "{count}"
+          <span class="count">"{count}"</span>
         </Shade>
         if heart is some(number) and @rivals[number - 1].start == square {
           <span class="pin" aria-hidden="true"><MeaningNumber number={number}/></span>
