@@ -3,12 +3,13 @@
 import test_tabs { BoundingBox, BrowserTab, css }
 import server/scenarios
 import ../share/example
-import ../share/plan { Plan }
+import ../share/plan { Label, Landmark, Plan }
+import ./account { signed_in }
 import ./long_names { is_inside }
 import ./main { play }
 import ./rival_meanings { core, heart }
-import ./towns { closed_in }
-import ../share/grid
+import ./towns { closed_in, open_town }
+import ../share/grid { Grid }
 
 with scenarios, test_tabs
 
@@ -29,8 +30,13 @@ fn expect_clear_marks(tab: BrowserTab, town: Plan) {
     expect squares.any(it => is_inside(mark, it))
   }
 
+  expect icons.size == town.landmarks.size
+  if tab.count(css(".thumbnail")) > 0 { return }  // A card has no counts and no key.
+
+  // A count's type is never under 8.8 pixels, or 17% of its square up to 12.8.
   expect counts.size == tab.count(css(".shade"))
-  expect icons.size == town.landmarks.size and icons.all(it => min(it.width, it.height) >= 9.0)
+  expect counts.all(it => it.height + 0.1 >= (0.17 * squares[0].width).clamp(8.8, 12.8))
+  expect icons.all(it => min(it.width, it.height) >= 9.0)
   if labels.size < icons.size {
     expect boxes(tab, ".key li").all(it => is_inside(it, tab.bounding_box(css(".key"))))
   }
@@ -71,7 +77,7 @@ test "a count, a landmark and a heart's number share a square, on a phone and on
   })
 }
 
-test "four digits, an icon and a heart's number fit the smallest square" {
+test "four digits, an icon and a heart's number fit a square of any size" {
   set_time_limit(10m)
   play(() => {
     town = Plan { ..example.town(), grid: grid.largest }
@@ -80,5 +86,62 @@ test "four digits, an icon and a heart's number fit the smallest square" {
     phone.resize(360, 800)
     expect marks_on(phone, "C3") == ["1200", "1"]
     expect_clear_marks(phone, town)
+
+    // A tall window lets the squares grow to their largest.
+    for width in 360..1400 by 20 {
+      phone.resize(width, 2000)
+      expect_clear_marks(phone, town)
+    }
+  })
+}
+
+const hard_labels: List<Label> = [
+  "Inn",
+  "WWWWWWWWWWWWWWWWWWWW",
+  "Waterworks",
+  "Old Mill",
+  "St. Mary of the Quay",
+  "W W W W W W W W W W",
+  "町町町町町町町町町町町町町町町町町町町町",
+  "🏰🏰🏰🏰",
+  "﷽﷽﷽",
+  "سوق المدينة",
+  "Gypsy Jetty",
+]
+
+// As many landmarks as a map can have are side by side.
+fn crowded(size: Grid, first_label: u8) -> Plan {
+  var town = Plan { grid: size, names: ["Old Town"] }
+  for i, at in size.squares() {
+    if i == plan.max_landmarks { break }
+    town.landmarks[at] = Landmark { label: hard_labels[(Int(first_label) + i) % hard_labels.size] }
+  }
+
+  town
+}
+
+type Width = Int where 360 <= it <= 1600
+
+test "nothing is covered on any grid, at any width" (size: Grid, width: Width, first_label: u8) {
+  set_time_limit(5m)
+  play(() => {
+    town = crowded(size, first_label)
+    starts = size.squares()[..min(10, size.columns * size.rows)].map(it => it.name())
+    closed = closed_in(town, "{starts.join(" ")} ".repeat(2))
+    tab = closed.old_town(closed.editor)
+    expect tab.count(css(".pin")) == starts.size
+
+    // The results come first, and then their card, and a map that's being answered.
+    for address in [
+      tab.address(),
+      "/surveys/{closed.id}",
+      "/surveys/{open_town(closed.editor, town)}",
+    ] {
+      tab.visit(address)
+      for across in [360, width, 1280] {
+        tab.resize(across, 800)
+        expect_clear_marks(tab, town)
+      }
+    }
   })
 }
