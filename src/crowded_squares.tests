@@ -17,13 +17,19 @@ fn boxes(tab: BrowserTab, selector: Str) -> List<BoundingBox> {
   if tab.is_visible(css(selector)) { tab.bounding_boxes(css(selector)) } else { [] }
 }
 
+// A label that's left to the key has no size, or is off the map and cut away.
+fn shown_labels(tab: BrowserTab) -> List<BoundingBox> {
+  map = tab.bounding_box(css(".squares"))
+  boxes(tab, ".landmark span").filter(it => it.height > 0.0 and it.overlaps(map))
+}
+
 // Each mark is inside one square and clear of the others. Only a label may be left out, and the key
 // then has to show.
 fn expect_clear_marks(tab: BrowserTab, town: Plan) {
   expect not tab.overflows_horizontally(css("html"))
-  (map, squares) = (tab.bounding_box(css(".squares")), boxes(tab, ".square"))
+  squares = boxes(tab, ".square")
   (counts, icons) = (boxes(tab, ".count"), boxes(tab, ".landmark svg"))
-  labels = boxes(tab, ".landmark span").filter(it => it.height > 0.0 and it.overlaps(map))
+  labels = shown_labels(tab)
   marks = counts + icons + labels + boxes(tab, ".pin")
   for i, mark in marks {
     expect marks[..i].filter(it => it.overlaps(mark)) == []
@@ -70,8 +76,9 @@ test "a count, a landmark and a heart's number share a square, on a phone and on
     tab = closed.old_town(closed.editor)
     expect core(tab) == "B6" and heart(tab, 1) == "A6 B6 C6 B7" and heart(tab, 2) == "H6 I6"
     expect marks_on(tab, "B6") == ["72", "1"] and marks_on(tab, "H6") == ["48", "2"]
-    for width in [1280, 360] {
+    for (width, labels) in [(1280, 7), (360, 0)] {
       tab.resize(width, 800)
+      expect shown_labels(tab).size == labels
       expect_clear_marks(tab, example.town())
     }
   })

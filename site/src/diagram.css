@@ -19,21 +19,46 @@
 .shade[data-zone=core] ~ :global(.landmark) { --halo: #0005 }
 .shade[data-zone=fringe] ~ :global(.landmark) { --halo: transparent }
 
-.shade {
+/* Each mark has its own part of a square. The count is at the top left, a heart's number at the top
+   right, and the landmark below them. */
+.shade, .shade ~ :global(*) {
+  --rim: clamp(1.5px, 6cqw, 4px);
+  --inside-rim: calc(5cqw + var(--rim));
+  --count-size: clamp(.55rem, 17cqw, .8rem);
+  --pin-size: clamp(.7rem, 27cqw, 1.2rem);
+}
+
+.shade { position: absolute; inset: var(--curb); border-radius: 9% }
+
+/* A small meaning's heart is shaded faintly, so it has a rim in its full color. */
+.heart { box-shadow: inset 0 0 0 var(--rim) var(--hue) }
+
+/* It moves left if four digits need that, and stays above the core's line. */
+.count {
   position: absolute;
-  inset: var(--curb);
-  padding: 3cqw 5cqw;
-  border-radius: 9%;
-  font-size: clamp(.55rem, 17cqw, .8rem);
+  top: var(--rim);
+  left: min(var(--rim) + 2.5cqw, 50% - 2ch);
+  z-index: 2;
+  font-size: var(--count-size);
   line-height: 1;
   font-variant-numeric: tabular-nums;
 }
 
-/* A small meaning's heart is shaded faintly, so it has a rim in its full color. */
-.heart { box-shadow: inset 0 0 0 clamp(2px, 6cqw, 4px) var(--hue) }
-.heart:not(:empty) { padding: 7cqw 9cqw }
-.pin { position: absolute; right: -2px; bottom: -2px; z-index: 3; pointer-events: none }
-.pin .meaning-number { font-size: clamp(.55rem, 20cqw, .8rem); box-shadow: 0 0 0 1.5px white }
+.shade:not(:empty) ~ :global(.landmark) {
+  --taken-above: calc(var(--inside-rim) + var(--count-size));
+  padding-block: .5px var(--inside-rim);
+}
+
+.heart:not(:empty) ~ :global(.landmark) { padding-inline: var(--inside-rim) }
+
+.pin { position: absolute; top: 0; right: 0; z-index: 3; pointer-events: none }
+.pin .meaning-number { width: var(--pin-size); min-width: 0; height: var(--pin-size); font-size: clamp(.55rem, 20cqw, .8rem); box-shadow: 0 0 0 1px white }
+
+/* On a small square the count needs the whole top, so the number goes beside the icon. */
+@container square (width < 3.1rem) {
+  .pin { inset: auto 1px 1px auto }
+  .heart ~ .pin ~ :global(.landmark) { --taken-right: calc(var(--pin-size) + 1px); padding-right: 1px }
+}
 
 .swatch { --share: 30%; flex: none; width: 1.1rem; height: 1.1rem; border-radius: 3px }
 .swatch[data-zone=core] { --share: 100% }

@@ -1,4 +1,4 @@
-figure { container: map / inline-size; display: grid; gap: .75rem; width: 100%; margin: 0 }
+figure { display: grid; gap: .75rem; width: 100%; margin: 0 }
 
 /* The map fits the window's height if it can, but its squares stay large enough for a label. */
 .atlas {
@@ -33,22 +33,30 @@ figure { container: map / inline-size; display: grid; gap: .75rem; width: 100%; 
 .square[data-ground=water] { --ground: var(--water) }
 .square[data-ground=water]::before { inset: 0; border-radius: 0 }
 
+/* A layer sets --taken-above and --taken-right to keep the landmark off its own marks. A label that
+   doesn't fit in the rest wraps to a second column, far out of sight, and is left to the key. */
 .landmark {
   position: absolute;
-  inset: 0;
+  inset: var(--taken-above, 0) var(--taken-right, 0) 0 0;
   z-index: 2;
   display: flex;
-  flex-direction: column;
-  align-items: center;
+  flex-flow: column wrap;
   justify-content: center;
-  gap: 1px;
+  gap: 1px 200vw;
+  padding: 1.5px;
+  overflow: clip;
   pointer-events: none;
 }
 
-.landmark :global(svg) { flex: none; width: 32cqw; height: 32cqw }
+.landmark :global(svg) { flex: 1 0 11px; width: 100%; min-height: 0; max-height: 32cqw }
 
-/* A long word spills over its square, so it has a halo in that square's color. */
-.landmark span {
+/* A word that's too wide wraps below the empty ::before, which makes the label too tall to fit. */
+.label { display: flex; flex-wrap: wrap; justify-content: center; row-gap: 100cqw; width: 100% }
+.label::before { content: "" }
+
+.label span {
+  width: min(84cqw, 100%);
+  min-width: min-content;
   font-size: clamp(.625rem, 16cqw, .75rem);
   font-weight: 600;
   line-height: 1;
@@ -58,15 +66,13 @@ figure { container: map / inline-size; display: grid; gap: .75rem; width: 100%; 
   paint-order: stroke;
 }
 
-/* When the squares are too small for labels, the key under the map has them. A screen reader always gets it. */
-.key { display: flex; height: 0; overflow: hidden; flex-wrap: wrap; justify-content: center; gap: .25rem 1rem; margin: 0; padding: 0; font-size: .8rem }
-.key li { display: flex; align-items: center; gap: .3rem; margin: 0 }
-@container map (width < 41rem) { .key { height: auto } }
-
 @container square (width < 3.1rem) {
-  .landmark span { font-size: 0 }
-  .landmark :global(svg) { width: 55cqw; height: 55cqw }
+  .label { display: none }
+  .landmark :global(svg) { flex-basis: 0; max-height: 55cqw }
 }
+
+.key { display: flex; flex-wrap: wrap; justify-content: center; gap: .25rem 1rem; margin: 0; padding: 0; font-size: .8rem }
+.key li { display: flex; align-items: center; gap: .3rem; margin: 0 }
 
 .outline { position: absolute; inset: -1.5px; z-index: 1; border: 0 solid var(--foreground); pointer-events: none }
 .outline.dashed { border-style: dotted; border-color: var(--own-line) }

@@ -43,10 +43,10 @@ view Squares(town: Plan, layer: view(Square)) {
       <div class="square" data-square={square.name()} data-ground={town.ground_at(square).name}>
         layer(square)
         if town.landmarks.get(square) is some(landmark) {
-          <span class="landmark" aria-hidden="true">
+          <div class="landmark" aria-hidden="true">
             <SymbolIcon symbol={landmark.symbol}/>
-            <span>{landmark.label}</span>
-          </span>
+            <div class="label"><span>{landmark.label}</span></div>
+          </div>
         }
       </div>
     }
