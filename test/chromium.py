@@ -1,0 +1,93 @@
+"""Drives Chromium through its debugging pipe, to read the colors that it really draws."""
+import contextlib
+import json
+import os
+import shutil
+import subprocess
+import tempfile
+import time
+
+from running_server import PORT, skip
+
+# The median of each box's pixels in a screenshot, so that a count or an icon on it makes no difference.
+MEDIANS = """async (png, boxes) => {
+  const image = await createImageBitmap(new Blob([Uint8Array.from(atob(png), c => c.charCodeAt(0))]))
+  const canvas = new OffscreenCanvas(image.width, image.height).getContext("2d", { willReadFrequently: true })
+  canvas.drawImage(image, 0, 0)
+  return boxes.map(box => {
+    const { data } = canvas.getImageData(...box.map(Math.round))
+    return [0, 1, 2].map(channel => data.filter((_, i) => i % 4 == channel).sort()[data.length >> 3])
+  })
+}"""
+
+
+class Tab:
+    def __init__(self, commands, replies):
+        self.commands, self.replies, self.unread, self.sent, self.session = commands, replies, b"", 0, {}
+        target = self.send("Target.createTarget", url="about:blank")
+        self.session = self.send("Target.attachToTarget", **target, flatten=True)
+
+    def send(self, method, **params):
+        self.sent += 1
+        self.commands.write(json.dumps({"id": self.sent, "method": method, "params": params, **self.session}).encode() + b"\0")
+        self.commands.flush()
+        while True:
+            while b"\0" not in self.unread:
+                more = self.replies.read1()
+                assert more, "Chromium has stopped"
+                self.unread += more
+            text, self.unread = self.unread.split(b"\0", 1)
+            if (reply := json.loads(text)).get("id") == self.sent:
+                assert "error" not in reply, reply
+                return reply["result"]
+
+    def run(self, function, *arguments):
+        call = f"({function})(...{json.dumps(arguments)})"
+        reply = self.send("Runtime.evaluate", expression=call, awaitPromise=True, returnByValue=True)
+        assert "exceptionDetails" not in reply, reply
+        return reply["result"].get("value")
+
+    def wait_for(self, selector):
+        deadline = time.monotonic() + 60
+        while not self.run("selector => !!document.querySelector(selector)", selector):
+            assert time.monotonic() < deadline, f"the page never showed {selector}"
+            time.sleep(0.05)
+
+    def visit(self, path, showing):
+        self.run("() => document.body.replaceChildren()")
+        self.send("Page.navigate", url=f"http://127.0.0.1:{PORT}{path}")
+        self.wait_for(showing)
+
+    def set_device(self, width, look):
+        self.send("Emulation.setDeviceMetricsOverride", width=width, height=1000, deviceScaleFactor=1, mobile=False)
+        features = {"prefers-color-scheme": look, "prefers-reduced-motion": "reduce"}
+        self.send("Emulation.setEmulatedMedia", features=[{"name": name, "value": value} for name, value in features.items()])
+
+    def scroll_to(self, selector):
+        self.run("selector => document.querySelector(selector).scrollIntoView({ block: 'center', behavior: 'instant' })", selector)
+
+    def boxes(self, selector):
+        """Each match's left, top, width and height in the window."""
+        return self.run("""selector => [...document.querySelectorAll(selector)]
+          .map(it => it.getBoundingClientRect()).map(it => [it.x, it.y, it.width, it.height])""", selector)
+
+    def colors(self, boxes):
+        return self.run(MEDIANS, self.send("Page.captureScreenshot", optimizeForSpeed=True)["data"], boxes)
+
+
+@contextlib.contextmanager
+def tab_with(cookie):
+    names = [os.environ.get("CHROME_PATH"), os.environ.get("CHROME"), "chromium", "chromium-browser", "google-chrome"]
+    program = next((name for name in names if name and shutil.which(name)), None) or skip("there's no Chromium")
+    with tempfile.TemporaryDirectory(ignore_cleanup_errors=True) as profile:
+        flags = ["--headless", "--remote-debugging-pipe", "--disable-background-networking", "--hide-scrollbars", f"--user-data-dir={profile}"]
+        if os.geteuid() == 0:
+            flags.append("--no-sandbox")  # Root can't start it otherwise.
+        on_pipes = ["sh", "-c", 'exec "$@" 3<&0 4>&1 </dev/null >/dev/null 2>&1', "sh"]
+
+        # It quits when its pipe is closed.
+        with subprocess.Popen([*on_pipes, program, *flags], stdin=subprocess.PIPE, stdout=subprocess.PIPE) as browser:
+            tab = Tab(browser.stdin, browser.stdout)
+            name, value = cookie.split("=", 1)
+            tab.send("Network.setCookie", name=name, value=value, url=f"http://127.0.0.1:{PORT}", secure=name.startswith("__"))
+            yield tab
