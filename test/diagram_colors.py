@@ -7,7 +7,6 @@ from urllib.parse import quote
 from chromium import tab_with
 from running_server import joined, serving, signed_in_admin
 
-DEVICES = list(itertools.product([360, 1280], ["light", "dark"]))
 faults = []
 
 
@@ -49,6 +48,11 @@ def dot(first, second):
     return sum(a * b for a, b in zip(first, second))
 
 
+def contrast(*colors):
+    darker, lighter = sorted(dot((0.2126, 0.7152, 0.0722), linear(color)) + 0.05 for color in colors)
+    return lighter / darker
+
+
 def looks_like(color):
     """Water is plainly blue and a park plainly green. A block hasn't even a hint of either."""
     _, a, b = oklab(color)
@@ -61,21 +65,33 @@ def looks_like(color):
 
 
 def read_map(selector):
-    """Each square's name, ground and zone, its box, and the color that it's drawn in."""
+    """Each square's name, ground, zone and box, the color that it's drawn in, and the ink of its count."""
     tab.scroll_to(selector)
-    found = tab.run("""selector => [...document.querySelectorAll(selector)].map(it => (
-      { ...it.dataset, zone: it.querySelector(".shade")?.dataset.zone ?? "outside" }))""", f"{selector} .square")
+    found = tab.run("""selector => [...document.querySelectorAll(selector)].map(it => ({
+      ...it.dataset,
+      zone: it.querySelector(".shade")?.dataset.zone ?? "outside",
+      ink: it.querySelector(".count") && getComputedStyle(it.querySelector(".count")).color.match(/\\d+/g).map(Number),
+    }))""", f"{selector} .square")
     boxes = tab.boxes(f"{selector} .square")
     return {it["square"]: {**it, "box": box, "color": color} for it, box, color in zip(found, boxes, tab.colors(boxes))}
 
 
 def views(id, card, name):
-    """Shows a name's card and then its diagram, on each device."""
-    for path, selector in [("", f".cards > :nth-child({card}) .squares"), (f"?name={quote(name)}", "figure .squares")]:
-        tab.visit(f"/surveys/{id}{path}", showing=selector)
-        for width, look in DEVICES:
+    """Shows a name's card, its diagram and each rival meaning alone, light and dark."""
+    def on_each_device(what, selector, widths=(360, 1280)):
+        for width, look in itertools.product(widths, ["light", "dark"]):
             tab.set_device(width, look)
-            yield f"{name}'s {'diagram' if path else 'card'}, {look} at {width}", read_map(selector)
+            yield f"{name}'s {what}, {look} at {width}", read_map(selector)
+
+    tab.visit(f"/surveys/{id}", showing=".cards .squares")
+    yield from on_each_device("card", f".cards > :nth-child({card}) .squares")
+    tab.visit(f"/surveys/{id}?name={quote(name)}", showing="figure .squares")
+    yield from on_each_device("diagram", "figure .squares")
+    for number in range(1, len(tab.boxes(".meanings button")) + 1):
+        button = f".meanings button:nth-child({number})"
+        tab.run("button => document.querySelector(button).click()", button)
+        tab.wait_for(f"{button}[aria-pressed=true]")
+        yield from on_each_device(f"meaning {number}", "figure .squares", widths=[360])
 
 
 def expect_grounds(where, drawn, **wanted):
@@ -83,6 +99,37 @@ def expect_grounds(where, drawn, **wanted):
         for name in names.split():
             if (seen := looks_like(drawn[name]["color"])) != ground:
                 faults.append(f"{where}: {name} is {ground}, but looks like {seen}")
+
+
+def expect_readable(where, drawn):
+    """What has to hold of any map."""
+    for name, it in drawn.items():
+        expect_grounds(where, drawn, **{it["ground"]: name})
+        if it["ink"] and contrast(it["ink"], it["color"]) < 4.5:
+            faults.append(f"{where}: the count on {name} is too faint to read")
+
+    shades = {(it["ground"], it["zone"], tuple(it["color"])) for it in drawn.values()}
+    for (ground, zone, color), (other_ground, other_zone, other_color) in itertools.combinations(shades, 2):
+        least = 0.08 if "core" in (zone, other_zone) else 0.06
+        if ground == other_ground and zone != other_zone and math.dist(oklab(color), oklab(other_color)) < least:
+            faults.append(f"{where}: {ground} looks much the same in {zone} {color} and {other_zone} {other_color}")
+
+    # No street crosses the river, though the core's line may.
+    river = [it for it in drawn.values() if it["ground"] == "water"]
+    seams = {
+        (first["square"], second["square"]): between(first["box"], second["box"])
+        for first, second in itertools.combinations(river, 2)
+        if math.dist(first["box"], second["box"]) < 1.1 * first["box"][2] and (first["zone"] == "core") == (second["zone"] == "core")
+    }
+    for pair, color in zip(seams, tab.colors(list(seams.values()))):
+        if looks_like(color) != "water":
+            faults.append(f"{where}: the river breaks between {' and '.join(pair)}")
+
+
+def between(first, second):
+    """A line of pixels where a square meets the one to its right, or the one below it."""
+    left, top, side, _ = second
+    return [left, top, 1, side] if left > first[0] else [left, top, side, 1]
 
 
 def example_town():
@@ -94,9 +141,31 @@ def example_town():
     for where, drawn in views(id, 1, "Old Town"):
         assert [drawn[name]["zone"] for name in ["A2", "G2", "A3"]] == ["fringe"] * 3
         expect_grounds(where, drawn, park="A2", water="G2", block="A3")
+        expect_readable(where, drawn)
     for where, drawn in views(id, 3, "Riverside"):
         assert [name for name in drawn if drawn[name]["zone"] == "core"] == "E3 F3 G3 E4 F4 G4 E5 F5 G5".split()
         expect_grounds(where, drawn, water="F3 G3 F4 F5 E5", park="J4", block="E3 E4 G4 G5 J3")
+        expect_readable(where, drawn)
+
+
+def every_shade_on_every_ground():
+    """Each three columns have a block, a park and water, and are chosen by fewer people than the last three."""
+    id = admin.call("surveys/create", start="blank", title="Stripes")
+    admin.call("setup/resize", id=id, change={"was": {"columns": 8, "rows": 6}, "now": {"columns": 12, "rows": 12}})
+    admin.call("setup/paint", id=id, squares=squares("B1:B12 E1:E12 H1:H12 K1:K12"), ground="park")
+    admin.call("setup/paint", id=id, squares=squares("C1:D12 I1:J12"), ground="water")
+    for square in squares("A1:I1"):
+        admin.call("setup/set_landmark", id=id, square=square, change={"was": None, "now": {"label": "Well"}})
+    answers = {
+        "Halves": ["A1"] * 59 + ["A1:C2"] + ["A1:F2"] * 59 + ["A1:I2"],
+        "Ten rows": [f"A{row}:{last}{row}" for row in range(1, 11) for last in "C" * 6 + "F" * 5 + "I"],
+    }
+    for name in answers:
+        admin.call("setup/add_name", id=id, name=name)
+    closed_with(id, answers)
+    for card, name in enumerate(answers, 1):
+        for where, drawn in views(id, card, name):
+            expect_readable(where, drawn)
 
 
 with serving():
@@ -106,5 +175,6 @@ with serving():
         person.connection.close()  # It would be idle for too long, and opens again by itself.
     with tab_with(admin.cookie) as tab:
         example_town()
+        every_shade_on_every_ground()
 
 assert not faults, f"{len(faults)} faults, beginning with:\n" + "\n".join(faults[:20])
