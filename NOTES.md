@@ -34,6 +34,7 @@ Results:
 - The core holds exactly the squares chosen by more than half of those who answered. Exactly half isn't enough. Only those who drew the name count, and not those who skipped it or don't know it.
 - The fringe holds every other square that anyone chose.
 - Every chosen square's count can be read whole on the large diagram. A count, a landmark's icon or label, and a heart's number never cover one another, on any grid, from 360 pixels wide and with counts of up to four digits.
+- Shading never hides whether a square is a park or water.
 - A square has the same name on the page and in both downloads, and no name or label in either can run as a formula.
 - There's a warning exactly when the answers fall into groups that share no square, whatever the badge, so one answer can bring it or remove it.
 
@@ -66,11 +67,12 @@ Meanings, which are found by the rule in README.md:
 - While a name's reply is being saved, another press for that name does nothing.
 - Taking a reply back, or saying that you don't know the name, clears the map, and Undo brings the squares back unsaved.
 - Results are shown however few answered. The note beside the map says that others may then work out which squares are yours.
+- In the results, a chosen park is a deeper green with dots, and chosen water a deeper blue with waves and no streets, whichever meaning it's in. No meaning's color is green or blue.
 - The warning of groups gives their sizes, largest first. A group can't be shown alone.
 - The figures count each name's meanings and its groups, in separate columns.
 - A name with rival meanings has a numbered button for each, and says how many answers belong to none, if any. Whoever drew it is told which meaning their answer belongs to, or that it's in none.
-- Its diagram and its card mark each heart in that meaning's color, and shade the other squares gray. The large diagram puts each heart's number on its start.
+- Its diagram and its card mark each heart with a rim in that meaning's color, and shade its blocks in that color and the other blocks gray. The large diagram puts each heart's number on its start.
 - A meaning that's shown alone has its own counts, fringe and landmarks. Its core is what more than half of its people chose, and is labeled so.
-- A name with one meaning has one color, no marked heart and no buttons, and doesn't say whose answers belong to it.
+- A name with one meaning has one color for its blocks, no marked heart and no buttons, and doesn't say whose answers belong to it.
 - "Download the meanings (CSV)" has a row for each square that each meaning's people chose, even for a name's only meaning. Rows go by name as listed, then meaning, then reading order, and their counts and zones are the meaning's own.
 - In both downloads, a name or a label that a spreadsheet would run or change, such as =1+1 or 7-11, has an apostrophe before it. A square never does.

@@ -9,14 +9,16 @@ import time
 
 from running_server import PORT, skip
 
-# The median of each box's pixels in a screenshot, so that a count or an icon on it makes no difference.
-MEDIANS = """async (png, boxes) => {
+# The commonest color in each box of a screenshot, so that a count or an icon on it makes no difference.
+COMMONEST = """async (png, boxes) => {
   const image = await createImageBitmap(new Blob([Uint8Array.from(atob(png), c => c.charCodeAt(0))]))
   const canvas = new OffscreenCanvas(image.width, image.height).getContext("2d", { willReadFrequently: true })
   canvas.drawImage(image, 0, 0)
   return boxes.map(box => {
     const { data } = canvas.getImageData(...box.map(Math.round))
-    return [0, 1, 2].map(channel => data.filter((_, i) => i % 4 == channel).sort()[data.length >> 3])
+    const alike = Map.groupBy(new Uint32Array(data.buffer), pixel => pixel)
+    const [pixel] = [...alike.values()].sort((a, b) => b.length - a.length)[0]
+    return [pixel & 255, pixel >> 8 & 255, pixel >> 16 & 255]
   })
 }"""
 
@@ -72,7 +74,7 @@ class Tab:
           .map(it => it.getBoundingClientRect()).map(it => [it.x, it.y, it.width, it.height])""", selector)
 
     def colors(self, boxes):
-        return self.run(MEDIANS, self.send("Page.captureScreenshot", optimizeForSpeed=True)["data"], boxes)
+        return self.run(COMMONEST, self.send("Page.captureScreenshot", optimizeForSpeed=True)["data"], boxes)
 
 
 @contextlib.contextmanager

@@ -70,10 +70,18 @@ def read_map(selector):
     found = tab.run("""selector => [...document.querySelectorAll(selector)].map(it => ({
       ...it.dataset,
       zone: it.querySelector(".shade")?.dataset.zone ?? "outside",
+      heart: !!it.querySelector(".heart"),
       ink: it.querySelector(".count") && getComputedStyle(it.querySelector(".count")).color.match(/\\d+/g).map(Number),
     }))""", f"{selector} .square")
     boxes = tab.boxes(f"{selector} .square")
-    return {it["square"]: {**it, "box": box, "color": color} for it, box, color in zip(found, boxes, tab.colors(boxes))}
+    colors = tab.colors([middle(box) for box in boxes])
+    return {it["square"]: {**it, "box": box, "color": color} for it, box, color in zip(found, boxes, colors)}
+
+
+def middle(box):
+    """The part of a square that's inside any rim or line."""
+    left, top, side, _ = box
+    return [left + 0.15 * side, top + 0.15 * side, 0.7 * side, 0.7 * side]
 
 
 def views(id, card, name):
@@ -114,8 +122,8 @@ def expect_readable(where, drawn):
         if ground == other_ground and zone != other_zone and math.dist(oklab(color), oklab(other_color)) < least:
             faults.append(f"{where}: {ground} looks much the same in {zone} {color} and {other_zone} {other_color}")
 
-    # No street crosses the river, though the core's line may.
-    river = [it for it in drawn.values() if it["ground"] == "water"]
+    # No street crosses the river, though the core's line or a heart's rim may.
+    river = [it for it in drawn.values() if it["ground"] == "water" and not it["heart"]]
     seams = {
         (first["square"], second["square"]): between(first["box"], second["box"])
         for first, second in itertools.combinations(river, 2)

@@ -1,20 +1,37 @@
-/* There are at most ten meanings, since a rival has a tenth of the answers. */
+/* There are at most ten meanings, since a rival has a tenth of the answers. None is green or blue,
+   which are kept for parks and water. */
 [data-meaning] { --hue: light-dark(#57534e, #7a736d); print-color-adjust: exact }
 [data-meaning="1"] { --hue: var(--ink) }
 [data-meaning="2"] { --hue: #6142b8 }
-[data-meaning="3"] { --hue: #096b64 }
+[data-meaning="3"] { --hue: #8a6200 }
 [data-meaning="4"] { --hue: #a61e6b }
-[data-meaning="5"] { --hue: #1c62c9 }
-[data-meaning="6"] { --hue: #8a6a00 }
-[data-meaning="7"] { --hue: #3b7d17 }
+[data-meaning="5"] { --hue: light-dark(#5c3317, #94684a) }
+[data-meaning="6"] { --hue: #d6247f }
+[data-meaning="7"] { --hue: light-dark(#431a5e, #86689f) }
 [data-meaning="8"] { --hue: #c8102e }
-[data-meaning="9"] { --hue: #0a7a9e }
+[data-meaning="9"] { --hue: light-dark(#741029, #a8566a) }
 [data-meaning="10"] { --hue: #a32cc4 }
 
 /* The shading jumps at one half, so that the core never fades into the fringe. */
-[data-zone] { background: color-mix(in oklab, var(--hue) var(--strength), light-dark(#fff6ea, #2e2a26)) }
-[data-zone=fringe] { --strength: calc(16% + var(--share) * .64) }
-[data-zone=core] { --strength: calc(64% + var(--share) * .36) }
+[data-zone] { --fill: color-mix(in oklab, var(--hue) var(--strength), light-dark(#fff6ea, #2e2a26)) }
+[data-zone=fringe] { --strength: calc(24% + var(--share) * .48) }
+[data-zone=core] { --strength: calc(86% + var(--share) * .14) }
+
+/* A park or water is shaded in its own color. It has a pattern too, for those who can't tell green
+   from red. */
+.shade { --grain: light-dark(#fff6, #fff3); --ground-strength: calc(10% + var(--strength) * .9) }
+.shade[data-zone=core] { --grain: #0004 }
+
+:global([data-ground=park]) > .shade {
+  --fill: color-mix(in oklab, light-dark(#1d6b1a, #24841f) var(--ground-strength), var(--park));
+  --pattern: radial-gradient(circle, var(--grain) 24%, transparent 30%) 0 0 / 33.33% 33.33%;
+}
+
+:global([data-ground=water]) > .shade {
+  --fill: color-mix(in oklab, light-dark(#0a5aa0, #0a70d1) var(--ground-strength), var(--water));
+  --pattern: radial-gradient(circle at top, transparent 52%, var(--grain) 56% 68%, transparent 72%) 0 0 / 50% 33.33%;
+}
+
 .shade[data-zone=core], .shade[data-zone=core] ~ :global(.landmark) { color: white }
 .shade[data-zone=core] ~ :global(.landmark) { --halo: #0005 }
 .shade[data-zone=fringe] ~ :global(.landmark) { --halo: transparent }
@@ -28,17 +45,23 @@
   --pin-size: clamp(.7rem, 27cqw, 1.2rem);
 }
 
-.shade { position: absolute; inset: var(--curb); border-radius: 9% }
+.shade { position: absolute; inset: 0 }
+.shade::before, .heart::after { content: ""; position: absolute; inset: var(--curb); border-radius: 9% }
+.shade::before { background: var(--pattern, none), var(--fill) }
 
-/* A small meaning's heart is shaded faintly, so it has a rim in its full color. */
-.heart { box-shadow: inset 0 0 0 var(--rim) var(--hue) }
+/* No street crosses the river. */
+:global([data-ground=water]) > .shade::before { inset: 0; border-radius: 0 }
 
-/* It moves left if four digits need that, and stays above the core's line. */
+/* A heart may be shaded faintly, or as a park or water, so it has a rim in its full color. */
+.heart::after { box-shadow: inset 0 0 0 var(--rim) var(--hue) }
+
+/* It moves left if four digits need that, and no line or pattern runs through it. */
 .count {
   position: absolute;
-  top: var(--rim);
-  left: min(var(--rim) + 2.5cqw, 50% - 2ch);
+  top: var(--inside-rim);
+  left: min(var(--inside-rim) + 2.5cqw, 50% - 2ch);
   z-index: 2;
+  background: var(--fill);
   font-size: var(--count-size);
   line-height: 1;
   font-variant-numeric: tabular-nums;
@@ -60,7 +83,7 @@
   .heart ~ .pin ~ :global(.landmark) { --taken-right: calc(var(--pin-size) + 1px); padding-right: 1px }
 }
 
-.swatch { --share: 30%; flex: none; width: 1.1rem; height: 1.1rem; border-radius: 3px }
+.swatch { --share: 30%; flex: none; width: 1.1rem; height: 1.1rem; border-radius: 3px; background: var(--fill) }
 .swatch[data-zone=core] { --share: 100% }
 
 .meaning-number {
