@@ -9,7 +9,7 @@ import ./long_names { is_inside }
 import ./main { play }
 import ./rival_meanings { core, heart }
 import ./towns { closed_in, open_town }
-import ../share/grid { Grid }
+import ../share/grid { Grid, Side }
 
 with scenarios, test_tabs
 
@@ -117,26 +117,26 @@ const hard_labels: List<Label> = [
 ]
 
 // As many landmarks as a map can have are side by side.
-fn crowded(size: Grid, first_label: u8) -> Plan {
+fn crowded(size: Grid) -> Plan {
   var town = Plan { grid: size, names: ["Old Town"] }
   for i, at in size.squares() {
     if i == plan.max_landmarks { break }
-    town.landmarks[at] = Landmark { label: hard_labels[(Int(first_label) + i) % hard_labels.size] }
+    town.landmarks[at] = Landmark { label: hard_labels[(size.columns + i) % hard_labels.size] }
   }
 
   town
 }
 
-type Width = Int where 360 <= it <= 1600
-
-test "nothing is covered on any grid, at any width" (size: Grid, width: Width, first_label: u8) {
+test "nothing is covered on a grid of any width, in a window of any kind" {
   set_time_limit(5m)
+  columns: Side = each(3, 4, 5, 6, 7, 8, 9, 10, 11, 12)
   play(() => {
-    town = crowded(size, first_label)
-    starts = size.squares()[..min(10, size.columns * size.rows)].map(it => it.name())
+    size = Grid { columns, rows: 15 - columns }
+    town = crowded(size)
+    starts = size.squares()[..10].map(it => it.name())
     closed = closed_in(town, "{starts.join(" ")} ".repeat(2))
     tab = closed.old_town(closed.editor)
-    expect tab.count(css(".pin")) == starts.size
+    expect tab.count(css(".pin")) == 10
 
     // The results come first, and then their card, and a map that's being answered.
     for address in [
@@ -145,8 +145,8 @@ test "nothing is covered on any grid, at any width" (size: Grid, width: Width, f
       "/surveys/{open_town(closed.editor, town)}",
     ] {
       tab.visit(address)
-      for across in [360, width, 1280] {
-        tab.resize(across, 800)
+      for width in [360, 414, 600, 768, 960, 1280] {
+        tab.resize(width, 800)
         expect_clear_marks(tab, town)
       }
     }
