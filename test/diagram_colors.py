@@ -122,6 +122,9 @@ def expect_readable(where, drawn):
         if ground == other_ground and zone != other_zone and math.dist(oklab(color), oklab(other_color)) < least:
             faults.append(f"{where}: {ground} looks much the same in {zone} {color} and {other_zone} {other_color}")
 
+    if tab.boxes(".legend"):
+        expect_true_legend(where, drawn)
+
     # No street crosses the river, though the core's line or a heart's rim may.
     river = [it for it in drawn.values() if it["ground"] == "water" and not it["heart"]]
     seams = {
@@ -132,6 +135,30 @@ def expect_readable(where, drawn):
     for pair, color in zip(seams, tab.colors(list(seams.values()))):
         if looks_like(color) != "water":
             faults.append(f"{where}: the river breaks between {' and '.join(pair)}")
+
+
+def expect_true_legend(where, drawn):
+    """The core's sample has its line, and no color that it lacks. There's a sample of a rim just if the map has one."""
+    def style(selector, pseudo, name):
+        return tab.run(f"""selector => [...document.querySelectorAll(selector)]
+          .map(it => getComputedStyle(it, "{pseudo}").{name}.match(/\\d+/g).slice(0, 3).map(Number))""", selector)
+
+    tab.scroll_to(".legend")
+    entries = tab.run("() => [...document.querySelectorAll('.legend dt')].map(it => it.textContent.split(' ')[0])")
+    samples = dict(zip(entries, tab.boxes(".legend .swatch")))
+    edges = dict(zip(entries, tab.colors([[left + 1, top, 1, side] for left, top, side, _ in samples.values()])))
+    left, top, side, _ = samples["Core"]
+    fill, page = tab.colors([[left + side / 2, top + side / 2, 1, 1], [left - 4, top, 1, 1]])
+    tab.scroll_to("figure .squares")
+
+    core = [it["color"] for it in drawn.values() if it["zone"] == "core"]
+    if fill != page and not any(math.dist(oklab(fill), oklab(color)) < 0.06 for color in core):
+        faults.append(f"{where}: the legend's core is {fill}, and no square of the core is")
+    if any(line != edges["Core"] for line in style(".outline", "", "borderColor")):
+        faults.append(f"{where}: the legend's core hasn't the core's line")
+    rims = style(".heart", "::after", "boxShadow")
+    if edges.get("Heart") not in (rims or [None]):
+        faults.append(f"{where}: the legend's heart doesn't match the hearts that are marked")
 
 
 def between(first, second):
@@ -154,6 +181,8 @@ def example_town():
         assert [name for name in drawn if drawn[name]["zone"] == "core"] == "E3 F3 G3 E4 F4 G4 E5 F5 G5".split()
         expect_grounds(where, drawn, water="F3 G3 F4 F5 E5", park="J4", block="E3 E4 G4 G5 J3")
         expect_readable(where, drawn)
+    for where, drawn in views(id, 2, "The Flats"):
+        expect_readable(where, drawn)
 
 
 def every_shade_on_every_ground():
@@ -166,6 +195,7 @@ def every_shade_on_every_ground():
         admin.call("setup/set_landmark", id=id, square=square, change={"was": None, "now": {"label": "Well"}})
     answers = {
         "Halves": ["A1"] * 59 + ["A1:C2"] + ["A1:F2"] * 59 + ["A1:I2"],
+        "All at sea": ["C1:D3"] * 3 + ["I1:J3"] * 2,
         "Ten rows": [f"A{row}:{last}{row}" for row in range(1, 11) for last in "C" * 6 + "F" * 5 + "I"],
     }
     for name in answers:
