@@ -73,6 +73,7 @@ Meanings, which are found by the rule in README.md:
 - A name with rival meanings has a numbered button for each, and says how many answers belong to none, if any. Whoever drew it is told which meaning their answer belongs to, or that it's in none.
 - Its diagram and its card mark each heart with a rim in that meaning's color, and shade its blocks in that color and the other blocks gray. The large diagram puts each heart's number on its start.
 - A meaning that's shown alone has its own counts, fringe and landmarks. Its core is what more than half of its people chose, and is labeled so.
+- The legend's sample for the core has the core's line. It's left unshaded while all the rivals show, or if no block is in the core. Whenever hearts are marked, the legend has "Heart", with the rim of meaning 1 or of the one that's shown alone.
 - A name with one meaning has one color for its blocks, no marked heart and no buttons, and doesn't say whose answers belong to it.
 - "Download the meanings (CSV)" has a row for each square that each meaning's people chose, even for a name's only meaning. Rows go by name as listed, then meaning, then reading order, and their counts and zones are the meaning's own.
 - In both downloads, a name or a label that a spreadsheet would run or change, such as =1+1 or 7-11, has an apostrophe before it. A square never does.

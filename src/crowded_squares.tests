@@ -8,7 +8,7 @@ import ./account { signed_in }
 import ./long_names { is_inside }
 import ./main { play }
 import ./rival_meanings { core, heart }
-import ./towns { closed_in, open_town }
+import ./towns { closed_in, flats_answers, old_town_answers, open_town }
 import ../share/grid { Grid, Side }
 
 with scenarios, test_tabs
@@ -51,11 +51,6 @@ fn expect_clear_marks(tab: BrowserTab, town: Plan) {
 fn marks_on(tab: BrowserTab, name: Str) -> List<Text> {
   tab.texts(css("[data-square={name}] :is(.count, .pin)"))
 }
-
-pub const old_town_answers =
-  "C2:E4 ".repeat(19) + "B2:D4 C2:D5 B3:E4 C1:E3 C3:D4 ".repeat(20) + "A1:J7"
-
-pub const flats_answers = "A6:B7 A5:C6 B6:C7 H5:I6 H6:J7 ".repeat(24)
 
 test "on a phone, counts of 120, 100 and 80 are clear of their landmarks" {
   set_time_limit(5m)

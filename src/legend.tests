@@ -2,9 +2,8 @@
 import test_tabs { css }
 import server/scenarios
 import ../share/example
-import ./crowded_squares { flats_answers, old_town_answers }
 import ./main { play }
-import ./towns { closed_in }
+import ./towns { closed_in, flats_answers, old_town_answers }
 
 with scenarios, test_tabs
 

@@ -110,6 +110,7 @@ test "an answer that covers the map doesn't hide rival meanings, and each can be
     expect tab.texts(css(".legend dd")) == [
       "3 squares, chosen by more than half: at least 2 of 3.",
       "7 squares, chosen by half or fewer.",
+      "The squares that a meaning centers on have a rim in its color.",
     ]
     expect tab.texts(css("aside li p, aside li .badge")) == ["Old Mill", "3 of 3"]
 

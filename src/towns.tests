@@ -40,3 +40,9 @@ pub fn closed_in(town: Plan, answers: Str) -> Closed {
   close_now(editor, id)
   Closed { id, editor, residents }
 }
+
+// Two turnouts of 120 in the example town. The first has one meaning, and the second has two.
+pub const old_town_answers =
+  "C2:E4 ".repeat(19) + "B2:D4 C2:D5 B3:E4 C1:E3 C3:D4 ".repeat(20) + "A1:J7"
+
+pub const flats_answers = "A6:B7 A5:C6 B6:C7 H5:I6 H6:J7 ".repeat(24)

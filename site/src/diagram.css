@@ -84,7 +84,8 @@
 }
 
 .swatch { --share: 30%; flex: none; width: 1.1rem; height: 1.1rem; border-radius: 3px; background: var(--fill) }
-.swatch[data-zone=core] { --share: 100% }
+.swatch.lined { --share: 100%; border: 3px solid var(--foreground); border-radius: 0 }
+.swatch.rimmed { box-shadow: inset 0 0 0 3px var(--hue) }
 
 .meaning-number {
   display: grid;

@@ -5,7 +5,7 @@ import ../../share/grid { Square }
 import ../../share/meanings
 import ../../share/plan { Plan }
 import ../../share/tally { Tally }
-import ./diagram { base_color, Diagram, MeaningNumber, Swatch }
+import ./diagram { base_color, Diagram, LineSwatch, MeaningNumber, RimSwatch, Swatch }
 import ./town_map { SymbolIcon }
 
 pub view FindingBoard(town: Plan, found: Finding, own: Set<Square>) {
@@ -30,7 +30,7 @@ pub view FindingBoard(town: Plan, found: Finding, own: Set<Square>) {
     />
     if found.overall.answered > 0 {
       <aside class="stack">
-        <Legend counted={@counted} color={base_color(found, @alone)} is_alone={@alone is not none}/>
+        <Legend town={town} found={found} counted={@counted} alone={@alone}/>
         if not own.is_empty() {
           <label>
             <input type="checkbox" role="switch" checked={edit @shows_own}/>"Outline my answer"
@@ -103,13 +103,20 @@ view GroupsWarning(groups: List<Tally>) {
   </p>
 }
 
-view Legend(counted: Tally, color: Int?, is_alone: Bool) {
-  live whose = if is_alone { " for this meaning alone" } else { "" }
+view Legend(town: Plan, found: Finding, counted: Tally, alone: Int?) {
+  live color = base_color(found, alone)
+  live whose = if alone is not none { " for this meaning alone" } else { "" }
   live core = counted.core().size
   live fringe = counted.fringe().size
 
+  // Rivals can give the core several colors, and parks and water have their own.
+  live core_has_color = @color is not none and counted.core().any(it => town.ground_at(it) is :block)
+
   <dl class="legend">
-    <dt><Swatch zone={:core} meaning={color}/>"Core{@whose}"</dt>
+    <dt>
+      if @core_has_color { <Swatch zone={:core} meaning={@color}/> } else { <LineSwatch/> }
+      "Core{@whose}"
+    </dt>
     <dd>
       if @core == 0 {
         "No square was chosen by more than half."
@@ -117,7 +124,7 @@ view Legend(counted: Tally, color: Int?, is_alone: Bool) {
         "{@core.with_noun("square", "squares")}, chosen by more than half: at least {counted.majority()} of {counted.answered}."
       }
     </dd>
-    <dt><Swatch zone={:fringe} meaning={color}/>"Fringe{@whose}"</dt>
+    <dt><Swatch zone={:fringe} meaning={@color}/>"Fringe{@whose}"</dt>
     <dd>
       if @fringe == 0 {
         "No square is disputed."
@@ -125,6 +132,10 @@ view Legend(counted: Tally, color: Int?, is_alone: Bool) {
         "{@fringe.with_noun("square", "squares")}, chosen by half or fewer."
       }
     </dd>
+    if found.verdict() is :rivals {
+      <dt><RimSwatch meaning={@color else 1}/>"Heart"</dt>
+      <dd>"The squares that a meaning centers on have a rim in its color."</dd>
+    }
   </dl>
 }
 
