@@ -33,6 +33,7 @@ Answers left at the end belong to no meaning. The meanings are numbered from 1, 
 - **One answer can bring or remove the warning** of groups that share no square. That's separate from the badge.
 - **Disabling an account leaves its answers in,** since nobody may remove another's answer.
 - **A core can rest on few people,** since only those who drew a name count toward its half.
+- **With many meanings, some of their colors are close,** since green and blue are kept for parks and water. The large diagram numbers them, but a card doesn't.
 - **A patch can't cross a corner.** Its squares have to join side to side.
 - **Unsaved squares don't outlast a reload.** The browser asks first, though a phone may not.
 
@@ -52,10 +53,12 @@ Answers left at the end belong to no meaning. The meanings are numbered from 1, 
 | The badge can be quoted | It's "Rival meanings" exactly when there are two or more meanings, and otherwise goes by the name's core. Every rival has at least two people and a tenth of those who drew the name. No answer belongs to two meanings, and no square is in two hearts | |
 | Meanings don't depend on who answered, or when | The same answers in any order give the same meanings, with the same starts, hearts and counts | That their squares are sent in the same order too |
 | There's a warning of groups that don't overlap | There are two or more groups exactly when a line can be drawn between the answers without cutting one. Each answer is in just one group, no square is in two, and no group can be divided. A group's size and counts are those of its answers | The order of the groups, and that the page warns when there are two or more |
+| The downloads can be matched by square | | All of it: each of the 144 squares is written as the map names it, beside names and labels that have to keep their apostrophe |
+| The diagram can be read | | All of it, in Chromium. Counts, icons, labels and hearts' numbers are measured on grids of 3 to 12 columns, from 360 pixels wide, and with four digits. test/diagram_colors.py reads the pixels, light and dark: parks are green, water is blue and blocks are neither, the zones differ, and the legend's core and heart match the map. The dots and waves were only looked at |
 | Answers and closing | Answers change only while the survey is open and before its closing time. A closed survey stays closed, an opened one keeps its map and names, and one with answers isn't deleted. Only an editor changes a survey, apart from its closing on time | That it does close on time, and that an editor's changes are accepted and saved as they were sent |
 
 The proofs stop here:
-- **Little about the page is proved.** The parts that are proved are how it hears of a reply, and how it numbers and places meanings, as above. The page's tests read back the diagrams, the hearts, the figures, the warnings, both downloads and what's ticked, and measure the longest names and ten meanings on a phone. The colors themselves were only looked at.
+- **Little about the page is proved.** The parts that are proved are how it hears of a reply, and how it numbers and places meanings, as above. The page's tests read back the diagrams, the hearts, the figures, the warnings, both downloads and what's ticked, and measure the longest names and ten meanings on a phone.
 - **They cover the queries and mutations, and not what's round them.** Sign-in, accounts, giving roles and the JSON that's sent are only tested, as are races, lost replies and restarts. The proofs take the store's word for its tables, and say nothing of how long a reply takes, or of a call that panics or runs out of memory.
 - **A new query isn't proved to keep a secret** until it's added to src/privacy.stet. The tests in src/access.tests find it by themselves.
 - **Some rules are checked at run time instead.** Those are a plan's limits on its names and landmarks, and that only an editor sets someone else's name. The server also checks, as it starts, that answers which another release saved fit their surveys. `stet check -v` lists the guards that remain, and counts none whose panic would end the server.
