@@ -95,13 +95,18 @@ view Shade(counted: Tally, square: Square, heart: Int?, base: Int?, children: vi
 
 // A sample of a zone's shading. Meanings are numbered from 1, and none is gray.
 pub view Swatch(zone: Zone, meaning: Int? = 1) {
-  <span class="swatch" class.lined={zone is :core} data-zone={zone.name} data-meaning="{meaning else 0}"></span>
+  <span
+    class="swatch"
+    class.lined={zone is :core}
+    data-zone={zone.name}
+    data-meaning="{meaning else 0}"
+  ></span>
 }
 
 // A sample of the line round the core, with no shading.
-pub view LineSwatch() {<span class="swatch lined"></span>}
+pub view LineSwatch() { <span class="swatch lined"></span> }
 
-pub view RimSwatch(meaning: Int) {<span class="swatch rimmed" data-meaning="{meaning}"></span>}
+pub view RimSwatch(meaning: Int) { <span class="swatch rimmed" data-meaning="{meaning}"></span> }
 
 pub view MeaningNumber(number: Int) {
   <span class="meaning-number" data-meaning="{number}">"{number}"</span>

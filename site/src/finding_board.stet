@@ -110,7 +110,8 @@ view Legend(town: Plan, found: Finding, counted: Tally, alone: Int?) {
   live fringe = counted.fringe().size
 
   // Rivals can give the core several colors, and parks and water have their own.
-  live core_has_color = @color is not none and counted.core().any(it => town.ground_at(it) is :block)
+  live core_has_color =
+    @color is not none and counted.core().any(it => town.ground_at(it) is :block)
 
   <dl class="legend">
     <dt>
