@@ -4,7 +4,6 @@ import test_tabs { BoundingBox, BrowserTab, css }
 import server/scenarios
 import ../share/example
 import ../share/plan { Label, Landmark, Plan }
-import ./account { signed_in }
 import ./long_names { is_inside }
 import ./main { play }
 import ./rival_meanings { core, heart }
