@@ -1,7 +1,8 @@
 # Notes
 
 ## Open questions about the spec
-None.
+- Should a resident be told that a survey was copied from one that's still a draft? For now they aren't, since residents can't see drafts. Editors see the line, and everyone does once the original opens.
+- Should a closed copy be compared with an original that's still open? For now it isn't until the original closes, since its core would give away squares before closing.
 
 ## Rules that always hold
 Who may do what:
@@ -45,6 +46,12 @@ Meanings, which are found by the rule in README.md:
 - A name's own counts, core and fringe take in every answer, even one in no meaning.
 - Meanings show nothing before closing, and never depend on who drew what or who answered first.
 
+Copies:
+- A copy's original is the survey that it was directly copied from, and that never changes.
+- A copy tells a resident nothing of an original that's a draft, and tells nobody anything of its original's answers before that closes.
+- An earlier core that's shown is exactly the squares chosen by more than half of those who drew that name in the original.
+- Neither survey's answers count in the other's counts, core, fringe or meanings.
+
 ## Other rules that a user would notice
 - A refused join says that the mailbox already has an account, and that someone who shares it can ask an editor for an invitation. It doesn't name the other address.
 - An editor can invite an address whose mailbox has an account, and ADMIN_EMAIL can be one too. Accounts that share a mailbox all sign in, and their answers all count.
@@ -77,3 +84,10 @@ Meanings, which are found by the rule in README.md:
 - A name with one meaning has one color for its blocks, no marked heart and no buttons, and doesn't say whose answers belong to it.
 - "Download the meanings (CSV)" has a row for each square that each meaning's people chose, even for a name's only meaning. Rows go by name as listed, then meaning, then reading order, and their counts and zones are the meaning's own.
 - In both downloads, a name or a label that a spreadsheet would run or change, such as =1+1 or 7-11, has an apostrophe before it. A square never does.
+- Under a copy's title, at every stage, "Copied from" has the original's present title as a link. There's no such line, and no comparison, if the original has been deleted or the copy was made before copies remembered theirs.
+- In a copy's results, a name's tab says how many core squares were kept, gained and lost since the original: those in both cores, only in the copy's, and only in the original's. With rival meanings, it's still the name's own cores that are compared.
+- A name has no comparison unless someone drew it in each survey, and no name has one if the grids differ in columns or rows.
+- Names match across the two surveys if they're the same name, as above. An old survey may list one name in two such spellings. The one that's spelled exactly alike is then compared, or else the first.
+- "Outline the earlier core" is off whenever a name's tab is opened, and isn't there if the earlier core is empty. Its line is on the large diagram only, and can be told from the core's and from "Outline my answer", even where all three run together.
+- While a meaning is shown alone, the comparison, its switch and its line are hidden. They come back as they were.
+- A closed survey's page doesn't follow changes, so it takes a reload to show that its original has since been retitled, closed or deleted.
