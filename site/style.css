@@ -17,8 +17,8 @@
 
 h1, h2, h3 { font-family: var(--font-heading) }
 
-/* These can hold a name, which may be one word that's wider than a phone. */
-h1, h2, h3, [role=tab], .alert, .toast { overflow-wrap: anywhere }
+/* These can hold a name or a title, which may be one word that's wider than a phone. */
+h1, h2, h3, [role=tab], .alert, .toast, .copied-from { overflow-wrap: anywhere }
 
 /* A card's one link or button covers all of it. */
 .cards { display: grid; grid-template-columns: repeat(auto-fill, minmax(min(100%, 18rem), 1fr)); gap: 1rem; padding: 0; list-style: none }

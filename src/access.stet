@@ -32,6 +32,14 @@ pub fn survey(db: State, user: User, id: Str) -> Survey {
   fail calls.not_found(no_such_survey)
 }
 
+// The survey that this one was copied from, with its id. It's none if that has been deleted, or is
+// a draft that the user may not see.
+pub fn original(db: State, user: User, copied: Survey) -> (Text, Survey)? {
+  id = try copied.original_id
+  saved = try db.surveys.get(id)
+  if may_see(user, saved) { (id, saved) } else { none }
+}
+
 pub fn survey_to_edit(db: State, _editor: Staff, id: Str) -> Survey {
   db.surveys.get(id) else fail calls.not_found(no_such_survey)
 }

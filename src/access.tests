@@ -10,6 +10,7 @@ import ../share/survey { Stage }
 import ./account { joined, mailed_code, signed_in }
 import ./answers { answer, drawn }
 import ./closing { close_now }
+import ./long_names { open_draft }
 import ./main { play }
 import ./people { invited }
 import ./reset
@@ -25,6 +26,7 @@ test "each route keeps users apart" with scenarios {
     :shared("/_calls/account/join"),
     :shared("/_calls/reset/*"),
     :shared("/_calls/surveys/list /_calls/surveys/get /_calls/results/findings"),
+    :shared("/_calls/originals/get"),
     :shared_input("/_calls/answers/*", "id"),  // Everyone answers the same surveys.
   ])
 }
@@ -101,6 +103,24 @@ test "a resident can't tell that a draft exists, even with its id" with scenario
 
     // This opens a later survey too, whose id mustn't show that one was skipped.
     try_hard_writes([ann, anonymous()], admin, open_id)
+  })
+}
+
+test "a resident can't tell that a survey was copied from a draft" with scenarios {
+  set_time_limit(5m)
+  two_worlds.run(play, worlds => {
+    (admin, ann) = (signed_in("admin"), joined("ann"))
+    draft_id = admin.send(Server.surveys.create(:example, "Redevelopment"))
+    created = worlds.secretly_either(
+      owner: admin,
+      outsiders: [ann, anonymous()],
+      () => admin.post_call(Server.surveys.create(:copy_of(draft_id), "Millbrook")),
+      () => admin.post_call(Server.surveys.create(:example, "Millbrook")),
+    )
+    id = json.decode<Text>(created.body)
+    open_draft(admin, id)
+    close_now(admin, id)
+    try_hard_writes([ann, anonymous()], admin, open_example(admin))
   })
 }
 

@@ -26,7 +26,7 @@ fn draft_with(editor: TestClient, names: [PlaceName]) -> Text {
   id
 }
 
-fn open_draft(editor: TestClient, id: Str) {
+pub fn open_draft(editor: TestClient, id: Str) {
   editor.send(Server.surveys.open(id, Seen.of(editor.send(Server.surveys.get(id)).plan), none))
 }
 

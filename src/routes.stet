@@ -5,6 +5,7 @@ import ./account
 import ./account_mail
 import ./answers
 import ./closing
+import ./originals
 import ./people
 import ./reset
 import ./results
@@ -24,6 +25,7 @@ pub fn add(edit router: backend.Router) {
   account.add_routes(edit router)
   answers.add_routes(edit router)
   closing.add_routes(edit router)
+  originals.add_routes(edit router)
   people.add_routes(edit router)
   reset.add_routes(edit router)
   results.add_routes(edit router)

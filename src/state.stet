@@ -17,7 +17,12 @@ pub type UserName = Text
 // `where` tested by the build instead.
 const blank_plan = Plan {}
 
-pub data Survey { heading: Heading, plan: Plan = blank_plan, stage: Stage = :draft }
+pub data Survey {
+  heading: Heading,
+  plan: Plan = blank_plan,
+  stage: Stage = :draft,
+  original_id: Text? = none,  // the survey that it was copied from, which may have been deleted
+}
 
 pub data SurveyIndexes { closes: store.Due }
 
@@ -86,6 +91,14 @@ pub State is saved_state.Stored {
 
     kept_closed = tx.keeps_rule("a closed survey never opens again", stays_closed)
     proved require kept_closed
+
+    same_original = surveys.all_changes(before.surveys, (_, was, now) => {
+      (some(earlier), some(later)) = (was, now) else return true
+      later.original_id == earlier.original_id
+    })
+
+    kept_original = tx.keeps_rule("a survey's original never changes", same_original)
+    proved require kept_original
 
     keeps_answers = surveys.all_changes(before.surveys, (id, _, _) => {
       surveys.has(id) or sheets.count_under(id) == 0

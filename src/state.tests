@@ -85,6 +85,13 @@ test "a closed survey never opens again" {
   expect refusal("ed", editor, db => set_stage(edit db, "closed", :open(none))) == rule
 }
 
+test "a survey's original never changes" {
+  rule = "a survey's original never changes"
+  expect refusal("ed", editor, db => {
+    _ = db.surveys.update("draft", saved => { saved.original_id = "closed" })
+  }) == rule
+}
+
 test "a survey that has answers isn't deleted" {
   rule = "a survey that has answers isn't deleted"
   expect refusal("ed", editor, db => db.surveys.remove("open")) == rule

@@ -16,7 +16,7 @@ pub data Survey { key id: Text, heading: Heading, plan: Plan, stage: Stage, part
 pub data Listing { survey: Survey, replied: Int }
 
 fn shown(db: State, id: Str, saved: state.Survey) -> Survey {
-  state.Survey { heading, plan, stage } = saved
+  state.Survey { heading, plan, stage, .. } = saved
   Survey { id, heading, plan, stage, participants: access.participants(db, id) }
 }
 
@@ -55,8 +55,9 @@ export mutation create(
     :copy_of(other_id) => access.survey_to_edit(db, editor, other_id).plan
   }
 
+  original_id: Text? = if start is :copy_of(other_id) { other_id } else { none }
   id = tx.new_id()
-  db.surveys.insert(id, state.Survey { heading: Heading { title }, plan: first_plan })
+  db.surveys.insert(id, state.Survey { heading: Heading { title }, plan: first_plan, original_id })
   id
 }
 

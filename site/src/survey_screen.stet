@@ -2,6 +2,7 @@
 import locale
 import ../../src/account
 import ../../src/answers
+import ../../src/originals
 import ../../src/surveys
 import ./answering { Answering }
 import ./editor_actions { EditorActions }
@@ -15,6 +16,7 @@ import ./survey_status { SurveyStatus }
 // it.
 view SurveyScreen(id: Text, edit name: Text = "") at "/surveys/{id}" in Shell {
   live survey = await Server.surveys.get(id)
+  live original = await Server.originals.get(id)
   live replies = await Server.answers.mine(id)
   live is_editor = await Server.account.is_staff()
   var sketches: Sketches = Map()
@@ -38,6 +40,11 @@ view SurveyScreen(id: Text, edit name: Text = "") at "/surveys/{id}" in Shell {
   <header>
     <hgroup>
       <h1>{@survey.heading.title}</h1>
+      if @original is some(original) {
+        <p class="copied-from">
+          "Copied from " <a href="/surveys/{original.id}"><bdi>{original.title}</bdi></a>
+        </p>
+      }
       <SurveyStatus survey={@survey}/>
       if not @survey.heading.introduction.is_blank() {
         <p class="introduction">{@survey.heading.introduction}</p>

@@ -1,0 +1,78 @@
+// A copy names the survey that it was copied from.
+import calls { Edit, Seen }
+import test_tabs { BrowserTab, css }
+import server/scenarios { TestClient, becomes_true, kill, start }
+import ../share/survey { Heading }
+import ./account { joined, signed_in }
+import ./closing { close_now }
+import ./long_names { open_draft }
+import ./main { play }
+import ./surveys { open_example }
+
+with scenarios, test_tabs
+
+pub fn copy_of(editor: TestClient, id: Str, title: Title = "Millbrook 2027") -> Text {
+  editor.send(Server.surveys.create(:copy_of(id), title))
+}
+
+pub fn retitle(editor: TestClient, id: Str, title: Title) {
+  heading = editor.send(Server.surveys.get(id)).heading
+  _ = editor.send(Server.surveys.reword(id, Edit.of(heading, Heading { title })))
+}
+
+pub fn delete_now(editor: TestClient, id: Str) {
+  editor.send(Server.surveys.delete(Seen.of(editor.send(Server.surveys.get(id)))))
+}
+
+pub fn copied_from(tab: BrowserTab) -> List<Text> { tab.texts(css(".copied-from")) }
+
+test "a copy links to its original at every stage, and the original says nothing of it" {
+  play(() => {
+    (editor, ann) = (signed_in("admin"), joined("ann"))
+    original_id = open_example(editor, title: "Millbrook 2026")
+    id = copy_of(editor, original_id)
+    expect copied_from(editor.open_tab("/surveys/{id}")) == ["Copied from Millbrook 2026"]
+    expect ann.send(Server.originals.get(id)) fails e and e.kind is :not_found
+
+    open_draft(editor, id)
+    tab = ann.open_tab("/surveys/{id}")
+    expect copied_from(tab) == ["Copied from Millbrook 2026"]
+    close_now(editor, id)
+    tab.reload()
+    tab.click("Millbrook 2026")
+    expect tab.address() == "/surveys/{original_id}"
+    expect tab.texts(css("h1")) == ["Millbrook 2026"] and copied_from(tab) == []
+  })
+}
+
+test "a copy of a copy names that one, by its present title, until it's deleted" {
+  play(() => {
+    editor = signed_in("admin")
+    second = copy_of(editor, open_example(editor, title: "Millbrook 2026"))
+    third = copy_of(editor, second, "Millbrook 2028")
+    retitle(editor, second, "Last year")
+    kill()
+    start([])
+    tab = editor.open_tab("/surveys/{third}")
+    expect copied_from(tab) == ["Copied from Last year"]
+
+    delete_now(editor, second)
+    expect becomes_true(5s, () => copied_from(tab) == [])
+    expect tab.texts(css("h1")) == ["Millbrook 2028"]
+  })
+}
+
+test "only an editor is told of an original that's still a draft" {
+  play(() => {
+    (editor, ann) = (signed_in("admin"), joined("ann"))
+    draft_id = editor.send(Server.surveys.create(:example, "Redevelopment"))
+    id = copy_of(editor, draft_id)
+    open_draft(editor, id)
+    expect copied_from(editor.open_tab("/surveys/{id}")) == ["Copied from Redevelopment"]
+    tab = ann.open_tab("/surveys/{id}")
+    expect tab.texts(css("h1")) == ["Millbrook 2027"] and copied_from(tab) == []
+
+    open_draft(editor, draft_id)
+    expect becomes_true(5s, () => copied_from(tab) == ["Copied from Redevelopment"])
+  })
+}
