@@ -26,7 +26,7 @@ test "each route keeps users apart" with scenarios {
     :shared("/_calls/account/join"),
     :shared("/_calls/reset/*"),
     :shared("/_calls/surveys/list /_calls/surveys/get /_calls/results/findings"),
-    :shared("/_calls/originals/get"),
+    :shared("/_calls/originals/get /_calls/originals/cores"),
     :shared_input("/_calls/answers/*", "id"),  // Everyone answers the same surveys.
   ])
 }
@@ -85,6 +85,26 @@ test "before closing, not even an admin can tell what a resident drew, or for wh
       () => ann.post_call(Server.answers.save(id, "Riverside", Seen.of(none), drawn("H7"))),
     )
     try_hard_writes([admin, bo, anonymous()], admin, id)
+  })
+}
+
+test "a closed copy gives away nothing that was drawn in an original that's still open"
+    with scenarios {
+  set_time_limit(5m)
+  two_worlds.run(play, worlds => {
+    (admin, ann, bo) = (signed_in("admin"), joined("ann"), joined("bo"))
+    id = open_example(admin)
+    copy_id = admin.send(Server.surveys.create(:copy_of(id), "Again"))
+    open_draft(admin, copy_id)
+    answer(bo, copy_id, drawn("A1:B1"))
+    close_now(admin, copy_id)
+    _ = worlds.secretly_either(
+      owner: ann,
+      outsiders: [admin, anonymous()],
+      () => ann.post_call(Server.answers.save(id, "Old Town", Seen.of(none), drawn("A1:C2"))),
+      () => ann.post_call(Server.answers.save(id, "Riverside", Seen.of(none), drawn("H7"))),
+    )
+    try_hard_writes([admin, anonymous()], admin, id)
   })
 }
 

@@ -1,12 +1,16 @@
-// A copy names the survey that it was copied from.
+// A copy names the survey that it was copied from, and is sent that one's cores.
 import calls { Edit, Seen }
 import test_tabs { BrowserTab, css }
 import server/scenarios { TestClient, becomes_true, kill, start }
+import ../share/example
+import ../share/grid { Grid, squares }
 import ../share/survey { Heading }
 import ./account { joined, signed_in }
+import ./answers { answer, drawn }
 import ./closing { close_now }
 import ./long_names { open_draft }
 import ./main { play }
+import ./setup
 import ./surveys { open_example }
 
 with scenarios, test_tabs
@@ -74,5 +78,37 @@ test "only an editor is told of an original that's still a draft" {
 
     open_draft(editor, draft_id)
     expect becomes_true(5s, () => copied_from(tab) == ["Copied from Redevelopment"])
+  })
+}
+
+test "a copy has its original's cores only once that has closed, even for an admin" {
+  play(() => {
+    (admin, ann) = (signed_in("admin"), joined("ann"))
+    original_id = open_example(admin)
+    id = copy_of(admin, original_id)
+    open_draft(admin, id)
+    answer(ann, original_id, drawn("C3:D3"), "Riverside")
+    answer(ann, id, drawn("A1"), "Riverside")
+    close_now(admin, id)
+    expect admin.send(Server.originals.cores(id)) == []
+
+    close_now(admin, original_id)
+    expect ann.send(Server.originals.cores(id))
+      == [EarlierCore { name: "Riverside", squares: squares("C3:D3") }]
+    expect ann.send(Server.originals.cores(original_id)) == []
+  })
+}
+
+test "there are no earlier cores if the grids differ in columns or in rows" {
+  play(() => {
+    editor = signed_in("admin")
+    original_id = open_example(editor)
+    answer(editor, original_id, drawn("C3"))
+    close_now(editor, original_id)
+    id = copy_of(editor, original_id)
+    grid_now = Grid { columns: each(9, 10, 11), rows: each(6, 7, 8) }
+    _ = editor.send(Server.setup.resize(id, Edit.of(example.town().grid, grid_now)))
+    expect editor.send(Server.originals.cores(id)).size
+      == if grid_now.columns == 10 and grid_now.rows == 7 { 1 } else { 0 }
   })
 }

@@ -10,6 +10,7 @@ import ./account { joined, signed_in }
 import ./answers { answer, drawn, saved_reply }
 import ./closing { close_now }
 import ./main { play }
+import ./originals
 import ./people { invited }
 import ./routes
 import ./surveys { open_example }
@@ -108,6 +109,19 @@ test "the results of 2,000 of the largest sheets fit in a request's memory" {
   everything = drawn("A1:L12")
   found = findings_within(routes.config().memory, town_survey(2_000, _ => copy everything))
   expect found.map(it => Int(it.overall.count(square("L12")))) == List.filled(12, 2_000)
+}
+
+test "a copy's earlier cores fit there too, from 2,000 of the largest sheets" {
+  set_time_limit(5m)
+  everything = drawn("A1:L12")
+  var db = town_survey(2_000, _ => copy everything)
+  original = db.surveys.get("town") else panic("it was just made")
+  db.surveys.insert("copy", state.Survey { ..original, original_id: "town" })
+  cores = tasks.isolated(
+    limits: tasks.Limits { memory: routes.config().memory },
+    () => originals.cores(backend.fake_user("ann"), db, "copy"),
+  )
+  expect cores.map(it => Int(it.squares.size)) == List.filled(12, 144)
 }
 
 // Every open page asks for the results as the survey closes. A megabyte is room for the totals, and
