@@ -21,3 +21,20 @@ pub fn namesake(name: PlaceName, listed: [PlaceName]) -> Int? {
   if listed.find(name) is some(at) { return at }
   listed.find_where(it => visible_key(it) == visible_key(name))
 }
+
+// How many squares are in both cores, only in the copy's, and only in the original's.
+pub data Comparison { earlier: Set<Square>, kept: Int, gained: Int, lost: Int }
+
+// It's none unless someone drew the name in each survey.
+pub fn Comparison.of(found: Finding, cores: [EarlierCore]) -> Comparison? {
+  if found.overall.answered == 0 { return none }
+  earlier = (try cores.first_where(it => it.name == found.name)).squares
+  core = Set.of(found.overall.core())
+  squares = grid.largest.squares()
+  Comparison {
+    earlier,
+    kept: squares.count(it => core.has(it) and earlier.has(it)),
+    gained: squares.count(it => core.has(it) and not earlier.has(it)),
+    lost: squares.count(it => earlier.has(it) and not core.has(it)),
+  }
+}

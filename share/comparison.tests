@@ -39,3 +39,36 @@ test "a name that nobody drew has no earlier core, and one that wasn't agreed ha
   expect earlier_cores(["Uptown", "Downtown"], original)
     == [EarlierCore { name: "Downtown", squares: Set() }]
 }
+
+type Column = Int where 0 <= it < 4
+data Stretch { from: Column, to: Column }
+
+fn Stretch.has(self, column: Int) -> Bool { min(@from, @to) <= column <= max(@from, @to) }
+
+fn finding_along(stretches: [Stretch]) -> Finding {
+  answers = stretches.map(it => Text("{grid.column_name(it.from)}12:{grid.column_name(it.to)}12"))
+  finding_for("Uptown", answers.map(it => it[..]))
+}
+
+test "a comparison agrees with a plain count" (then: List<Stretch>, now: List<Stretch>) {
+  var kept = 0, gained = 0, lost = 0, earlier = Set<Square>()
+  for column in 0..4 {
+    was_core = then.count(it => it.has(column)) > then.count(it => not it.has(column))
+    is_core = now.count(it => it.has(column)) > now.count(it => not it.has(column))
+    if was_core { earlier.add(Square { column, row: 11 }) }
+    if was_core and is_core {
+      kept += 1
+    } else if is_core {
+      gained += 1
+    } else if was_core {
+      lost += 1
+    }
+  }
+
+  compared = Comparison.of(finding_along(now), earlier_cores(["Uptown"], [finding_along(then)]))
+  if then.is_empty() or now.is_empty() {
+    expect compared is none
+  } else {
+    expect compared == Comparison { earlier, kept, gained, lost }
+  }
+}

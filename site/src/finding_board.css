@@ -2,6 +2,7 @@
 .meanings button { justify-content: start; height: auto; padding-block: .45rem; text-align: start; white-space: normal; overflow-wrap: anywhere }
 .meanings button[aria-pressed=true] { box-shadow: inset 0 0 0 2px var(--foreground) }
 .belonging { margin: 0 }
+.comparison { margin: 0; overflow-wrap: anywhere }
 
 .legend { display: block; margin: 0 }
 .legend dt { display: flex; align-items: center; gap: .5rem; color: var(--foreground); font-weight: 600 }

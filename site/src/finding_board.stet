@@ -1,5 +1,6 @@
 // The result for one name: its diagram, and what that shows in words.
 import icons { Icon }
+import ../../share/comparison { Comparison }
 import ../../share/finding { Finding }
 import ../../share/grid { Square }
 import ../../share/meanings
@@ -8,10 +9,18 @@ import ../../share/tally { Tally }
 import ./diagram { base_color, Diagram, LineSwatch, MeaningNumber, RimSwatch, Swatch }
 import ./town_map { SymbolIcon }
 
-pub view FindingBoard(town: Plan, found: Finding, own: Set<Square>) {
+// `compared` is how its core differs from the original's, and `since` is that survey's title.
+pub view FindingBoard(
+  town: Plan,
+  found: Finding,
+  own: Set<Square>,
+  since: Str,
+  compared: Comparison?,
+) {
   var alone: Int? = none  // The index of the one rival meaning that's being shown.
   var shows_own = false
   live counted = if @alone is some(index) { found.rivals()[index].counted } else { found.overall }
+  live comparison = if @alone is none { compared } else { none }
 
   <div class="board">
     <div class="stack">
@@ -20,6 +29,13 @@ pub view FindingBoard(town: Plan, found: Finding, own: Set<Square>) {
         <Rivals town={town} found={found} own={own} alone={edit @alone}/>
       }
       if found.groups.size > 1 { <GroupsWarning groups={found.groups}/> }
+      // This is below the meanings' buttons, so that they don't move when it's hidden.
+      if @comparison is some(moved) {
+        <p class="comparison">
+          "Core squares since " <bdi>{since}</bdi>
+          ": {moved.kept} kept, {moved.gained} gained, {moved.lost} lost."
+        </p>
+      }
     </div>
     <Diagram
       town={town}

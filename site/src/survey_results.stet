@@ -1,19 +1,34 @@
 // A closed survey, with an overview and a tab for each name.
 import widgets/tabs
 import widgets/tooltips { Tooltips }
+import ../../share/comparison { Comparison, EarlierCore }
 import ../../share/finding { Finding }
 import ../../share/sheet { Replies }
+import ../../src/originals { Original }
 import ../../src/results
 import ../../src/surveys { Survey }
 import ./finding_board { FindingBoard }
 import ./overview { Overview }
 import ./sketch { squares_of }
 
-pub view SurveyResults(survey: Survey, replies: Replies, edit name: Text) {
+pub view SurveyResults(survey: Survey, original: Original?, replies: Replies, edit name: Text) {
   live findings = Server.results.findings(survey.id)
+  live cores = Server.originals.cores(survey.id)
 
+  if original is not none and @cores.failure is some(error) {
+    <p class="alert danger">
+      "This survey couldn't be compared with its original. {error.message}"
+    </p>
+  }
   if @findings is some(loaded) {
-    <ResultTabs survey={survey} findings={loaded} replies={replies} name={edit @name}/>
+    <ResultTabs
+      survey={survey}
+      findings={loaded}
+      since={original?.title else ""}
+      cores={@cores else []}
+      replies={replies}
+      name={edit @name}
+    />
   } else if @findings.failure is some(error) {
     <p class="alert danger">{error.message}</p>
   } else {
@@ -21,7 +36,15 @@ pub view SurveyResults(survey: Survey, replies: Replies, edit name: Text) {
   }
 }
 
-view ResultTabs(survey: Survey, findings: List<Finding>, replies: Replies, edit name: Text) {
+// `since` and `cores` are the original's title and its cores.
+view ResultTabs(
+  survey: Survey,
+  findings: List<Finding>,
+  since: Str,
+  cores: [EarlierCore],
+  replies: Replies,
+  edit name: Text,
+) {
   live chosen = copy findings.first_where(it => it.name == @name)
 
   // No name is blank, so a blank stands for the overview.
@@ -47,6 +70,8 @@ view ResultTabs(survey: Survey, findings: List<Finding>, replies: Replies, edit 
         town={survey.plan}
         found={found}
         own={squares_of(replies.get(found.name))}
+        since={since}
+        compared={Comparison.of(found, cores)}
       />
     } else {
       <Overview survey={survey} findings={findings}/>

@@ -67,6 +67,11 @@ view SurveyScreen(id: Text, edit name: Text = "") at "/surveys/{id}" in Shell {
       // A refusal brings the newest replies, which Answering isn't given until it's drawn again.
       on.warn={@sketches[value].warn_of(copy @replies.get(value))}
     />
-    :closed(_) => <SurveyResults survey={@survey} replies={@replies} name={edit @name}/>
+    :closed(_) => <SurveyResults
+      survey={@survey}
+      original={@original}
+      replies={@replies}
+      name={edit @name}
+    />
   }
 }

@@ -1,0 +1,204 @@
+// Reads a copy's comparison with its original back from the page, for answers that were worked out
+// by hand.
+import calls { Edit }
+import test_tabs { BrowserTab, css }
+import server/scenarios { TestClient, kill, start, wait }
+import ../share/example
+import ../share/grid { Grid }
+import ../share/plan { PlaceName }
+import ../share/survey { Title }
+import ./account { joined, signed_in }
+import ./answers { answer, drawn }
+import ./closing { close_now }
+import ./long_names { open_draft }
+import ./main { play }
+import ./originals { copied_from, copy_of, delete_now, retitle }
+import ./rival_meanings { core }
+import ./setup
+import ./surveys { open_example }
+
+with scenarios, test_tabs
+
+data Town { editor: TestClient, residents: List<TestClient> }
+
+fn Town.new() -> Town {
+  Town { editor: signed_in("admin"), residents: List.filled_by(7, i => joined("resident{i}")) }
+}
+
+// Each word is another resident's answer to that name, and "?" says that they don't know it.
+type Answers = [(PlaceName, Str)]
+
+fn Town.answer_and_close(self, id: Str, answers: Answers) {
+  for (name, words) in answers {
+    for i, word in words.words().list() {
+      answer(@residents[i], id, if word == "?" { :unknown } else { drawn(word) }, name)
+    }
+  }
+
+  close_now(@editor, id)
+}
+
+fn Town.original(self, answers: Answers, title: Title = "Millbrook 2026") -> Text {
+  id = open_example(@editor, title: title)
+  @answer_and_close(id, answers)
+  id
+}
+
+fn Town.run_draft(self, id: Str, answers: Answers) {
+  open_draft(@editor, id)
+  @answer_and_close(id, answers)
+}
+
+// Returns the id of a closed copy.
+fn Town.ask_again(self, id: Str, answers: Answers, title: Title = "Millbrook 2027") -> Text {
+  copy_id = copy_of(@editor, id, title)
+  @run_draft(copy_id, answers)
+  copy_id
+}
+
+// The reader is the third resident.
+fn Town.results(self, id: Str, name: Str = "Old Town") -> BrowserTab {
+  tab = @residents[2].open_tab("/surveys/{id}")
+  turn_to(tab, name)
+  tab
+}
+
+fn turn_to(tab: BrowserTab, name: Str) { tab.click(css("[role=tab]", text: name)) }
+
+fn sentence(tab: BrowserTab) -> List<Text> { tab.texts(css(".comparison")) }
+
+fn since_2026(counts: Str) -> List<Text> { ["Core squares since Millbrook 2026: {counts}."] }
+
+fn has_no_comparison(tab: BrowserTab) -> Bool { sentence(tab) == [] }
+
+const in_2026 = "C2:D4 C2:E4 B2:D4"
+const in_2027 = "C3:E5 C3:F5 C2:E4"
+
+test "a copy says how a name's core has moved, and its original doesn't" {
+  play(() => {
+    town = Town()
+    original_id = town.original([("Old Town", in_2026)])
+    tab = town.results(town.ask_again(original_id, [("Old Town", in_2027)]))
+    expect copied_from(tab) == ["Copied from Millbrook 2026"]
+    expect tab.texts(css(".turnout")) == ["3 people drew it."]
+    expect core(tab) == "C3 D3 E3 C4 D4 E4 C5 D5 E5"
+    expect sentence(tab) == since_2026("4 kept, 5 gained, 2 lost")
+
+    tab.click("Millbrook 2026")
+    expect tab.address() == "/surveys/{original_id}"
+    turn_to(tab, "Old Town")
+    expect tab.texts(css(".turnout")) == ["3 people drew it."] and core(tab) == "C2 D2 C3 D3 C4 D4"
+    expect copied_from(tab) == [] and has_no_comparison(tab)
+  })
+}
+
+test "an earlier core needs more than half of those who drew, and can be wholly lost" {
+  play(() => {
+    town = Town()
+    original_id = town.original([("Old Town", "C3:D3 C3:D3 C3 C3 ? ? ?"), ("Riverside", "C3:D3")])
+    tab = town.results(town.ask_again(original_id, [("Old Town", "C3:D3"), ("Riverside", "A1 J7")]))
+    expect sentence(tab) == since_2026("1 kept, 1 gained, 0 lost")
+
+    turn_to(tab, "Riverside")
+    expect sentence(tab) == since_2026("0 kept, 0 gained, 2 lost")
+  })
+}
+
+test "with rivals it's the name's own cores that are compared, unless a meaning is shown alone" {
+  play(() => {
+    town = Town()
+    original_id = town.original([("The Flats", "A6:B7 A6:B7 H6:I6 H6:I6")])
+    id = town.ask_again(original_id, [("The Flats", "A6:B7 A6:B7 A6:B7 H6:I6 H6:I6")])
+    tab = town.results(id, "The Flats")
+    expect sentence(tab) == since_2026("0 kept, 4 gained, 0 lost")
+
+    tab.click("Meaning 2: 2 people, around Old Mill")
+    expect has_no_comparison(tab)
+    tab.click("Meaning 2: 2 people, around Old Mill")
+    expect sentence(tab) == since_2026("0 kept, 4 gained, 0 lost")
+  })
+}
+
+test "a name is matched however it's spelled or listed, if someone drew it in each survey" {
+  play(() => {
+    town = Town()
+    id = copy_of(town.editor, town.original([("Old Town", in_2026)]))
+    town.editor.send(Server.setup.remove_name(id, "Old Town"))
+    town.editor.send(Server.setup.add_name(id, "old town"))
+    town.editor.send(Server.setup.add_name(id, "The Docks"))
+    town.run_draft(id, [("old town", in_2027), ("The Docks", "J7"), ("Riverside", "E3")])
+    tab = town.results(id, "old town")
+    expect sentence(tab) == since_2026("4 kept, 5 gained, 2 lost")
+    for name in ["The Docks", "Riverside", "The Flats"] {
+      turn_to(tab, name)
+      expect tab.texts(css("h2")) == [name] and has_no_comparison(tab)
+    }
+  })
+}
+
+test "saying that you don't know a name isn't drawing it, in either survey" {
+  play(() => {
+    town = Town()
+    (then, now) = each(("C3", "?"), ("?", "C3"))
+    id = town.ask_again(town.original([("Old Town", then)]), [("Old Town", now)])
+    expect has_no_comparison(town.results(id))
+  })
+}
+
+test "a copy with a wider grid names its original, and has no comparison" {
+  play(() => {
+    town = Town()
+    id = copy_of(town.editor, town.original([("Old Town", in_2026)]))
+    wider = Edit.of(example.town().grid, Grid { columns: 11, rows: 7 })
+    _ = town.editor.send(Server.setup.resize(id, wider))
+    town.run_draft(id, [("Old Town", in_2027)])
+    tab = town.results(id)
+    expect copied_from(tab) == ["Copied from Millbrook 2026"]
+    for name in example.town().names {
+      turn_to(tab, name)
+      expect has_no_comparison(tab)
+    }
+  })
+}
+
+test "a copy of a copy is compared with that one, by its present title, after a restart" {
+  play(() => {
+    town = Town()
+    second = town.ask_again(town.original([("Old Town", in_2026)]), [("Old Town", in_2027)])
+    third = town.ask_again(second, [("Old Town", "C3:E5")], "Millbrook 2028")
+    retitle(town.editor, second, "Last year")
+    kill()
+    start([])
+    tab = town.results(third)
+    expect copied_from(tab) == ["Copied from Last year"]
+    expect sentence(tab) == ["Core squares since Last year: 9 kept, 0 gained, 0 lost."]
+  })
+}
+
+test "an original that nobody answered gives no comparison, and deleting it changes no result" {
+  play(() => {
+    town = Town()
+    original_id = town.original([])
+    tab = town.results(town.ask_again(original_id, [("Old Town", "C3")]))
+    expect copied_from(tab) == ["Copied from Millbrook 2026"] and has_no_comparison(tab)
+    board = tab.texts(css(".board"))
+
+    delete_now(town.editor, original_id)
+    tab.reload()
+    expect copied_from(tab) == [] and tab.count(css(".alert")) == 0
+    expect tab.texts(css(".board")) == board and core(tab) == "C3"
+  })
+}
+
+test "if the earlier cores can't be fetched, the copy says so and still shows its own results" {
+  play(() => {
+    town = Town()
+    id = town.ask_again(town.original([("Old Town", in_2026)]), [("Old Town", "C3")])
+    tab = town.residents[0].open_tab("/")
+    tab.set_network(:lost_request(1000), only: "/_calls/originals/cores")
+    tab.visit("/surveys/{id}?name=Old%20Town")
+    wait(1m)
+    expect core(tab) == "C3" and has_no_comparison(tab)
+    expect tab.has_text(css(".alert.danger"), "This survey couldn't be compared with its original.")
+  })
+}
