@@ -12,6 +12,7 @@
   --water: light-dark(#b5d9ec, #1f4358);
   --ink: #b4451f;
   --own-line: light-dark(#0a84ff, #ffd60a);
+  --earlier-line: light-dark(#d400c8, #00e5c3);
   --curb: 5%;
 }
 

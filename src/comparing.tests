@@ -13,8 +13,9 @@ import ./closing { close_now }
 import ./long_names { open_draft }
 import ./main { play }
 import ./originals { copied_from, copy_of, delete_now, retitle }
-import ./rival_meanings { core }
+import ./rival_meanings { core, squares_with }
 import ./setup
+import ./survey_results { lined_sides }
 import ./surveys { open_example }
 
 with scenarios, test_tabs
@@ -69,7 +70,14 @@ fn sentence(tab: BrowserTab) -> List<Text> { tab.texts(css(".comparison")) }
 
 fn since_2026(counts: Str) -> List<Text> { ["Core squares since Millbrook 2026: {counts}."] }
 
-fn has_no_comparison(tab: BrowserTab) -> Bool { sentence(tab) == [] }
+const switch = "Outline the earlier core"
+
+// The squares that are inside the earlier core's line.
+fn outlined(tab: BrowserTab) -> Text { squares_with(tab, ".earlier") }
+
+fn has_no_comparison(tab: BrowserTab) -> Bool {
+  sentence(tab) == [] and not tab.is_visible(switch) and outlined(tab) == ""
+}
 
 const in_2026 = "C2:D4 C2:E4 B2:D4"
 const in_2027 = "C3:E5 C3:F5 C2:E4"
@@ -83,6 +91,14 @@ test "a copy says how a name's core has moved, and its original doesn't" {
     expect tab.texts(css(".turnout")) == ["3 people drew it."]
     expect core(tab) == "C3 D3 E3 C4 D4 E4 C5 D5 E5"
     expect sentence(tab) == since_2026("4 kept, 5 gained, 2 lost")
+
+    expect not tab.is_checked(switch) and outlined(tab) == ""
+    tab.click(switch)
+    expect outlined(tab) == "C2 D2 C3 D3 C4 D4" and core(tab) == "C3 D3 E3 C4 D4 E4 C5 D5 E5"
+    expect ["C2", "D2", "C3", "D3", "C4", "D4"].map(it => lined_sides(tab, it, ".earlier"))
+      == ["north west", "north east", "west", "east", "south west", "east south"]
+    turn_to(tab, "Overview")
+    expect has_no_comparison(tab)
 
     tab.click("Millbrook 2026")
     expect tab.address() == "/surveys/{original_id}"
@@ -98,9 +114,14 @@ test "an earlier core needs more than half of those who drew, and can be wholly 
     original_id = town.original([("Old Town", "C3:D3 C3:D3 C3 C3 ? ? ?"), ("Riverside", "C3:D3")])
     tab = town.results(town.ask_again(original_id, [("Old Town", "C3:D3"), ("Riverside", "A1 J7")]))
     expect sentence(tab) == since_2026("1 kept, 1 gained, 0 lost")
+    tab.click(switch)
+    expect outlined(tab) == "C3"
 
     turn_to(tab, "Riverside")
     expect sentence(tab) == since_2026("0 kept, 0 gained, 2 lost")
+    expect outlined(tab) == ""
+    tab.click(switch)
+    expect outlined(tab) == "C3 D3"
   })
 }
 
@@ -110,12 +131,27 @@ test "with rivals it's the name's own cores that are compared, unless a meaning 
     original_id = town.original([("The Flats", "A6:B7 A6:B7 H6:I6 H6:I6")])
     id = town.ask_again(original_id, [("The Flats", "A6:B7 A6:B7 A6:B7 H6:I6 H6:I6")])
     tab = town.results(id, "The Flats")
-    expect sentence(tab) == since_2026("0 kept, 4 gained, 0 lost")
+    expect sentence(tab) == since_2026("0 kept, 4 gained, 0 lost") and not tab.is_visible(switch)
 
     tab.click("Meaning 2: 2 people, around Old Mill")
     expect has_no_comparison(tab)
     tab.click("Meaning 2: 2 people, around Old Mill")
     expect sentence(tab) == since_2026("0 kept, 4 gained, 0 lost")
+  })
+}
+
+test "the switch and its line are hidden while a meaning is shown alone, and come back as they were" {
+  play(() => {
+    town = Town()
+    original_id = town.original([("Old Town", "H6:I6 H6:I6 H6:I6 A6:B7 A6:B7")])
+    tab = town.results(town.ask_again(original_id, [("Old Town", "A6:B7 A6:B7 H6:I6 H6:I6")]))
+    tab.click(switch)
+    for button in ["1: 2 people, around High School", "2: 2 people, around Old Mill"] {
+      tab.click("Meaning {button}")
+      expect has_no_comparison(tab)
+      tab.click("Meaning {button}")
+      expect sentence(tab) == since_2026("0 kept, 0 gained, 2 lost") and outlined(tab) == "H6 I6"
+    }
   })
 }
 
@@ -200,5 +236,22 @@ test "if the earlier cores can't be fetched, the copy says so and still shows it
     wait(1m)
     expect core(tab) == "C3" and has_no_comparison(tab)
     expect tab.has_text(css(".alert.danger"), "This survey couldn't be compared with its original.")
+  })
+}
+
+test "the longest title fits a phone, with both switches on" {
+  play(() => {
+    town = Town()
+    title = Title.of(each("W", "町", "﷽").repeat(80)) else panic("that's 80 long")
+    id = town.ask_again(town.original([("Old Town", in_2026)], title), [("Old Town", in_2027)])
+    phone = town.results(id)
+    phone.resize(360, 800)
+    phone.click("Outline my answer")
+    phone.click(switch)
+    expect copied_from(phone) == ["Copied from {title}"]
+    expect sentence(phone) == ["Core squares since {title}: 4 kept, 5 gained, 2 lost."]
+    expect squares_with(phone, ".dashed") == "C2 D2 E2 C3 D3 E3 C4 D4 E4"
+    expect outlined(phone) == "C2 D2 C3 D3 C4 D4"
+    expect not phone.overflows_horizontally(css("html, main, hgroup, .copied-from, .comparison"))
   })
 }

@@ -47,7 +47,7 @@ fn figures(overview: BrowserTab, row: Int = 1) -> List<Text> {
 fn buttons(tab: BrowserTab) -> List<Text> { tab.texts(css(".meanings button .words")) }
 
 // The names of the squares that hold such an element, in reading order.
-fn squares_with(tab: BrowserTab, selector: Str) -> Text {
+pub fn squares_with(tab: BrowserTab, selector: Str) -> Text {
   names = example.town().grid.squares().map(it => it.name())
   names.filter(name => tab.count(css("[data-square={name}] {selector}")) > 0).join(" ")
 }

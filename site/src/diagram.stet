@@ -8,13 +8,14 @@ import ../../share/tally { Tally, Zone }
 import ./town_map { describe, Outline, Thumbnail, TownMap }
 
 // `counted` is the finding's overall tally, or else that of the rival meaning at the index `alone`.
-// `own` is the reader's answer.
+// `own` is the reader's answer, and `earlier` is the core in the survey that this was copied from.
 pub view Diagram(
   town: Plan,
   found: Finding,
   counted: Tally,
   alone: Int? = none,
   own: Set<Square> = Set(),
+  earlier: Set<Square> = Set(),
 ) {
   live core = Set.of(counted.core())
   live rivals = found.rivals()
@@ -42,8 +43,9 @@ pub view Diagram(
           <span class="pin" aria-hidden="true"><MeaningNumber number={number}/></span>
         }
       }
+      <Outline square={square} area={earlier} line={:earlier}/>
       <Outline square={square} area={@core}/>
-      <Outline square={square} area={own} is_dashed={true}/>
+      <Outline square={square} area={own} line={:own}/>
     }
   </TownMap>
 }

@@ -19,8 +19,10 @@ pub view FindingBoard(
 ) {
   var alone: Int? = none  // The index of the one rival meaning that's being shown.
   var shows_own = false
+  var shows_earlier = false
   live counted = if @alone is some(index) { found.rivals()[index].counted } else { found.overall }
   live comparison = if @alone is none { compared } else { none }
+  live earlier: Set<Square> = @comparison?.earlier else Set()
 
   <div class="board">
     <div class="stack">
@@ -43,6 +45,7 @@ pub view FindingBoard(
       counted={@counted}
       alone={@alone}
       own={if @shows_own { own } else { Set() }}
+      earlier={if @shows_earlier { @earlier } else { Set() }}
     />
     if found.overall.answered > 0 {
       <aside class="stack">
@@ -50,6 +53,12 @@ pub view FindingBoard(
         if not own.is_empty() {
           <label>
             <input type="checkbox" role="switch" checked={edit @shows_own}/>"Outline my answer"
+          </label>
+        }
+        if not @earlier.is_empty() {
+          <label>
+            <input type="checkbox" role="switch" checked={edit @shows_earlier}/>
+            "Outline the earlier core"
           </label>
         }
         <LandmarkCounts town={town} counted={@counted}/>

@@ -81,4 +81,20 @@ figure { display: grid; gap: .75rem; width: 100%; margin: 0 }
 .south { border-bottom-width: var(--line, 3px) }
 .west { border-left-width: var(--line, 3px) }
 
+/* The other two lines run along the street, and this one just inside it, so that all three show where
+   they share a side. Its edge sets it off from any shading, and a heart's rim shows in its gaps. */
+.outline.earlier {
+  --line: clamp(2px, 5cqw, 4px);
+  --edge: drop-shadow(0 0 1px light-dark(white, black));
+  inset: 0;
+  border-style: dashed;
+  border-color: var(--earlier-line);
+  filter: var(--edge) var(--edge) var(--edge);
+}
+
+.earlier.north { top: 2px }
+.earlier.east { right: 2px }
+.earlier.south { bottom: 2px }
+.earlier.west { left: 2px }
+
 .thumbnail { --line: 2px; width: min(100%, 12rem * var(--columns) / var(--rows)); margin-inline: auto; direction: ltr }

@@ -53,12 +53,16 @@ view Squares(town: Plan, layer: view(Square)) {
   </div>
 }
 
+// What a line goes round: a core, the reader's own answer, or the core in the original survey.
+pub type Line = solid | own | earlier
+
 // The part of the line round `area` that runs along this square.
-pub view Outline(square: Square, area: Set<Square>, is_dashed: Bool = false) {
+pub view Outline(square: Square, area: Set<Square>, line: Line = :solid) {
   if not area.has(square) { return }
   <span
     class="outline"
-    class.dashed={is_dashed}
+    class.dashed={line is :own}
+    class.earlier={line is :earlier}
     class.north={ends_at(area, square, 0, -1)}
     class.east={ends_at(area, square, 1, 0)}
     class.south={ends_at(area, square, 0, 1)}
