@@ -9,16 +9,16 @@ import time
 
 from running_server import PORT, skip
 
-# The commonest color in each box of a screenshot, so that a count or an icon on it makes no difference.
-COMMONEST = """async (png, boxes) => {
+# The commonest colors in each box of a screenshot, each with its number of pixels.
+COUNT_COLORS = """async (png, boxes, most) => {
   const image = await createImageBitmap(new Blob([Uint8Array.from(atob(png), c => c.charCodeAt(0))]))
   const canvas = new OffscreenCanvas(image.width, image.height).getContext("2d", { willReadFrequently: true })
   canvas.drawImage(image, 0, 0)
   return boxes.map(box => {
     const { data } = canvas.getImageData(...box.map(Math.round))
     const alike = Map.groupBy(new Uint32Array(data.buffer), pixel => pixel)
-    const [pixel] = [...alike.values()].sort((a, b) => b.length - a.length)[0]
-    return [pixel & 255, pixel >> 8 & 255, pixel >> 16 & 255]
+    return [...alike].sort((a, b) => b[1].length - a[1].length).slice(0, most)
+      .map(([pixel, all]) => [[pixel & 255, pixel >> 8 & 255, pixel >> 16 & 255], all.length])
   })
 }"""
 
@@ -55,6 +55,13 @@ class Tab:
             assert time.monotonic() < deadline, f"the page never showed {selector}"
             time.sleep(0.05)
 
+    def turn_on_switches(self):
+        """The server draws the first screen, whose switches don't move until the page's script has come."""
+        deadline = time.monotonic() + 60
+        while self.run("() => [...document.querySelectorAll('[role=switch]:not(:checked)')].map(it => it.click()).length"):
+            assert time.monotonic() < deadline, "a switch never turned on"
+            time.sleep(0.05)
+
     def visit(self, path, showing):
         self.run("() => document.body.replaceChildren()")
         self.send("Page.navigate", url=f"http://127.0.0.1:{PORT}{path}")
@@ -73,8 +80,12 @@ class Tab:
         return self.run("""selector => [...document.querySelectorAll(selector)]
           .map(it => it.getBoundingClientRect()).map(it => [it.x, it.y, it.width, it.height])""", selector)
 
+    def color_counts(self, boxes, most=20):
+        return self.run(COUNT_COLORS, self.send("Page.captureScreenshot", optimizeForSpeed=True)["data"], boxes, most)
+
     def colors(self, boxes):
-        return self.run(COMMONEST, self.send("Page.captureScreenshot", optimizeForSpeed=True)["data"], boxes)
+        """The commonest color in each box, so that a count or an icon on it makes no difference."""
+        return [counts[0][0] for counts in self.color_counts(boxes, most=1)]
 
 
 @contextlib.contextmanager

@@ -206,6 +206,50 @@ def every_shade_on_every_ground():
             expect_readable(where, drawn)
 
 
+def three_lines():
+    """The core is C3:E5, the reader drew C2:E4, and the earlier core is C2:D4."""
+    original = closed_with(admin.call("surveys/create", start="example", title="W" * 80), {"Old Town": ["C2:D4", "C2:E4", "B2:D4"]})
+    id = closed_with(admin.call("surveys/create", start={"copy_of": original}, title="Again"), {"Old Town": ["C3:E5", "C3:F5", "C2:E4"]})
+    tab.visit(f"/surveys/{id}?name=Old%20Town", showing=".comparison")
+    tab.turn_on_switches()
+    tab.wait_for(".earlier")
+    kinds = {"core": ".outline:not(.dashed, .earlier)", "own": ".outline.dashed", "earlier": ".outline.earlier"}
+    lines_along = {
+        ("C4", "left"): {"core", "own", "earlier"},
+        ("C2", "top"): {"own", "earlier"},
+        ("E4", "left"): {"earlier"},
+        ("C5", "left"): {"core"},
+        ("E2", "top"): {"own"},
+        ("D4", "top"): set(),
+    }
+    for width, look in itertools.product([360, 1280], ["light", "dark"]):
+        tab.set_device(width, look)
+        where, drawn = f"three lines, {look} at {width}", read_map("figure .squares")
+        lines = {kind: tab.run("""selector => {
+          const { borderColor, borderStyle } = getComputedStyle(document.querySelector(selector))
+          return { color: borderColor.match(/\\d+/g).map(Number), pattern: borderStyle }
+        }""", selector) for kind, selector in kinds.items()}
+        for first, second in itertools.combinations(lines.values(), 2):
+            if first["pattern"] == second["pattern"] or math.dist(oklab(first["color"]), oklab(second["color"])) < 0.15:
+                faults.append(f"{where}: {first} looks like {second}")
+
+        # A line shows if its color has half as many pixels as the strip is long.
+        strips = [strip(drawn[name]["box"], side) for name, side in lines_along]
+        for (place, wanted), box, counts in zip(lines_along.items(), strips, tab.color_counts(strips)):
+            shown = {
+                kind for kind, line in lines.items()
+                if sum(pixels for color, pixels in counts if color == line["color"]) >= max(box[2:]) / 2
+            }
+            if shown != wanted:
+                faults.append(f"{where}: {place} shows {shown}, and not {wanted}")
+
+
+def strip(box, side):
+    """The pixels near a square's left or top side, apart from its corners."""
+    left, top, size, _ = box
+    return [left - 6, top + 6, 12, size - 12] if side == "left" else [left + 6, top - 6, size - 12, 12]
+
+
 with serving():
     admin = signed_in_admin()
     residents = [joined(number) for number in range(120)]
@@ -214,5 +258,7 @@ with serving():
     with tab_with(admin.cookie) as tab:
         example_town()
         every_shade_on_every_ground()
+    with tab_with(residents[2].cookie) as tab:
+        three_lines()
 
 assert not faults, f"{len(faults)} faults, beginning with:\n" + "\n".join(faults[:20])
