@@ -69,3 +69,8 @@ assert [found["name"] for found in findings] == NAMES
 for found in findings:
     assert found["overall"] == {"answered": 1, "counts": [[square, 1] for square in SQUARES]}, found
     assert found["meanings"] == [{"start": SQUARES[0], "heart": SQUARES, "counted": found["overall"]}], found
+
+copy_id = with_server(lambda: call("surveys/create", start={"copy_of": survey_id}, title="Again"))
+original, cores = with_server(lambda: (call("originals/get", id=copy_id), call("originals/cores", id=copy_id)))
+assert original == {"id": survey_id, "title": "Everywhere"}, original
+assert cores == [{"name": name, "squares": SQUARES} for name in NAMES], cores

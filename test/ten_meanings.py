@@ -31,7 +31,8 @@ def run_survey():
         list(pool.map(lambda number: take_part(id, number), range(2000)))
     admin = signed_in_admin()
     admin.call("closing/close", id=id, seen={"open": None})
-    return admin.call("results/findings", id=id)
+    copy_id = admin.call("surveys/create", start={"copy_of": id}, title="Again")
+    return admin.call("results/findings", id=id), admin.call("originals/cores", id=copy_id)
 
 
 try:
@@ -40,9 +41,10 @@ except OSError:
     skip("this machine has only one loopback address")
 
 with serving():
-    findings = run_survey()
+    findings, earlier_cores = run_survey()
 
 assert [found["name"] for found in findings] == NAMES
+assert earlier_cores == [{"name": name, "squares": []} for name in NAMES], earlier_cores
 for found in findings:
     assert found["meanings"] == [
         {"start": squares[0], "heart": squares, "counted": {"answered": 200, "counts": [[square, 200] for square in squares]}}
