@@ -116,7 +116,7 @@ spec fn answers_for(name: PlaceName, sheets: [Sheet]) -> List<Patch> {
   sheets.filter_map(it => if it.replies.get(name) is some(:drawn(own)) { some(own) } else { none })
 }
 
-spec fn choosers(name: PlaceName, sheets: [Sheet], square: Square) -> Int {
+pub spec fn choosers(name: PlaceName, sheets: [Sheet], square: Square) -> Int {
   sheets.count(it => it.replies.get(name) is some(:drawn(own)) and own.has(square))
 }
 

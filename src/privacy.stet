@@ -4,10 +4,12 @@ import calls { CallError }
 import error
 import server/backend { User }
 import server/private_rows { Private }
+import ../share/comparison { EarlierCore }
 import ../share/finding { Finding }
 import ../share/sheet { Replies, Sheet }
 import ./access
 import ./answers
+import ./originals { Original }
 import ./results
 import ./roles { Role }
 import ./state { State }
@@ -34,8 +36,10 @@ pub fn sheet_changes_no_reply(
   spec was = db
   db.sheets.put((survey_id, resident_id), other_sheet)
 
-  prove if asked_id != survey_id {
-    identical(access.sheets_in(db, asked_id), access.sheets_in(was, asked_id))
+  prove every id: Text {
+    if id != survey_id {
+      identical(access.sheets_in(db, id), access.sheets_in(was, id))
+    }
   }
 
   (told_again, listed_again) = (Told.of(db, user, asked_id), outcome(() => surveys.list(user, db)))
@@ -67,18 +71,22 @@ pub fn owner_changes_no_reply(
   spec was = db
   db.sheets.remove((survey_id, resident_id))
   spec between = db
-  prove if asked_id != survey_id {
-    identical(access.rows_in(db, asked_id), access.rows_in(was, asked_id))
+  prove every id: Text {
+    if id != survey_id { identical(access.rows_in(db, id), access.rows_in(was, id)) }
   }
 
   db.sheets.put((survey_id, absent_id), other_sheet)
-  prove if asked_id != survey_id {
-    identical(access.rows_in(db, asked_id), access.rows_in(between, asked_id))
+  prove every id: Text {
+    if id != survey_id {
+      identical(access.rows_in(db, id), access.rows_in(between, id))
+    }
   }
 
   prove every id: Text { access.participants(db, id) == access.participants(was, id) }
-  prove if asked_id != survey_id {
-    identical(access.sheets_in(db, asked_id), access.sheets_in(was, asked_id))
+  prove every id: Text {
+    if id != survey_id {
+      identical(access.sheets_in(db, id), access.sheets_in(was, id))
+    }
   }
 
   (told_again, listed_again) = (Told.of(db, user, asked_id), outcome(() => surveys.list(user, db)))
@@ -86,6 +94,10 @@ pub fn owner_changes_no_reply(
   prove identical(told.survey, told_again.survey)
   prove identical(told.replies, told_again.replies)
   prove identical(told.findings, told_again.findings) by { cases asked_id == survey_id }
+  prove identical(told.cores, told_again.cores) by {
+    cases db.surveys.row(asked_id)?.original_id == survey_id
+  }
+
   proof_only(identical(told, told_again) and identical(listed, listed_again))
 }
 
@@ -115,13 +127,21 @@ pub fn draft_changes_no_reply(
 type Outcome<T> = replied(T) | refused(CallError) | failed(error.Error)
 
 // All that a user can ask about one survey.
-data Told { survey: Outcome<Survey>, replies: Outcome<Replies>, findings: Outcome<List<Finding>> }
+data Told {
+  survey: Outcome<Survey>,
+  replies: Outcome<Replies>,
+  findings: Outcome<List<Finding>>,
+  original: Outcome<Original?>,
+  cores: Outcome<List<EarlierCore>>,
+}
 
 fn Told.of(db: State, user: User, id: Text) -> Told {
   Told {
     survey: outcome(() => surveys.get(user, db, id)),
     replies: outcome(() => answers.mine(user, db, id)),
     findings: outcome(() => results.findings(user, db, id)),
+    original: outcome(() => originals.get(user, db, id)),
+    cores: outcome(() => originals.cores(user, db, id)),
   }
 }
 

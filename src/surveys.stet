@@ -49,6 +49,18 @@ export mutation create(
   start: Start,
   title: Title,
 ) -> Text {
+  // A copy remembers just the survey that it was made from, and takes none of its answers.
+  claim if succeeds {
+    db.surveys.row(result) is some(draft)
+      and if start is :copy_of(from_id) {
+        draft.original_id == from_id
+      } else {
+        draft.original_id is none
+      }
+  }
+
+  claim identical(db.sheets, (old db).sheets)
+
   first_plan = match start {
     :blank => Plan {}
     :example => example.town()
