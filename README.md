@@ -40,34 +40,40 @@ Answers left at the end belong to no meaning. The meanings are numbered from 1, 
 - **Unsaved squares don't outlast a reload.** The browser asks first, though a phone may not.
 
 ## What's proved, and what's only tested
+Four gaps go for every rule below:
+- **What you see is only tested.** The proofs cover what the server saves and sends, and a few sums and choices that the page makes. They don't cover the diagrams, buttons, sentences, warnings or downloads that it makes from those.
+- **In a proof, a resident is an account.** Sign-in, roles and keeping a mailbox to one account are only tested.
+- **Secrets are proved for the six ways to read about surveys:** the list, a survey, your own answers, its results, its original and its earlier cores. That nothing else gives one away, such as the reply to a save, is only tested.
+- **The proofs trust Stet's store and network code.** Crashes, restarts, lost replies and calls that come at once are only tested. So is having the time and memory to finish, with 2,000 residents.
+
 | Rule | Proved | Only tested |
 |-|-|-|
-| Nobody sees anyone else's squares before closing | Until then, changing what's on a resident's sheet makes no difference to what anyone else gets from the six queries about surveys, even as a refusal or by way of a closed copy. Besides the store's own check, only two functions can read a saved sheet. One reads the caller's own, and the other gives only a closed survey's totals | That a write's reply, or any other route, gives nothing away |
-| Nobody is told who took part, or who drew what. With very few answers they may work it out | Before closing, if one resident takes part in place of another, that makes no difference to what anyone else gets from those queries | The same after closing. And that two residents can swap their answers, or give them in another order, and an admin is sent the same bytes |
-| Residents can't see drafts | A resident's list has every survey that has opened, and no others. Asking for a draft, its results or their answers to it is the same as if it didn't exist, and so is asking about the original of a survey that was copied from it | That a write's reply, the rest of the list or any other route doesn't hint at one |
-| One mailbox is one resident | | All of it: drawn runs of joins, invitations and removals against a plain list, two joins at once, and that a visitor with no code is sent the same bytes whether or not the mailbox has an account |
-| An answer is one connected patch | The test for a patch accepts exactly the connected sets of squares. It's part of the type, so it's checked on every call. Every saved answer is on its survey's grid, and for one of its names | The page's advice about stray squares |
-| An answer is saved as it was given | `save` accepts a reply that fits an open survey, if the call also gives the one that it replaces. It stores just that reply, and changes no other name, sheet or survey | That it outlasts a crash, and is saved once if it's sent twice |
-| No answer is replaced unawares | `save` succeeds only if the call gives the reply that it replaces. When the page hears of a new reply, it keeps any squares that it holds as unsaved, and takes that reply as seen only if it sent it, or the map now has its squares | Which squares are unsaved, that a press gives the reply that was seen, and when the warning shows. Drawn runs of ticks, looks and saves on two devices are compared with a plain model |
-| Each resident counts once per square | A closed survey's results have each of its names, and take in each of its sheets once, and no other survey's. A square's count is the number of those that have it for that name. The numbers who drew a name and who didn't know it are exact too. The store has room for one sheet for each resident, and only they can change it | The number shown as having taken part. That the results of 2,000 of the largest sheets fit in memory |
-| The core is what more than half chose | The core is exactly those squares, and the fringe is all the others that anyone chose. That goes for a name, and for each meaning by itself | |
-| Meanings follow the rule above | A closed survey's results have just the starts, hearts and counts that the four steps give. They're numbered largest first, and each is around the square that the rule says. An answer is given the number of the meaning that counted it, or none, and the number left over is exact | That meanings of the same size are numbered in the order found. That the page looks up the reader's own answer. Drawn sets of answers are also compared with a plain model |
-| The badge can be quoted | It's "Rival meanings" exactly when there are two or more meanings, and otherwise goes by the name's core. Every rival has at least two people and a tenth of those who drew the name. No answer belongs to two meanings, and no square is in two hearts | |
-| Meanings don't depend on who answered, or when | The same answers in any order give the same meanings, with the same starts, hearts and counts | That their squares are sent in the same order too |
-| There's a warning of groups that don't overlap | There are two or more groups exactly when a line can be drawn between the answers without cutting one. Each answer is in just one group, no square is in two, and no group can be divided. A group's size and counts are those of its answers | The order of the groups, and that the page warns when there are two or more |
-| A copy remembers its original | A new copy is saved with the survey that it was made from, and no change alters that. Its readers are sent that survey's present title, unless it has been deleted or is a draft that they can't see | The line and its link |
-| An earlier core is what more than half chose in the original | Each one that's sent is exactly the squares chosen by more than half of those who drew the matching name there. One is sent for just the names that someone drew, and only if the original has closed and its grid is the same size. Neither survey's answers count in the other's results, as above | Which spellings are the same name. That the page outlines the core that it was sent |
-| Kept, gained and lost can be quoted | A name is compared just if someone drew it in the copy and it was sent an earlier core. The numbers count the squares that are in both that and the name's own core, only in its own, and only in the earlier one | That no square is counted twice, against a plain count of drawn answers. The sentence, the switch, and when they're hidden |
-| The downloads can be matched by square | | All of it: each of the 144 squares is written as the map names it, beside names and labels that have to keep their apostrophe |
-| The diagram can be read | | All of it, in Chromium. Counts, icons, labels and hearts' numbers are measured on grids of 3 to 12 columns, from 360 pixels wide, and with four digits. test/diagram_colors.py reads the pixels, light and dark: parks are green, water is blue and blocks are neither, the zones differ, the legend's core and heart match the map, and the lines of the core, the earlier core and the reader's answer differ and all show where they share a side. The dots and waves were only looked at |
-| Answers and closing | Answers change only while the survey is open and before its closing time. A closed survey stays closed, an opened one keeps its map and names, and one with answers isn't deleted. Only an editor changes a survey, apart from its closing on time | That it does close on time, and that an editor's changes are accepted and saved as they were sent |
+| Nobody sees anyone else's squares before closing | Until then, what one resident has drawn makes no difference to what anyone else is told, even through a copy of the survey | |
+| Nobody is told who took part, or who drew what, though with few answers they may work it out | Before closing, others are told the same whichever resident took part | The same after closing, and that nobody is told who answered first |
+| Residents can't see drafts | Their list has just the surveys that have opened. Asking about a draft is like asking about a survey that doesn't exist, and a copy doesn't reveal that its original is one | That the details in their list don't hint at a draft |
+| One mailbox is one resident | | All of it, including two joins at once, and that only someone with the mailed code learns whether a mailbox has an account |
+| An answer is one connected patch | The check, which runs on every answer, accepts just the patches that join side to side. Every saved answer is on its survey's grid, and for one of its names | |
+| An answer is saved as it was given | An open survey accepts any answer that fits it, if it comes with the one that it replaces. It saves just that, and changes nothing else | |
+| No answer is replaced unawares | The server refuses a save that doesn't come with the answer that it replaces. When the page hears of another device's answer, it keeps the squares that it knows are unsaved | That the page knows which those are, sends the answer that the resident saw, and warns when it should |
+| Each resident counts once per square | A resident has at most one answer for a name, and only they can change it. The results count each of that survey's answers once, and no other survey's. Each square's count is exact, and so are the numbers who drew a name and who didn't know it | The number of participants |
+| The core is what more than half chose | The core is just the squares chosen by more than half of those who drew the name. The fringe is every other square that anyone chose. The same goes for each meaning and its people | |
+| Meanings follow the four steps above | The starts, hearts and counts are just those that the steps give, and so is the square that each meaning is around. The number of answers in no meaning is exact. The number worked out for your own answer is that of the meaning that counted it, with the largest first | That the buttons, the diagram and the download use those same numbers, and name that square's landmark. The order of meanings of the same size |
+| The badge says whether there are rivals | It's "Rival meanings" just when there are two or more, and otherwise says whether there's a core. Each rival has at least two people, and a tenth of those who drew the name. No answer is in two meanings, and no square is in two hearts | |
+| Meanings don't depend on who answered, or when | The same answers in any order give the same meanings | |
+| There's a warning of groups that don't overlap | Two or more groups are found just when the answers can be split so that the two sides share no square. Each answer is in one group, no group can be split further, and each group's size is exact | That the largest comes first |
+| A copy remembers its original | It's saved with the survey that it was made from, and that never changes. Its readers are sent that survey's present title, unless it's deleted or is a draft that they can't see | |
+| An earlier core is what more than half chose in the original | It's just the squares chosen by more than half of those who drew the name there. One is sent for each of the copy's names that someone drew there, but only if the original has closed and its grid is the same size | Which spellings are the same name. REVIEWS.md has some that are missed |
+| Kept, gained and lost are right | A name is compared just when someone drew it in the copy and it has an earlier core. Kept squares are in both cores, gained ones only in the copy's, and lost ones only in the original's | That no square is counted twice |
+| Answers change only while a survey is open | They can't change after its closing time either. A closed survey never opens again | That it closes by itself when that time comes |
+| Only an editor changes a survey | Nothing else does, apart from its closing on time. Once it opens, its map and names are fixed, and once it has answers, it can't be deleted | That an editor's changes are accepted and saved as they were sent, and that a copy starts with its original's map and names |
+| The downloads name squares as the map does | | All of it, for each of the 144 squares |
+| The diagram can be read | | All of it, in Chromium, from 360 pixels wide. Counts, icons, labels and hearts' numbers don't cover one another. In light and dark, parks stay green and water blue, the legend matches the map, and the three outlines can be told apart. The dots and waves were only looked at |
 
-The proofs stop here:
-- **Little about the page is proved.** The parts that are proved are how it hears of a reply, how it numbers and places meanings, and how it compares two cores, as above. The page's tests read back the diagrams, the hearts, the figures, the warnings, both downloads and what's ticked, and measure the longest names and ten meanings on a phone.
-- **They cover the queries and mutations, and not what's round them.** Sign-in, accounts, giving roles and the JSON that's sent are only tested, as are races, lost replies and restarts. The proofs take the store's word for its tables, and say nothing of how long a reply takes, or of a call that panics or runs out of memory.
-- **A new query isn't proved to keep a secret** until it's added to src/privacy.stet. The tests in src/access.tests find it by themselves.
-- **Some rules are checked at run time instead.** Those are a plan's limits on its names and landmarks, and that only an editor sets someone else's name. The server also checks, as it starts, that answers which another release saved fit their surveys. `stet check -v` lists the guards that remain, and counts none whose panic would end the server.
-- Whoever runs the server can read the answers on its disk, and its log shows who answered and when.
+Three rules are checked as the server runs, and not proved: the limits on a survey's names and landmarks, that only an editor sets someone else's name, and that answers saved by another release fit their surveys.
+
+Whoever runs the server can read the answers on its disk, and its log shows who answered and when.
+
+If you add a query, it isn't proved to keep a secret until you add it to src/privacy.stet. The tests in src/access.tests find it by themselves.
 
 ## Finding your way
 - share/ has the rules as plain functions, which both sides use. Start with patch, tally, meanings, groups and comparison.
