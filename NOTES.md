@@ -1,8 +1,7 @@
 # Notes
 
 ## Open questions about the spec
-- Should a resident be told that a survey was copied from one that's still a draft? For now they aren't, since residents can't see drafts. Editors see the line, and everyone does once the original opens.
-- Should a closed copy be compared with an original that's still open? For now it isn't until the original closes, since its core would give away squares before closing.
+There are none.
 
 ## Rules that always hold
 Who may do what:
@@ -84,7 +83,7 @@ Copies:
 - A name with one meaning has one color for its blocks, no marked heart and no buttons, and doesn't say whose answers belong to it.
 - "Download the meanings (CSV)" has a row for each square that each meaning's people chose, even for a name's only meaning. Rows go by name as listed, then meaning, then reading order, and their counts and zones are the meaning's own.
 - In both downloads, a name or a label that a spreadsheet would run or change, such as =1+1 or 7-11, has an apostrophe before it. A square never does.
-- Under a copy's title, at every stage, "Copied from" has the original's present title as a link. There's no such line, and no comparison, if the original has been deleted or the copy was made before copies remembered theirs.
+- Under a copy's title, at every stage, "Copied from" has the original's present title as a link. A resident gets that line only once the original has opened, and nothing is compared until it has closed. There's no such line, and no comparison, if the original has been deleted or the copy was made before copies remembered theirs.
 - In a copy's results, a name's tab says how many core squares were kept, gained and lost since the original: those in both cores, only in the copy's, and only in the original's. With rival meanings, it's still the name's own cores that are compared.
 - A name has no comparison unless someone drew it in each survey, and no name has one if the grids differ in columns or rows.
 - Names match across the two surveys if they're the same name, as above. An old survey may list one name in two such spellings. The one that's spelled exactly alike is then compared, or else the first.
