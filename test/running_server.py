@@ -34,8 +34,8 @@ def deliver_mail(log):
     """With SMTP=log, the server prints each mail's address and then its code."""
     address = None
     for line in log:
-        if named := re.search(r"resident\d+@example\.com", line):
-            address = named[0]
+        if named := re.search(r'not sent, to "(.+?)"', line):
+            address = named[1]
         if address and (code := re.search(r"\b\w{4}-\w{4}-\w{4}\b", line)):
             inboxes[address].put(code[0])
             address = None
@@ -53,10 +53,14 @@ def signed_in_admin():
 
 
 def joined(number, address="127.0.0.1"):
-    resident, email = Browser(address), f"resident{number}@example.com"
-    inbox = inboxes[email]
-    resident.call("account/join", name="Resident", email=email, password=PASSWORD)
-    resident.call("account/join", name="Resident", email=email, password=PASSWORD, code=inbox.get(timeout=60))
+    return joined_as("Resident", f"resident{number}@example.com", address)
+
+
+def joined_as(name, email, address="127.0.0.1"):
+    resident, (owner, domain) = Browser(address), email.split("@")
+    inbox = inboxes[f"{owner}@{domain.encode('idna').decode()}"]
+    resident.call("account/join", name=name, email=email, password=PASSWORD)
+    resident.call("account/join", name=name, email=email, password=PASSWORD, code=inbox.get(timeout=60))
     return resident
 
 
