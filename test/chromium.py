@@ -67,8 +67,8 @@ class Tab:
         self.send("Page.navigate", url=f"http://127.0.0.1:{PORT}{path}")
         self.wait_for(showing)
 
-    def set_device(self, width, look):
-        self.send("Emulation.setDeviceMetricsOverride", width=width, height=1000, deviceScaleFactor=1, mobile=False)
+    def set_device(self, width, look, height=1000):
+        self.send("Emulation.setDeviceMetricsOverride", width=width, height=height, deviceScaleFactor=1, mobile=False)
         features = {"prefers-color-scheme": look, "prefers-reduced-motion": "reduce"}
         self.send("Emulation.setEmulatedMedia", features=[{"name": name, "value": value} for name, value in features.items()])
 

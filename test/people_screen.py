@@ -1,5 +1,7 @@
 #!/usr/bin/env python3
 """Reads the People screen back from where Chromium draws each character, on a phone and on a desk."""
+import random
+
 from chromium import tab_with
 from running_server import PASSWORD, Browser, joined_as, serving, signed_in_admin
 
@@ -21,6 +23,18 @@ MEASURE = """(address, text) => {
     return { letter, left, right, top, bottom }
   })
   return { letters: letters.filter(it => it.right > it.left), font: [fontFamily, fontWeight], row: row.innerText }
+}"""
+
+HIDE_NAMES = """names => {
+  const walker = document.createTreeWalker(document.querySelector(".list"), NodeFilter.SHOW_TEXT), found = []
+  while (walker.nextNode()) found.push(walker.currentNode)
+  for (const node of found) if (names.some(name => node.data.startsWith(name))) {
+    const range = new Range(), cover = document.createElement("span")
+    range.setStart(node, 0)
+    range.setEnd(node, Math.max(...names.filter(name => node.data.startsWith(name)).map(name => name.length)))
+    cover.style.visibility = "hidden"
+    range.surroundContents(cover)
+  }
 }"""
 
 
@@ -62,10 +76,44 @@ def four_eds_and_sarah():
             faults.append(f"at {width}: Sarah's name doesn't read from right to left")
 
 
+def box_round(text):
+    left, top = (min(it[side] for it in text["letters"]) for side in ["left", "top"])
+    right, bottom = (max(it[side] for it in text["letters"]) for side in ["right", "bottom"])
+    return [left, top, right - left, bottom - top]
+
+
+def any_name_and_address():
+    """Names are made of what can turn text round, break it, stretch it or draw outside its line."""
+    pieces = [*"\u202a\u202b\u202c\u202d\u202e\u2066\u2067\u2068\u2069\u200e\u200f\u061c\n\r\x85\u2028\u2029 ()1", "שרה", "سارة", "ed@example.com"]
+    stretched = ["W" * 97, "﷽" * 97, "Z" + "\u0316\u0317" * 48, "Z" + "\u0301\u0308" * 48, "ก" + "\u0e49" * 96]
+    draw = random.Random(1)
+    names = [f"Ed {it}" for it in pieces + stretched] + ["Ed " + "".join(draw.choices(pieces, k=6)) for _ in range(20)]
+    shapes = [
+        ("{}.ed@example.com", False), ("{}-2@3.example", False), ("{}" + "w" * 62 + "@" + ("w" * 60 + ".") * 3 + "org", False),
+        ("{}.שרה@דוגמה.example", True), ("{}.سارة@example.com", True), ("{}.zoë@example.com", True), ("{}@\uff45xample.com", True),
+    ]
+    people = [(name, shape.format(number), is_marked) for number, (name, (shape, is_marked)) in enumerate(zip(names, shapes * len(names)))]
+    for name, address, _ in people:
+        admin.call("people/invite", name=name, email=address, role="resident")
+    for width in [360, 1280]:
+        tab.set_device(width, "light", height=14_000)
+        tab.visit("/people", showing=".list")
+        for person in people:
+            expect_true_row(width, *person)
+        boxes = [box_round(tab.run(MEASURE, address, address)) for _, address, _ in people]
+        assert max(top + height for _, top, _, height in boxes) < 14_000
+        with_names = tab.color_counts(boxes)
+        tab.run(HIDE_NAMES, names)
+        for (_, address, _), before, after in zip(people, with_names, tab.color_counts(boxes)):
+            if before != after:
+                faults.append(f"at {width}: a name is drawn on {address}")
+
+
 with serving():
     admin = signed_in_admin()
     admin.connection.close()  # It would be idle for too long, and opens again by itself.
     with tab_with(admin.cookie) as tab:
         four_eds_and_sarah()
+        any_name_and_address()
 
 assert not faults, f"{len(faults)} faults, beginning with:\n" + "\n".join(faults[:20])
