@@ -9,6 +9,7 @@ Who may do what:
 - A resident sees the open and closed surveys, and gives, changes or takes back their own answers. They can't see drafts.
 - An editor is a resident who can also set up, open, close and delete surveys, including another editor's, and invite or disable residents. They see no more of anyone's answers than a resident does.
 - An admin is an editor who also gives out roles.
+- Nothing in a person's name changes how their address reads on the People screen.
 
 Joining:
 - Nobody joins uninvited with a mailbox that already has an account, even by two joins at once. That account may be disabled or only invited.
@@ -55,6 +56,7 @@ Copies:
 - A refused join says that the mailbox already has an account, and that someone who shares it can ask an editor for an invitation. It doesn't name the other address.
 - An editor can invite an address whose mailbox has an account, and ADMIN_EMAIL can be one too. Accounts that share a mailbox all sign in, and their answers all count.
 - Mail and sign-in use the address as it was given, with its "+".
+- On the People screen, an address is shown whole, in a frame under the name. It runs from left to right, even if it has Hebrew or Arabic letters, and is marked "has unusual characters" if any is outside ASCII. A name runs in its own direction.
 - A grid has 3 to 12 columns and 3 to 12 rows, so that a finger can hit a square on a phone.
 - A survey has up to 12 names and 20 landmarks, with at most one landmark on a square. It needs a name and a landmark to open.
 - Two names that differ only in case, spacing or invisible characters are the same name. A name or a label has to have something visible.

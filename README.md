@@ -26,6 +26,7 @@ Answers left at the end belong to no meaning. The meanings are numbered from 1, 
 
 ## Its limits
 - **Someone with two mailboxes can still answer twice.** A mailbox can join only once, so ann+2@ is refused if ann@ has an account, unless an editor invites it. No other alias is noticed, accounts that already share a mailbox keep their answers, and nothing checks where anyone lives.
+- **One address can still look like another.** The People screen marks an address that has any character outside ASCII. Other look-alikes, such as rn for m, aren't noticed, and nobody checks a name.
 - **Results can give a patch away.** A lone answer's totals are that person's squares, and so are those of a patch that stands apart. Residents are told so beside the map.
 - **An answer in no meaning may be worked out from the totals,** by taking the meanings' counts away from the name's.
 - **A meaning held by under a tenth goes unnamed,** and so does one person's, unless it's the first to be found.
@@ -52,6 +53,7 @@ Four gaps go for every rule below:
 | Nobody is told who took part, or who drew what, though with few answers they may work it out | Before closing, others are told the same whichever resident took part | The same after closing, and that nobody is told who answered first |
 | Residents can't see drafts | Their list has just the surveys that have opened. Asking about a draft is like asking about a survey that doesn't exist, and a copy doesn't reveal that its original is one | That the details in their list don't hint at a draft |
 | One mailbox is one resident | | All of it, including two joins at once, and that only someone with the mailed code learns whether a mailbox has an account |
+| The People screen shows each account's own address | | All of it, in Chromium, with names that turn text round or draw outside their line |
 | An answer is one connected patch | The check, which runs on every answer, accepts just the patches that join side to side. Every saved answer is on its survey's grid, and for one of its names | |
 | An answer is saved as it was given | An open survey accepts any answer that fits it, if it comes with the one that it replaces. It saves just that, and changes nothing else | |
 | No answer is replaced unawares | The server refuses a save that doesn't come with the answer that it replaces. When the page hears of another device's answer, it keeps the squares that it knows are unsaved | That the page knows which those are, sends the answer that the resident saw, and warns when it should |

@@ -40,8 +40,15 @@ view PeopleScreen() at "/people" in Shell {
 
 view PersonRow(person: Person, is_admin: Bool) {
   <li tabindex="-1">
-    <div>
-      "{person.name} ({person.email})"
+    <div class="person">
+      <bdi class="name">{person.name}</bdi>
+      <p>
+        // Even letters of a right-to-left script go from left to right, so none can swap places.
+        <bdo class="address" dir="ltr">{person.email}</bdo>
+        if not person.email.bytes.is_ascii() {
+          <span class="badge warning">"has unusual characters"</span>
+        }
+      </p>
       <small>
         {person.role.name}
         if person.is_invited { ", invited" }
