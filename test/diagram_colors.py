@@ -5,63 +5,11 @@ import math
 from urllib.parse import quote
 
 from chromium import tab_with
-from running_server import joined, serving, signed_in_admin
+from colors import contrast, looks_like, oklab
+from running_server import serving
+from town import Town, squares
 
 faults = []
-
-
-def squares(names):
-    """Reads names and rectangles, such as "A1 B1:C3"."""
-    found = []
-    for word in names.split():
-        first, last = word.split(":")[0], word.split(":")[-1]
-        for row in range(int(first[1:]) - 1, int(last[1:])):
-            found += [{"column": column, "row": row} for column in range(ord(first[0]) - 65, ord(last[0]) - 64)]
-    return found
-
-
-def closed_with(id, answers):
-    """Opens the draft, takes each name's answers from different residents, and closes it."""
-    admin.call("surveys/open", id=id, seen=admin.call("surveys/get", id=id)["plan"])
-    for name, patches in answers.items():
-        for resident, patch in zip(residents, patches):
-            resident.call("answers/save", id=id, name=name, seen=None, reply={"drawn": squares(patch)})
-            resident.connection.close()
-    admin.call("closing/close", id=id, seen={"open": None})
-    admin.connection.close()
-    return id
-
-
-def linear(color):
-    return [c / 255 / 12.92 if c <= 10 else ((c / 255 + 0.055) / 1.055) ** 2.4 for c in color]
-
-
-def oklab(color):
-    """In these terms, equal distances look equally different, and 0.02 can just be seen."""
-    cones = [(0.4122, 0.5363, 0.0514), (0.2119, 0.6807, 0.1074), (0.0883, 0.2817, 0.6300)]
-    axes = [(0.2105, 0.7936, -0.0041), (1.9780, -2.4286, 0.4506), (0.0259, 0.7828, -0.8087)]
-    seen = [dot(cone, linear(color)) ** (1 / 3) for cone in cones]
-    return [dot(axis, seen) for axis in axes]
-
-
-def dot(first, second):
-    return sum(a * b for a, b in zip(first, second))
-
-
-def contrast(*colors):
-    darker, lighter = sorted(dot((0.2126, 0.7152, 0.0722), linear(color)) + 0.05 for color in colors)
-    return lighter / darker
-
-
-def looks_like(color):
-    """Water is plainly blue and a park plainly green. A block hasn't even a hint of either."""
-    _, a, b = oklab(color)
-    hue, chroma = math.degrees(math.atan2(b, a)) % 360, math.hypot(a, b)
-    if chroma < 0.01 or not 105 < hue < 275:
-        return "block"
-    if chroma > 0.04 and 120 < hue < 165:
-        return "park"
-    return "water" if chroma > 0.04 and 215 < hue < 260 else "something between"
 
 
 def read_map(selector):
@@ -168,7 +116,7 @@ def between(first, second):
 
 
 def example_town():
-    id = closed_with(admin.call("surveys/create", start="example", title="Millbrook"), {
+    id = town.closed_with(town.admin.call("surveys/create", start="example", title="Millbrook"), {
         "Old Town": ["C2:E4"] * 19 + "B2:D4 C2:D5 B3:E4 C1:E3 C3:D4".split() * 20 + ["A1:J7"],
         "The Flats": "A6:B7 A5:C6 B6:C7 H5:I6 H6:J7".split() * 24,
         "Riverside": "E2:H5 F1:H4 D3:G7 E3:G6 F2:J4 E3:G5".split() * 20,
@@ -187,20 +135,20 @@ def example_town():
 
 def every_shade_on_every_ground():
     """Each three columns have a block, a park and water, and are chosen by fewer people than the last three."""
-    id = admin.call("surveys/create", start="blank", title="Stripes")
-    admin.call("setup/resize", id=id, change={"was": {"columns": 8, "rows": 6}, "now": {"columns": 12, "rows": 12}})
-    admin.call("setup/paint", id=id, squares=squares("B1:B12 E1:E12 H1:H12 K1:K12"), ground="park")
-    admin.call("setup/paint", id=id, squares=squares("C1:D12 I1:J12"), ground="water")
+    id = town.admin.call("surveys/create", start="blank", title="Stripes")
+    town.admin.call("setup/resize", id=id, change={"was": {"columns": 8, "rows": 6}, "now": {"columns": 12, "rows": 12}})
+    town.admin.call("setup/paint", id=id, squares=squares("B1:B12 E1:E12 H1:H12 K1:K12"), ground="park")
+    town.admin.call("setup/paint", id=id, squares=squares("C1:D12 I1:J12"), ground="water")
     for square in squares("A1:I1"):
-        admin.call("setup/set_landmark", id=id, square=square, change={"was": None, "now": {"label": "Well"}})
+        town.admin.call("setup/set_landmark", id=id, square=square, change={"was": None, "now": {"label": "Well"}})
     answers = {
         "Halves": ["A1"] * 59 + ["A1:C2"] + ["A1:F2"] * 59 + ["A1:I2"],
         "All at sea": ["C1:D3"] * 3 + ["I1:J3"] * 2,
         "Ten rows": [f"A{row}:{last}{row}" for row in range(1, 11) for last in "C" * 6 + "F" * 5 + "I"],
     }
     for name in answers:
-        admin.call("setup/add_name", id=id, name=name)
-    closed_with(id, answers)
+        town.admin.call("setup/add_name", id=id, name=name)
+    town.closed_with(id, answers)
     for card, name in enumerate(answers, 1):
         for where, drawn in views(id, card, name):
             expect_readable(where, drawn)
@@ -208,8 +156,8 @@ def every_shade_on_every_ground():
 
 def three_lines():
     """The core is C3:E5, the reader drew C2:E4, and the earlier core is C2:D4."""
-    original = closed_with(admin.call("surveys/create", start="example", title="W" * 80), {"Old Town": ["C2:D4", "C2:E4", "B2:D4"]})
-    id = closed_with(admin.call("surveys/create", start={"copy_of": original}, title="Again"), {"Old Town": ["C3:E5", "C3:F5", "C2:E4"]})
+    original = town.closed_with(town.admin.call("surveys/create", start="example", title="W" * 80), {"Old Town": ["C2:D4", "C2:E4", "B2:D4"]})
+    id = town.closed_with(town.admin.call("surveys/create", start={"copy_of": original}, title="Again"), {"Old Town": ["C3:E5", "C3:F5", "C2:E4"]})
     tab.visit(f"/surveys/{id}?name=Old%20Town", showing=".comparison")
     tab.turn_on_switches()
     tab.wait_for(".earlier")
@@ -251,14 +199,11 @@ def strip(box, side):
 
 
 with serving():
-    admin = signed_in_admin()
-    residents = [joined(number) for number in range(120)]
-    for person in [admin, *residents]:
-        person.connection.close()  # It would be idle for too long, and opens again by itself.
-    with tab_with(admin.cookie) as tab:
+    town = Town(residents=120)
+    with tab_with(town.admin.cookie) as tab:
         example_town()
         every_shade_on_every_ground()
-    with tab_with(residents[2].cookie) as tab:
+    with tab_with(town.residents[2].cookie) as tab:
         three_lines()
 
 assert not faults, f"{len(faults)} faults, beginning with:\n" + "\n".join(faults[:20])
