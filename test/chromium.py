@@ -72,6 +72,11 @@ class Tab:
         features = {"prefers-color-scheme": look, "prefers-reduced-motion": "reduce"}
         self.send("Emulation.setEmulatedMedia", features=[{"name": name, "value": value} for name, value in features.items()])
 
+    def set_font_size(self, pixels):
+        """This is the browser's own setting, and not a zoom."""
+        self.send("Page.setFontSizes", fontSizes={"standard": pixels})
+        assert self.run("() => getComputedStyle(document.documentElement).fontSize") == f"{pixels}px"
+
     def scroll_to(self, selector):
         self.run("selector => document.querySelector(selector).scrollIntoView({ block: 'center', behavior: 'instant' })", selector)
 
