@@ -3,8 +3,8 @@
 import itertools
 
 from chromium import tab_with
-from running_server import serving
-from town import Town
+from running_server import joined_as, serving
+from town import Town, squares
 
 faults = []
 
@@ -18,10 +18,33 @@ def is_inside(inner, outer):
 
 
 def expect_whole_frame(where):
-    if not is_inside(*tab.boxes(".brand"), *tab.boxes(".shell > header")):
-        faults.append(f"{where}: the app's name spills from its bar")
+    parts = [it for it in tab.boxes(".shell > header > :not(nav), .shell > header a") if it[1] < 500]  # A phone's links are at the bottom.
+    for bar in tab.boxes(".shell > header"):
+        if not all(is_inside(it, bar) for it in parts) or tab.run("() => [...document.querySelectorAll('.brand')].some(it => it.scrollWidth > it.clientWidth)"):
+            faults.append(f"{where}: the app's name, or something beside it, spills from its bar")
     if tab.run("() => document.documentElement.scrollWidth > innerWidth"):
         faults.append(f"{where}: the page scrolls sideways")
+
+
+def expect_clear_map(where, selector):
+    """The squares touch, each row and column has its name beside it, and each mark has its own part of one square."""
+    grid = tab.boxes(f"{selector} .square")
+    side, (left, top, _, _), (right, bottom, _, _) = grid[0][2], grid[0], grid[-1]
+    columns = sum(it[1] == top for it in grid)
+    if abs(right - left - (columns - 1) * side) > 0.5 or abs(bottom - top - (len(grid) // columns - 1) * side) > 0.5:
+        faults.append(f"{where}: the map comes apart")
+    names = zip(tab.boxes(f"{selector} .column-names span") + tab.boxes(f"{selector} .row-names span"), [(0, it) for it in grid[:columns]] + [(1, it) for it in grid[::columns]])
+    if not all(square[i] <= name[i] and name[i] + name[i + 2] <= square[i] + side for name, (i, square) in names):
+        faults.append(f"{where}: a row or a column isn't beside its name")
+
+    # A label that's left to the key has no size, or is off the map and cut away.
+    labels = [it for it in tab.boxes(f"{selector} .label span") if overlap(it, *tab.boxes(f"{selector} .squares"))]
+    counts, icons = tab.boxes(f"{selector} .count"), tab.boxes(f"{selector} .landmark svg")
+    marks = counts + icons + labels + tab.boxes(f"{selector} .pin")
+    if any(overlap(*pair) for pair in itertools.combinations(marks, 2)) or not all(any(is_inside(mark, it) for it in grid) for mark in marks):
+        faults.append(f"{where}: a mark covers another, or runs out of its square")
+    if counts and (min(it[3] for it in counts) < 8.7 or min(min(it[2:]) for it in icons) < 9):
+        faults.append(f"{where}: a count or an icon is too small to read")
 
 
 def expect_unbroken_line(where, first, last):
@@ -56,9 +79,58 @@ def a_hundred_and_twenty():
         expect_whole_frame(where)
 
 
+def at_every_size(what, selector=None):
+    """A phone gets every size, and wider windows get enough to meet each of the page's layouts."""
+    for width, size in [(360, it) for it in range(16, 33)] + list(itertools.product([414, 600, 770, 960, 1280, 1540, 1920], [16, 20, 24, 32])):
+        tab.set_device(width, "light")
+        tab.set_font_size(size)
+        where = f"{what}, size {size} at {width}"
+        expect_whole_frame(where)
+        if selector:
+            expect_clear_map(where, selector)
+
+
+def every_map(columns, rows):
+    """Ten hearts are side by side, and each has a landmark."""
+    id = town.admin.call("surveys/create", start="blank", title="Millbrook")
+    town.admin.call("setup/resize", id=id, change={"was": {"columns": 8, "rows": 6}, "now": {"columns": columns, "rows": rows}})
+    town.admin.call("setup/add_name", id=id, name="Old Town")
+    starts = [f"{chr(65 + i % columns)}{i // columns + 1}" for i in range(10)]
+    for square, label in zip(squares(" ".join(starts)), itertools.cycle(["Inn", "Waterworks", "St. Mary of the Quay"])):
+        town.admin.call("setup/set_landmark", id=id, square=square, change={"was": None, "now": {"label": label}})
+    open_id = town.opened(town.admin.call("surveys/create", start={"copy_of": id}, title="Again"))
+    town.closed_with(id, {"Old Town": starts * 2})
+
+    tab.visit(f"/surveys/{id}?name=Old%20Town", showing="figure .pin")
+    tab.run("() => document.querySelectorAll('.count').forEach(it => it.textContent = '2000')")  # This stands in for a large town.
+    at_every_size(f"the diagram of {columns} by {rows}", "figure")
+    tab.visit(f"/surveys/{id}", showing=".cards .squares")
+    at_every_size(f"the card of {columns} by {rows}", ".thumbnail")
+    tab.visit(f"/surveys/{open_id}", showing="figure .squares")
+    at_every_size(f"the answering map of {columns} by {rows}", "figure")
+
+
+def every_other_screen():
+    draft_id = town.admin.call("surveys/create", start="example", title="Millbrook")
+    tab.visit(f"/surveys/{draft_id}", showing="figure .squares")
+    at_every_size("a draft", "figure")
+    for path, showing in [("/", ".cards"), ("/people", ".list"), ("/account", "form")]:
+        tab.visit(path, showing)
+        at_every_size(path)
+    tab.send("Network.clearBrowserCookies")
+    tab.visit("/", showing=".welcome .squares")
+    at_every_size("the welcome", "figure")
+
+
 with serving():
     town = Town(residents=120)
-    with tab_with(town.admin.cookie) as tab:
+    reader = joined_as("Alexandra Featherstonehaugh-Cholmondeley", "alexandra@example.com")
+    [reader_id] = [it["id"] for it in town.admin.call("people/list") if it["email"] == "alexandra@example.com"]
+    town.admin.call("people/set_role", id=reader_id, role="admin")
+    with tab_with(reader.cookie) as tab:
         a_hundred_and_twenty()
+        for columns, rows in [(12, 12), (7, 12), (4, 3)]:
+            every_map(columns, rows)
+        every_other_screen()
 
 assert not faults, f"{len(faults)} faults, beginning with:\n" + "\n".join(faults[:20])
