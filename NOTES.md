@@ -34,7 +34,7 @@ Results:
 - They count all of that survey's answers and no others, and never say who drew what, or who answered first.
 - The core holds exactly the squares chosen by more than half of those who answered. Exactly half isn't enough. Only those who drew the name count, and not those who skipped it or don't know it.
 - The fringe holds every other square that anyone chose.
-- Every chosen square's count can be read whole on the large diagram. A count, a landmark's icon or label, and a heart's number never cover one another, on any grid, from 360 pixels wide and with counts of up to four digits.
+- Every chosen square's count can be read whole on the large diagram. A count, a landmark's icon or label, and a heart's number never cover one another, on any grid, from 360 pixels wide, with the browser's font size at 16 to 32 pixels and with counts of up to four digits.
 - Shading never hides whether a square is a park or water.
 - A square has the same name on the page and in both downloads, and no name or label in either can run as a formula.
 - There's a warning exactly when the answers fall into groups that share no square, whatever the badge, so one answer can bring it or remove it.
@@ -63,6 +63,7 @@ Copies:
 - Every name shows whole in its tab, with its mark, even on a phone 360 pixels wide. A long one wraps.
 - Parks and water only help people find their way. They can be ticked like any other square.
 - A landmark stays inside its square, on every map. Its icon shrinks to make room for a count, and a label that doesn't fit whole is left to the key, which always shows under a large map.
+- With larger text, a map on a phone stays as it is, and counts and labels grow only where their squares have room. The app's name stays inside its bar, where a reader's own long name is cut short, and no page scrolls sideways.
 - A grid shrinks from the right and the bottom, and can't shrink past a landmark.
 - The title and the introduction can be corrected at any time.
 - A closing time is optional, has to be in the future, and can be moved or removed until it comes.

@@ -21,6 +21,18 @@ h1, h2, h3 { font-family: var(--font-heading) }
 /* These can hold a name or a title, which may be one word that's wider than a phone. */
 h1, h2, h3, [role=tab], .alert, .toast, .copied-from { overflow-wrap: anywhere }
 
+/* Larger text doesn't widen a phone's margins, which would shrink the map. The app's name grows only
+   as far as its bar allows, and on a wider screen it's the reader's name that gives way. */
+@media (width < 30rem) {
+  .shell > :is(header, main) { padding-inline: 16px; column-gap: 8px }
+  .data-table { margin-inline: -10px; padding-inline: 10px }
+  .brand { font-size: min(1.07em, 5vw) }
+}
+
+@media (width >= 30rem) { .brand { flex: none } }
+.shell > header .row { min-width: 0; flex-wrap: nowrap }
+.reader-name { overflow: hidden; text-overflow: ellipsis }
+
 /* A card's one link or button covers all of it. */
 .cards { display: grid; grid-template-columns: repeat(auto-fill, minmax(min(100%, 18rem), 1fr)); gap: 1rem; padding: 0; list-style: none }
 .cards > li { position: relative; display: flex; flex-direction: column; gap: .5rem; margin: 0; overflow-wrap: anywhere }
@@ -37,6 +49,10 @@ h1, h2, h3, [role=tab], .alert, .toast, .copied-from { overflow-wrap: anywhere }
 /* Tabs wrap, and so does a name that's too long for a row of its own. */
 [role=tablist] { flex-wrap: wrap; row-gap: 0 }
 [role=tab] { max-width: 100%; height: auto; padding-block: .5rem; white-space: normal; text-align: start }
+
+/* With larger text, these are wider than a phone. */
+.segmented { flex-wrap: wrap; height: auto }
+.downloads button { max-width: 100%; height: auto; padding-block: .25rem; white-space: normal }
 
 /* A board is a heading, a map and a panel. On a wide screen, the map is beside the other two. */
 .board { display: grid; grid-template-columns: minmax(0, 1fr); gap: 1rem 2rem; align-items: start }

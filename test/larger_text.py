@@ -96,7 +96,7 @@ def every_map(columns, rows):
     town.admin.call("setup/resize", id=id, change={"was": {"columns": 8, "rows": 6}, "now": {"columns": columns, "rows": rows}})
     town.admin.call("setup/add_name", id=id, name="Old Town")
     starts = [f"{chr(65 + i % columns)}{i // columns + 1}" for i in range(10)]
-    for square, label in zip(squares(" ".join(starts)), itertools.cycle(["Inn", "Waterworks", "St. Mary of the Quay"])):
+    for square, label in zip(squares(" ".join(starts)), itertools.cycle(["Inn", "Waterworks", "St. Mary of the Quay", "W" * 20])):
         town.admin.call("setup/set_landmark", id=id, square=square, change={"was": None, "now": {"label": label}})
     open_id = town.opened(town.admin.call("surveys/create", start={"copy_of": id}, title="Again"))
     town.closed_with(id, {"Old Town": starts * 2})

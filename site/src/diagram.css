@@ -41,8 +41,8 @@
 .shade, .shade ~ :global(*) {
   --rim: clamp(1.5px, 6cqw, 4px);
   --inside-rim: calc(5cqw + var(--rim));
-  --count-size: clamp(.55rem, 17cqw, .8rem);
-  --pin-size: clamp(.7rem, 27cqw, 1.2rem);
+  --count-size: clamp(8.8px, 17cqw, .8rem);
+  --pin-size: clamp(11.2px, 27cqw, 19.2px);
 }
 
 .shade { position: absolute; inset: 0 }
@@ -75,10 +75,10 @@
 .heart:not(:empty) ~ :global(.landmark) { padding-inline: var(--inside-rim) }
 
 .pin { position: absolute; top: 0; right: 0; z-index: 3; pointer-events: none }
-.pin .meaning-number { width: var(--pin-size); min-width: 0; height: var(--pin-size); font-size: clamp(.55rem, 20cqw, .8rem); box-shadow: 0 0 0 1px white }
+.pin .meaning-number { width: var(--pin-size); min-width: 0; height: var(--pin-size); font-size: clamp(8.8px, 20cqw, 12.8px); box-shadow: 0 0 0 1px white }
 
 /* On a small square the count needs the whole top, so the number goes beside the icon. */
-@container square (width < 3.1rem) {
+@container square (width < 49.6px) {
   .pin { inset: auto 1px 1px auto }
   .heart ~ .pin ~ :global(.landmark) { --taken-right: calc(var(--pin-size) + 1px); padding-right: 1px }
 }

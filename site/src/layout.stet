@@ -47,7 +47,9 @@ pub view Shell(children: view()) in Layout {
         </a>
       </nav>
       <div class="row">
-        <span class="row wide-only"><Avatar name={@name}/>{@name}</span>
+        <span class="row wide-only">
+          <Avatar name={@name}/><span class="reader-name">{@name}</span>
+        </span>
         // This waits for unfinished saves itself, and holds even if the tab is closed meanwhile.
         <button class="ghost small" on.click={Server.sign_out("/")}>"Sign out"</button>
       </div>

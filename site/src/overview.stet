@@ -28,7 +28,7 @@ pub view Overview(survey: Survey, findings: List<Finding>) {
       }
     </ul>
     <Figures findings={findings}/>
-    <div class="row no-print">
+    <div class="row downloads no-print">
       <button
         on.click={Files.download(
           File([spreadsheet.counts_csv(survey.plan, findings)], "{survey.heading.title}.csv")

@@ -1,5 +1,6 @@
 .grid-form { display: grid; grid-template-columns: 1fr 1fr auto; gap: .5rem }
 .grid-form > button { align-self: end }
+@media (width < 18rem) { .grid-form { grid-template-columns: 1fr 1fr } }
 
 /* A refusal comes after the button, and gets a line of its own. */
 .grid-form > button ~ :global(*) { grid-column: 1 / -1 }

@@ -1,17 +1,18 @@
 figure { display: grid; gap: .75rem; width: 100%; margin: 0 }
 
-/* The map fits the window's height if it can, but its squares stay large enough for a label. */
+/* The map fits the window's height if it can, but its squares stay large enough for a label. On a
+   phone they can't grow with the reader's text, so whatever has to fit one has its least size in px. */
 .atlas {
   --side: clamp(3.75rem, (100dvh - 20rem) / var(--rows), 6.5rem);
   display: grid;
-  grid-template: 1.25rem auto / 1.25rem minmax(0, 1fr);
-  width: min(100%, var(--side) * var(--columns) + 1.75rem);
+  grid-template: 20px auto / 20px minmax(0, 1fr);
+  width: min(100%, var(--side) * var(--columns) + 28px);
   margin-inline: auto;
   direction: ltr;
   user-select: none;
 }
 
-.column-names, .row-names { display: grid; place-items: center; font-size: .7rem; color: var(--muted-foreground) }
+.column-names, .row-names { display: grid; place-items: center; font-size: 11.2px; color: var(--muted-foreground) }
 .column-names { grid-area: 1 / 2; grid-template-columns: repeat(var(--columns), 1fr); padding-inline: 4px }
 .row-names { grid-area: 2 / 1; grid-template-rows: repeat(var(--rows), 1fr); padding-block: 4px }
 .atlas :global(.squares) { grid-area: 2 / 2 }
@@ -57,7 +58,7 @@ figure { display: grid; gap: .75rem; width: 100%; margin: 0 }
 .label span {
   width: min(84cqw, 100%);
   min-width: min-content;
-  font-size: clamp(.625rem, 16cqw, .75rem);
+  font-size: clamp(10px, 16cqw, .75rem);
   font-weight: 600;
   line-height: 1;
   text-align: center;
@@ -66,13 +67,14 @@ figure { display: grid; gap: .75rem; width: 100%; margin: 0 }
   paint-order: stroke;
 }
 
-@container square (width < 3.1rem) {
+@container square (width < 49.6px) {
   .label { display: none }
   .landmark :global(svg) { flex-basis: 0; max-height: 55cqw }
 }
 
 .key { display: flex; flex-wrap: wrap; justify-content: center; gap: .25rem 1rem; margin: 0; padding: 0; font-size: .8rem }
-.key li { display: flex; align-items: center; gap: .3rem; margin: 0 }
+.key li { display: flex; align-items: center; gap: .3rem; margin: 0; overflow-wrap: anywhere }
+.key li > :global(*) { flex: none }
 
 .outline { position: absolute; inset: -1.5px; z-index: 1; border: 0 solid var(--foreground); pointer-events: none }
 .outline.dashed { border-style: dotted; border-color: var(--own-line) }

@@ -6,7 +6,7 @@
   max-width: 72rem;
   min-height: 100dvh;
   margin-inline: auto;
-  padding: 2rem 1rem;
+  padding: 2rem 16px;
 }
 
 h1 { font-size: clamp(2rem, 6vw, 3.25rem); line-height: 1.1 }
