@@ -67,9 +67,9 @@ class Tab:
         self.send("Page.navigate", url=f"http://127.0.0.1:{PORT}{path}")
         self.wait_for(showing)
 
-    def set_device(self, width, look, height=1000):
+    def set_device(self, width, look, height=1000, forced_colors=False):
         self.send("Emulation.setDeviceMetricsOverride", width=width, height=height, deviceScaleFactor=1, mobile=False)
-        features = {"prefers-color-scheme": look, "prefers-reduced-motion": "reduce"}
+        features = {"prefers-color-scheme": look, "prefers-reduced-motion": "reduce", "forced-colors": "active" if forced_colors else "none"}
         self.send("Emulation.setEmulatedMedia", features=[{"name": name, "value": value} for name, value in features.items()])
 
     def set_font_size(self, pixels):

@@ -32,11 +32,11 @@ def middle(box):
     return [left + 0.15 * side, top + 0.15 * side, 0.7 * side, 0.7 * side]
 
 
-def views(id, card, name):
+def views(id, card, name, forced_colors=False):
     """Shows a name's card, its diagram and each rival meaning alone, light and dark."""
     def on_each_device(what, selector, widths=(360, 1280)):
         for width, look in itertools.product(widths, ["light", "dark"]):
-            tab.set_device(width, look)
+            tab.set_device(width, look, forced_colors=forced_colors)
             yield f"{name}'s {what}, {look} at {width}", read_map(selector)
 
     tab.visit(f"/surveys/{id}", showing=".cards .squares")
@@ -133,6 +133,23 @@ def example_town():
         expect_readable(where, drawn)
 
 
+def high_contrast():
+    id = town.closed_with(town.admin.call("surveys/create", start="example", title="Millbrook"), {
+        "Old Town": ["C2:D4"] * 6 + ["B1:G4"] * 2 + ["H6:I7"] * 4,
+    })
+    for where, drawn in views(id, 1, "Old Town", forced_colors=True):
+        where = f"with forced colors, {where}"
+        expect_grounds(where, drawn, park="B1 A1", water="G1 E5")
+        if "meaning" not in where:
+            assert [name for name in drawn if drawn[name]["zone"] == "core"] == "C2 D2 C3 D3 C4 D4".split()
+            assert [name for name in drawn if drawn[name]["heart"]] == "C2 D2 C3 D3 C4 D4 H6 I6 H7 I7".split()
+            assert sum(it["zone"] == "fringe" for it in drawn.values()) == 22
+        if tab.run("() => [...document.querySelectorAll('.heart')].some(it => getComputedStyle(it, '::after').boxShadow == 'none')"):
+            faults.append(f"{where}: a heart has no rim")
+        else:
+            expect_readable(where, drawn)
+
+
 def every_shade_on_every_ground():
     """Each three columns have a block, a park and water, and are chosen by fewer people than the last three."""
     id = town.admin.call("surveys/create", start="blank", title="Stripes")
@@ -202,6 +219,7 @@ with serving():
     town = Town(residents=120)
     with tab_with(town.admin.cookie) as tab:
         example_town()
+        high_contrast()
         every_shade_on_every_ground()
     with tab_with(town.residents[2].cookie) as tab:
         three_lines()
