@@ -62,6 +62,14 @@ class Tab:
             assert time.monotonic() < deadline, "a switch never turned on"
             time.sleep(0.05)
 
+    def tick(self, names):
+        """A click does nothing until the page's script has come."""
+        deadline = time.monotonic() + 60
+        for name in names.split():
+            while self.run("selector => [...document.querySelectorAll(selector)].map(it => it.click()).length", f"#square-{name}[aria-checked=false]"):
+                assert time.monotonic() < deadline, f"{name} was never ticked"
+                time.sleep(0.05)
+
     def visit(self, path, showing):
         self.run("() => document.body.replaceChildren()")
         self.send("Page.navigate", url=f"http://127.0.0.1:{PORT}{path}")
