@@ -64,6 +64,7 @@ Copies:
 - Parks and water only help people find their way. They can be ticked like any other square.
 - A landmark stays inside its square, on every map. Its icon shrinks to make room for a count, and a label that doesn't fit whole is left to the key, which always shows under a large map.
 - With larger text, a map on a phone stays as it is, and counts and labels grow only where their squares have room. The app's name stays inside its bar, where a reader's own long name is cut short, and no page scrolls sideways.
+- With forced colors, as in high-contrast mode, every map and every sample of one keeps its ordinary light or dark colors. The rest of the page takes the reader's.
 - A grid shrinks from the right and the bottom, and can't shrink past a landmark.
 - The title and the introduction can be corrected at any time.
 - A closing time is optional, has to be in the future, and can be moved or removed until it comes.

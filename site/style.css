@@ -16,6 +16,9 @@
   --curb: 5%;
 }
 
+/* A map's colors are what it says, so it and its samples keep them in high-contrast mode. */
+.squares, .swatch, .meaning-number { forced-color-adjust: none }
+
 h1, h2, h3 { font-family: var(--font-heading) }
 
 /* These can hold a name or a title, which may be one word that's wider than a phone. */

@@ -6,6 +6,7 @@ button {
   height: 100%;
   min-height: 0;
   padding: 0;
+  border: 0;
   border-radius: 10%;
   background: none;
   cursor: pointer;

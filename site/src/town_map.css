@@ -24,6 +24,7 @@ figure { display: grid; gap: .75rem; width: 100%; margin: 0 }
   border: 1px solid var(--border);
   border-radius: 8px;
   background: var(--street);
+  color: var(--foreground);
   isolation: isolate;
   print-color-adjust: exact;
 }
