@@ -6,7 +6,7 @@ import math
 from chromium import tab_with
 from colors import contrast, looks_like, oklab
 from running_server import serving
-from town import Town
+from town import Town, squares
 
 faults = []
 
@@ -56,9 +56,36 @@ def along_the_river():
                 faults.append(f"{where}: Market can't be read")
 
 
+def every_tick_on_every_ground():
+    """Each ground has two columns, and the first has landmarks. Row 1 is ticked, row 3 is cut off, and row 5 is left alone."""
+    id = town.admin.call("surveys/create", start="blank", title="Stripes")
+    town.admin.call("setup/resize", id=id, change={"was": {"columns": 8, "rows": 6}, "now": {"columns": 12, "rows": 6}})
+    town.admin.call("setup/paint", id=id, squares=squares("C1:D6"), ground="park")
+    town.admin.call("setup/paint", id=id, squares=squares("E1:F6"), ground="water")
+    town.admin.call("setup/add_name", id=id, name="Old Town")
+    for square in squares("A1 C1 E1 A3 C3 E3 A5 C5 E5"):
+        town.admin.call("setup/set_landmark", id=id, square=square, change={"was": None, "now": {"label": "Well"}})
+    tab.visit(f"/surveys/{town.opened(id)}", showing="figure .squares")
+    tab.tick("A1 B1 C1 D1 E1 F1 G1 A3 B3 C3 D3 E3 F3")
+    for where, _ in on_each_device("every tick", sizes=[16, 32]):
+        drawn = read_map()
+        for column, ground in zip("ABCDEF", ["block", "block", "park", "park", "water", "water"]):
+            ticked, cut_off, plain = (drawn[f"{column}{row}"] for row in [1, 3, 5])
+            for what, colors, least_ground, least_mark in [("ticked", ticked, 0.5, 0.5), ("cut-off", cut_off, 0.2, 0.15)]:
+                if sum(share for color, share in colors if looks_like(color) == ground) < least_ground:
+                    faults.append(f"{where}: a {what} {ground} in column {column} doesn't look like one")
+                if share_unlike(colors, plain[0][0]) < least_mark:
+                    faults.append(f"{where}: a {what} {ground} in column {column} looks unticked")
+        for name in ["A1", "C1", "E1"]:
+            ink = tab.run("name => getComputedStyle(document.querySelector(`[data-square=${name}] svg`)).color.match(/\\d+/g).map(Number)", name)
+            if contrast(ink, drawn[name][0][0]) < 4.5:
+                faults.append(f"{where}: the landmark on {name} is too faint to read")
+
+
 with serving():
     town = Town(residents=1)
     with tab_with(town.residents[0].cookie) as tab:
         along_the_river()
+        every_tick_on_every_ground()
 
 assert not faults, f"{len(faults)} faults, beginning with:\n" + "\n".join(faults[:20])
