@@ -35,7 +35,7 @@ Results:
 - The core holds exactly the squares chosen by more than half of those who answered. Exactly half isn't enough. Only those who drew the name count, and not those who skipped it or don't know it.
 - The fringe holds every other square that anyone chose.
 - Every chosen square's count can be read whole on the large diagram. A count, a landmark's icon or label, and a heart's number never cover one another, on any grid, from 360 pixels wide, with the browser's font size at 16 to 32 pixels and with counts of up to four digits.
-- Shading never hides whether a square is a park or water.
+- Neither a tick nor shading hides whether a square is a park or water, with larger text or forced colors too.
 - A square has the same name on the page and in both downloads, and no name or label in either can run as a formula.
 - There's a warning exactly when the answers fall into groups that share no square, whatever the badge, so one answer can bring it or remove it.
 
@@ -61,7 +61,7 @@ Copies:
 - A survey has up to 12 names and 20 landmarks, with at most one landmark on a square. It needs a name and a landmark to open.
 - Two names that differ only in case, spacing or invisible characters are the same name. A name or a label has to have something visible.
 - Every name shows whole in its tab, with its mark, even on a phone 360 pixels wide. A long one wraps.
-- Parks and water only help people find their way. They can be ticked like any other square.
+- Parks and water only help people find their way. They can be ticked like any other square, and then look as they do in a core. Every tick has a check mark, unless it's cut off, when it has stripes that the ground shows through.
 - A landmark stays inside its square, on every map. Its icon shrinks to make room for a count, and a label that doesn't fit whole is left to the key, which always shows under a large map.
 - With larger text, a map on a phone stays as it is, and counts and labels grow only where their squares have room. The app's name stays inside its bar, where a reader's own long name is cut short, and no page scrolls sideways.
 - With forced colors, as in high-contrast mode, every map and every sample of one keeps its ordinary light or dark colors. The rest of the page takes the reader's.

@@ -70,8 +70,31 @@ h1, h2, h3, [role=tab], .alert, .toast, .copied-from { overflow-wrap: anywhere }
 .aside-note { display: flex; gap: .5rem; font-size: .85rem; color: var(--muted-foreground) }
 .aside-note svg { flex: none; margin-top: .15rem }
 
-.tick { position: absolute; inset: var(--curb); border-radius: 9%; background: var(--ink) }
-.tick:not(.stray) ~ .landmark { --halo: var(--ink); color: white }
+/* A park or water that's ticked or shaded is a deeper kind of its own color. It has a pattern too, for
+   those who can't tell green from red. */
+[data-ground=block] { --deep: var(--ink) }
+[data-ground=park] { --deep: light-dark(#1d6b1a, #24841f) }
+[data-ground=water] { --deep: light-dark(#0a5aa0, #0a70d1) }
+[data-ground=park] > * { --pattern: radial-gradient(circle, var(--grain) 24%, transparent 30%) 0 0 / 33.33% 33.33% }
+[data-ground=water] > * { --pattern: radial-gradient(circle at top, transparent 52%, var(--grain) 56% 68%, transparent 72%) 0 0 / 50% 33.33% }
+
+.tick { --grain: #0004; position: absolute; inset: var(--curb); border-radius: 9%; background: var(--pattern, none), var(--deep) }
+[data-ground=water] > .tick { inset: 0; border-radius: 0 }
+.tick:not(.stray) ~ .landmark { --halo: var(--deep); color: white }
+
+/* Ticks come in three colors, so each also has a check mark, in the corner that a landmark leaves free. */
+.tick:not(.stray)::after {
+  content: "";
+  position: absolute;
+  top: 7%;
+  left: 12%;
+  width: 10cqw;
+  height: 18cqw;
+  border: solid white;
+  border-width: 0 max(1px, 3cqw) max(1px, 3cqw) 0;
+  rotate: 45deg;
+}
+
 .tick.stray { background: repeating-linear-gradient(135deg, #e8a31799 0 5px, transparent 5px 10px) }
 
 @media print { .no-print { display: none } }

@@ -17,20 +17,10 @@
 [data-zone=fringe] { --strength: calc(24% + var(--share) * .48) }
 [data-zone=core] { --strength: calc(86% + var(--share) * .14) }
 
-/* A park or water is shaded in its own color. It has a pattern too, for those who can't tell green
-   from red. */
+/* A park or water is shaded in its own color, which style.css gives with its pattern. */
 .shade { --grain: light-dark(#fff6, #fff3); --ground-strength: calc(10% + var(--strength) * .9) }
 .shade[data-zone=core] { --grain: #0004 }
-
-:global([data-ground=park]) > .shade {
-  --fill: color-mix(in oklab, light-dark(#1d6b1a, #24841f) var(--ground-strength), var(--park));
-  --pattern: radial-gradient(circle, var(--grain) 24%, transparent 30%) 0 0 / 33.33% 33.33%;
-}
-
-:global([data-ground=water]) > .shade {
-  --fill: color-mix(in oklab, light-dark(#0a5aa0, #0a70d1) var(--ground-strength), var(--water));
-  --pattern: radial-gradient(circle at top, transparent 52%, var(--grain) 56% 68%, transparent 72%) 0 0 / 50% 33.33%;
-}
+:global(:is([data-ground=park], [data-ground=water])) > .shade { --fill: color-mix(in oklab, var(--deep) var(--ground-strength), var(--ground)) }
 
 .shade[data-zone=core], .shade[data-zone=core] ~ :global(.landmark) { color: white }
 .shade[data-zone=core] ~ :global(.landmark) { --halo: #0005 }
