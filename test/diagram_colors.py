@@ -177,7 +177,7 @@ def three_lines():
     id = town.closed_with(town.admin.call("surveys/create", start={"copy_of": original}, title="Again"), {"Old Town": ["C3:E5", "C3:F5", "C2:E4"]})
     tab.visit(f"/surveys/{id}?name=Old%20Town", showing=".comparison")
     tab.turn_on_switches()
-    tab.wait_for(".earlier")
+    tab.wait_for(".outline.earlier")
     kinds = {"core": ".outline:not(.dashed, .earlier)", "own": ".outline.dashed", "earlier": ".outline.earlier"}
     lines_along = {
         ("C4", "left"): {"core", "own", "earlier"},
@@ -187,9 +187,9 @@ def three_lines():
         ("E2", "top"): {"own"},
         ("D4", "top"): set(),
     }
-    for width, look in itertools.product([360, 1280], ["light", "dark"]):
-        tab.set_device(width, look)
-        where, drawn = f"three lines, {look} at {width}", read_map("figure .squares")
+    for width, look, forced_colors in itertools.product([360, 1280], ["light", "dark"], [False, True]):
+        tab.set_device(width, look, forced_colors=forced_colors)
+        where, drawn = f"three lines, {look}{' and forced' * forced_colors} at {width}", read_map("figure .squares")
         lines = {kind: tab.run("""selector => {
           const { borderColor, borderStyle } = getComputedStyle(document.querySelector(selector))
           return { color: borderColor.match(/\\d+/g).map(Number), pattern: borderStyle }
@@ -207,6 +207,20 @@ def three_lines():
             }
             if shown != wanted:
                 faults.append(f"{where}: {place} shows {shown}, and not {wanted}")
+        expect_samples(where, {"Outline my answer": lines["own"], "Outline the earlier core": lines["earlier"]})
+
+
+def expect_samples(where, lines):
+    """Every switch has a sample, which is drawn in the color and pattern of its line."""
+    tab.scroll_to("[role=switch]")
+    samples = tab.run("""() => [...document.querySelectorAll("label:has([role=switch])")].map(label => {
+      const sample = label.querySelector(".line-sample"), box = sample?.getBoundingClientRect()
+      return [label.textContent, sample && getComputedStyle(sample).borderTopStyle, box && [box.x, box.y, box.width, box.height]]
+    })""")
+    assert [words for words, _, _ in samples] == list(lines)
+    for words, pattern, box in samples:
+        if pattern != lines[words]["pattern"] or sum(pixels for color, pixels in tab.color_counts([box])[0] if color == lines[words]["color"]) < box[2] / 2:
+            faults.append(f"{where}: {words} has no sample of its line")
 
 
 def strip(box, side):
