@@ -92,6 +92,7 @@ Copies:
 - A name has no comparison unless someone drew it in each survey, and no name has one if the grids differ in columns or rows.
 - Names match across the two surveys if they're the same name, as above. An old survey may list one name in two such spellings. The one that's spelled exactly alike is then compared, or else the first.
 - "Outline the earlier core" is off whenever a name's tab is opened, and isn't there if the earlier core is empty. Its line is on the large diagram only, and can be told from the core's and from "Outline my answer", even where all three run together.
+- Each of those two switches has a sample of its line beside it, whether it's on or off.
 - While a meaning is shown alone, the comparison, its switch and its line are hidden. They come back as they were.
 - A closed survey's page doesn't follow changes, so it shows that its original has since been retitled, closed or deleted only when it's next loaded or returned to.
 - If the earlier cores can't be fetched, the page says so, and still shows the copy's own results.

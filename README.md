@@ -69,7 +69,7 @@ Four gaps go for every rule below:
 | Answers change only while a survey is open | They can't change after its closing time either. A closed survey never opens again | That it closes by itself when that time comes |
 | Only an editor changes a survey | Nothing else does, apart from its closing on time. Once it opens, its map and names are fixed, and once it has answers, it can't be deleted | That an editor's changes are accepted and saved as they were sent, and that a copy starts with its original's map and names |
 | The downloads name squares as the map does | | All of it, for each of the 144 squares |
-| The diagram can be read | | All of it, in Chromium, from 360 pixels wide. Counts, icons, labels and hearts' numbers don't cover one another, with the font size at 16 to 32 pixels. In light and dark, parks stay green and water blue under shading or a tick, the legend matches the map, and the three outlines can be told apart. With forced colors, every map and sample has the pixels that it ordinarily has, though that mode was only emulated. The dots, waves and check marks were only looked at |
+| The diagram can be read | | All of it, in Chromium, from 360 pixels wide. Counts, icons, labels and hearts' numbers don't cover one another, with the font size at 16 to 32 pixels. In light and dark, parks stay green and water blue under shading or a tick, the legend and the switches' samples match the map, and the three outlines can be told apart. With forced colors, every map and sample has the pixels that it ordinarily has, though that mode was only emulated. The dots, waves and check marks were only looked at |
 
 Three rules are checked as the server runs, and not proved: the limits on a survey's names and landmarks, that only an editor sets someone else's name, and that answers saved by another release fit their surveys.
 

@@ -17,7 +17,7 @@
 }
 
 /* A map's colors are what it says, so it and its samples keep them in high-contrast mode. */
-.squares, .swatch, .meaning-number { forced-color-adjust: none }
+.squares, .swatch, .line-sample, .meaning-number { forced-color-adjust: none }
 
 h1, h2, h3 { font-family: var(--font-heading) }
 

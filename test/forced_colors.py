@@ -9,7 +9,7 @@ from town import Town
 faults = []
 
 # A border that the mode adds elsewhere may move a map by part of a pixel.
-ALIGN = """() => document.querySelectorAll(".squares, .swatch, .meaning-number").forEach(it => {
+ALIGN = """() => document.querySelectorAll(".squares, .swatch, .line-sample, .meaning-number").forEach(it => {
   Object.assign(it.style, { position: "relative", left: 0, top: 0 })
   const { x, y } = it.getBoundingClientRect()
   Object.assign(it.style, { left: `${-x % 1}px`, top: `${-y % 1}px` })
@@ -19,7 +19,7 @@ ALIGN = """() => document.querySelectorAll(".squares, .swatch, .meaning-number")
 def pictures():
     """The page's color, and then the colors in each square, and across the middle of each sample."""
     tab.run(ALIGN)
-    across = [[left + 1, top + height / 2, width - 2, 1] for left, top, width, height in tab.boxes(".swatch, .meaning-number")]
+    across = [[left + 1, top + height / 2, width - 2, 1] for left, top, width, height in tab.boxes(".swatch, .line-sample, .meaning-number")]
     found = tab.color_counts([[0, 3000, 1, 1], *tab.boxes(".square"), *across], most=8)
     return [{tuple(color): pixels for color, pixels in counts} for counts in found]
 
@@ -32,7 +32,7 @@ def has_changed(ordinary, forced, page):
 
 
 def expect_same_pictures(what):
-    names = tab.run("() => [...document.querySelectorAll('.square'), ...document.querySelectorAll('.swatch, .meaning-number')].map(it => it.dataset.square ?? it.className)")
+    names = tab.run("() => [...document.querySelectorAll('.square'), ...document.querySelectorAll('.swatch, .line-sample, .meaning-number')].map(it => it.dataset.square ?? it.className)")
     for width, look in itertools.product([360, 1280], ["light", "dark"]):
         tab.set_device(width, look, height=3001)
         page, *ordinary = pictures()

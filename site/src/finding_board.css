@@ -8,6 +8,7 @@
 .legend dt { display: flex; align-items: center; gap: .5rem; color: var(--foreground); font-weight: 600 }
 .legend dd { margin: 0 0 .6rem 1.6rem; color: var(--muted-foreground) }
 .legend dd:last-child { margin-bottom: 0 }
+.line-name { display: flex; align-items: center; gap: .5rem }
 
 .list li { min-height: 0; padding-block: .4rem }
 .list li > :global(svg) { align-self: center; margin: 0 }

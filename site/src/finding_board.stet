@@ -7,7 +7,7 @@ import ../../share/meanings
 import ../../share/plan { Plan }
 import ../../share/tally { Tally }
 import ./diagram { base_color, Diagram, LineSwatch, MeaningNumber, RimSwatch, Swatch }
-import ./town_map { SymbolIcon }
+import ./town_map { LineSample, SymbolIcon }
 
 // `compared` is how its core differs from the original's, and `since` is that survey's title.
 pub view FindingBoard(
@@ -52,13 +52,14 @@ pub view FindingBoard(
         <Legend town={town} found={found} counted={@counted} alone={@alone}/>
         if not own.is_empty() {
           <label>
-            <input type="checkbox" role="switch" checked={edit @shows_own}/>"Outline my answer"
+            <input type="checkbox" role="switch" checked={edit @shows_own}/>
+            <span class="line-name"><LineSample line={:own}/>"Outline my answer"</span>
           </label>
         }
         if not @earlier.is_empty() {
           <label>
             <input type="checkbox" role="switch" checked={edit @shows_earlier}/>
-            "Outline the earlier core"
+            <span class="line-name"><LineSample line={:earlier}/>"Outline the earlier core"</span>
           </label>
         }
         <LandmarkCounts town={town} counted={@counted}/>

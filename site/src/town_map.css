@@ -77,8 +77,12 @@ figure { display: grid; gap: .75rem; width: 100%; margin: 0 }
 .key li { display: flex; align-items: center; gap: .3rem; margin: 0; overflow-wrap: anywhere }
 .key li > :global(*) { flex: none }
 
-.outline { position: absolute; inset: -1.5px; z-index: 1; border: 0 solid var(--foreground); pointer-events: none }
-.outline.dashed { border-style: dotted; border-color: var(--own-line) }
+.outline, .line-sample { border: 0 solid var(--foreground) }
+.dashed { border-style: dotted; border-color: var(--own-line) }
+.earlier { border-style: dashed; border-color: var(--earlier-line) }
+.line-sample { flex: none; width: 33px; border-top-width: 3px }
+
+.outline { position: absolute; inset: -1.5px; z-index: 1; pointer-events: none }
 .north { border-top-width: var(--line, 3px) }
 .east { border-right-width: var(--line, 3px) }
 .south { border-bottom-width: var(--line, 3px) }
@@ -90,8 +94,6 @@ figure { display: grid; gap: .75rem; width: 100%; margin: 0 }
   --line: clamp(2px, 5cqw, 4px);
   --edge: drop-shadow(0 0 1px light-dark(white, black));
   inset: 0;
-  border-style: dashed;
-  border-color: var(--earlier-line);
   filter: var(--edge) var(--edge) var(--edge);
 }
 

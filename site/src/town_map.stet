@@ -70,6 +70,11 @@ pub view Outline(square: Square, area: Set<Square>, line: Line = :solid) {
   ></span>
 }
 
+// A short piece of that line, to say which is which.
+pub view LineSample(line: Line) {
+  <span class="line-sample" class.dashed={line is :own} class.earlier={line is :earlier}></span>
+}
+
 fn ends_at(area: Set<Square>, square: Square, right: Int, down: Int) -> Bool {
   next = Square.at(square.column + right, square.row + down) else return true
   not area.has(next)
