@@ -172,6 +172,34 @@ test "a name is matched however it's spelled or listed, if someone drew it in ea
   })
 }
 
+// A draft of the example town, with these names in place of the ones that it starts with.
+fn Town.draft_with(self, start: surveys.Start, names: [PlaceName]) -> Text {
+  id = @editor.send(Server.surveys.create(start, "Millbrook 2026"))
+  for name in @editor.send(Server.surveys.get(id)).plan.names {
+    @editor.send(Server.setup.remove_name(id, name))
+  }
+
+  for name in names { @editor.send(Server.setup.add_name(id, name)) }
+  id
+}
+
+test "a name that's retyped is still compared, unless it loses an accent" {
+  play(() => {
+    town = Town()
+    then: List<PlaceName> = ["Kadıköy", "İçerenköy", "Côte"]
+    now: List<PlaceName> = ["KADIKÖY", "içerenköy", "Cote"]
+    original_id = town.draft_with(:example, then)
+    town.run_draft(original_id, then.map(it => (it, "C3:D3")))
+    id = town.draft_with(:copy_of(original_id), now)
+    town.run_draft(id, now.map(it => (it, "C3:D3")))
+    for name in now[..now.size - 1] {
+      expect sentence(town.results(id, name)) == since_2026("2 kept, 0 gained, 0 lost")
+    }
+
+    expect has_no_comparison(town.results(id, "Cote"))
+  })
+}
+
 test "saying that you don't know a name isn't drawing it, in either survey" {
   play(() => {
     town = Town()

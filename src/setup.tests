@@ -40,6 +40,18 @@ test "a name that's pasted with a no-break space is still the same name" {
   })
 }
 
+test "a name in other letters is refused just as one in capitals is" {
+  play(() => {
+    (editor, id) = new_draft()
+    listed: List<PlaceName> = ["Kadıköy", "Hilltop"]
+    for name in listed { editor.send(Server.setup.add_name(id, name)) }
+    again: PlaceName = each("HILLTOP", "KADIKÖY", "Kadiköy")
+    expect editor.send(Server.setup.add_name(id, again)) fails e
+      and e.message == "That name is already on the list."
+    expect plan_of(editor, id).names == listed
+  })
+}
+
 test "nothing that's invisible makes a new name, or is enough for a name or a label" {
   play(() => {
     (editor, id) = new_draft()
