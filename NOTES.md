@@ -26,6 +26,7 @@ Answers:
 
 Surveys:
 - Only an editor sets up, opens or closes a survey, though one closes by itself at its closing time.
+- Surveys and accounts that are already saved keep all their names and answers, even a name that would now be refused. A copy of such a survey keeps them too, and can open.
 - Once a survey has opened, its map and its names never change.
 - A closed survey never opens again, so nobody answers after seeing the results.
 - A survey that someone has taken part in can't be deleted.

@@ -24,6 +24,9 @@ Begin with all of a name's drawn answers.
 
 Answers left at the end belong to no meaning. The meanings are numbered from 1, largest first, with ties in the order found. Each is "around" the landmark in its heart that most of its people chose, with ties in reading order, or else its start. A name with two or more has the badge "Rival meanings". Results are worked out when they're read, so this goes for surveys that have already closed too.
 
+## When two names are the same
+Case, spacing and invisible characters make no new name, in one draft or between a copy and its original. The app can't know a name's language, so I, ı, İ and i all count as the same letter, and KADIKÖY is Kadıköy. A different accent or apostrophe still makes a different name, so Côte isn't Cote, and Anne's isn't Anne’s.
+
 ## Its limits
 - **Someone with two mailboxes can still answer twice.** A mailbox can join only once, so ann+2@ is refused if ann@ has an account, unless an editor invites it. No other alias is noticed, accounts that already share a mailbox keep their answers, and nothing checks where anyone lives.
 - **One address can still look like another.** The People screen marks an address that has any character outside ASCII. Other look-alikes, such as rn for m, aren't noticed, and nobody checks a name.
@@ -64,7 +67,7 @@ Four gaps go for every rule below:
 | Meanings don't depend on who answered, or when | The same answers in any order give the same meanings | |
 | There's a warning of groups that don't overlap | Two or more groups are found just when the answers can be split so that the two sides share no square. Each answer is in one group, no group can be split further, and each group's size is exact | That the largest comes first |
 | A copy remembers its original | It's saved with the survey that it was made from, and that never changes. Its readers are sent that survey's present title, unless it's deleted or is a draft that they can't see | |
-| An earlier core is what more than half chose in the original | It's just the squares chosen by more than half of those who drew the name there. One is sent for each of the copy's names that someone drew there, but only if the original has closed and its grid is the same size | Which spellings are the same name. REVIEWS.md has some that are missed |
+| An earlier core is what more than half chose in the original | It's just the squares chosen by more than half of those who drew the name there. One is sent for each of the copy's names that someone drew there, but only if the original has closed and its grid is the same size | Which spellings are the same name |
 | Kept, gained and lost are right | A name is compared just when someone drew it in the copy and it has an earlier core. Kept squares are in both cores, gained ones only in the copy's, and lost ones only in the original's | That no square is counted twice |
 | Answers change only while a survey is open | They can't change after its closing time either. A closed survey never opens again | That it closes by itself when that time comes |
 | Only an editor changes a survey | Nothing else does, apart from its closing on time. Once it opens, its map and names are fixed, and once it has answers, it can't be deleted | That an editor's changes are accepted and saved as they were sent, and that a copy starts with its original's map and names |

@@ -18,8 +18,8 @@ fn earlier_core(name: PlaceName, original: [Finding]) -> EarlierCore? {
   EarlierCore { name, squares: Set.of(earlier.core()) }
 }
 
-// Where the same name is in the original's list. An old list may have it twice, with and without an
-// invisible character, so the exact spelling comes first.
+// Where the same name is in the original's list. An old list may have it twice, in spellings that
+// once counted as different, so the exact spelling comes first.
 pub fn namesake(name: PlaceName, listed: [PlaceName]) -> Int? {
   claim if result is some(at) {
     0 <= at < listed.size

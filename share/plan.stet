@@ -48,15 +48,31 @@ fn is_sound(grid: Grid, landmarks: Map<Square, Landmark>, names: [PlaceName]) ->
 // "Old Town" and "oldtown" have the same key.
 pub fn spelling_key(name: Str) -> Text { unicode.name_key(name).replace(" ", "") }
 
-// That key without anything that a reader can't see, which pasted text often has. New names and
-// labels go by this. The types above don't, or plans that are already saved might not load.
+// That key without anything that a reader can't see, which pasted text often has, and with one kind
+// of i. New names and labels go by this. The types above don't, or plans that are already saved
+// might not load.
 pub fn visible_key(name: Str) -> Text {
-  unicode
-    .split_where(
-      spelling_key(name),
-      it => it.is_space() or unicode.category(it) is :control or unicode.is_default_ignorable(it),
-    )
-    .join("")
+  with_one_i(unicode.split_where(spelling_key(name), it => is_invisible(it)).join(""))
+}
+
+fn is_invisible(character: Char) -> Bool {
+  character.is_space()
+    or unicode.category(character) is :control
+    or unicode.is_default_ignorable(character)
+}
+
+const dot_above = '\u{307}'
+
+// Turkish pairs I with ı and İ with i, and we can't know a name's language, so all four count as i.
+// In lower case, İ is an i with a dot above, which may come after another accent.
+fn with_one_i(lower_case: Str) -> Text {
+  var key = "", is_on_i = false
+  for character in unicode.nfd(lower_case).replace("ı", "i").chars {
+    if unicode.mark_category(character) is none { is_on_i = character == 'i' }
+    if not (is_on_i and character == dot_above) { key.push_char(character) }
+  }
+
+  key
 }
 
 pub fn Plan.ground_at(self, square: Square) -> Ground { @ground.get(square) else :block }

@@ -2,6 +2,8 @@
 // by hand.
 import calls { Edit }
 import test_tabs { BrowserTab, css }
+import server/http
+import server/saved_state
 import server/scenarios { TestClient, kill, start, wait }
 import ../share/example
 import ../share/grid { Grid }
@@ -11,10 +13,13 @@ import ./account { joined, signed_in }
 import ./answers { answer, drawn }
 import ./closing { close_now }
 import ./long_names { open_draft }
-import ./main { play }
+import ./main { play, play_after }
 import ./originals { copied_from, copy_of, delete_now, retitle }
+import ./results
 import ./rival_meanings { core, squares_with }
+import ./roles
 import ./setup
+import ./state { database }
 import ./survey_results { lined_sides }
 import ./surveys { open_example }
 
@@ -198,6 +203,44 @@ test "a name that's retyped is still compared, unless it loses an accent" {
 
     expect has_no_comparison(town.results(id, "Cote"))
   })
+}
+
+const old_names: List<PlaceName> = ["Kadıköy", "KADIKÖY", "\u{2800}", "Two\nlines"]
+
+// Saves an open survey as a release that accepted all those names would have.
+fn save_old_survey() {
+  heading = survey.Heading { title: "Millbrook 2026" }
+  town = plan.Plan { ..example.town(), names: old_names }
+  with saved_state.Store = database.open(state.store_options) {
+    if database.state().surveys.has("old") { return }  // This runs at each restart too.
+    http.as_staff(roles.Role.editor.rank(), editor => {
+      database.change(editor, (db, _) => {
+        db.surveys.insert("old", state.Survey { heading, plan: town, stage: :open(none) })
+      })
+    })
+  }
+}
+
+test "an old survey keeps names that would now be refused, and so does its copy" {
+  play_after(
+    () => save_old_survey(),
+    () => {
+      town = Town()
+      town.answer_and_close("old", [("Kadıköy", "C3"), ("KADIKÖY", "H6")])
+      kill()
+      start([])
+      expect core(town.results("old", "Kadıköy")) == "C3"
+      expect core(town.results("old", "KADIKÖY")) == "H6"
+
+      id = town.ask_again("old", [("Kadıköy", "C3"), ("KADIKÖY", "C3")])
+      expect sentence(town.results(id, "Kadıköy")) == since_2026("1 kept, 0 gained, 0 lost")
+      expect sentence(town.results(id, "KADIKÖY")) == since_2026("0 kept, 1 gained, 1 lost")
+      for survey_id in ["old", id] {
+        expect town.editor.send(Server.results.findings(survey_id)).map(it => copy it.name)
+          == old_names
+      }
+    },
+  )
 }
 
 test "saying that you don't know a name isn't drawing it, in either survey" {
