@@ -191,8 +191,8 @@ fn Town.draft_with(self, start: surveys.Start, names: [PlaceName]) -> Text {
 test "a name that's retyped is still compared, unless it loses an accent" {
   play(() => {
     town = Town()
-    then: List<PlaceName> = ["Kadıköy", "İçerenköy", "Côte"]
-    now: List<PlaceName> = ["KADIKÖY", "içerenköy", "Cote"]
+    then: List<PlaceName> = ["Kadıköy", "İçerenköy", "Hilltop", "Côte"]
+    now: List<PlaceName> = ["KADIKÖY", "içerenköy", "Hilltop\u{2800}", "Cote"]
     original_id = town.draft_with(:example, then)
     town.run_draft(original_id, then.map(it => (it, "C3:D3")))
     id = town.draft_with(:copy_of(original_id), now)

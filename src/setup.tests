@@ -40,15 +40,28 @@ test "a name that's pasted with a no-break space is still the same name" {
   })
 }
 
-test "a name in other letters is refused just as one in capitals is" {
+test "a name that is retyped is refused just as one in capitals is" {
   play(() => {
     (editor, id) = new_draft()
     listed: List<PlaceName> = ["Kadıköy", "Hilltop"]
     for name in listed { editor.send(Server.setup.add_name(id, name)) }
-    again: PlaceName = each("HILLTOP", "KADIKÖY", "Kadiköy")
+    again: PlaceName = each("HILLTOP", "KADIKÖY", "Kadiköy", "Hilltop\u{2800}")
     expect editor.send(Server.setup.add_name(id, again)) fails e
       and e.message == "That name is already on the list."
     expect plan_of(editor, id).names == listed
+  })
+}
+
+test "a name or a label that's blank, or has a line break, is refused with the reason" {
+  play(() => {
+    (editor, id) = new_draft()
+    (typed, for_name, for_label) = each(
+      ("\u{2800}", "Enter a name.", "Enter a label."),
+      ("Two\nlines", "A name can't have a line break.", "A label can't have a line break."),
+    )
+    expect editor.send(Server.setup.add_name(id, typed)) fails e and e.message == for_name
+    expect add_landmark(editor, id, square("A1"), typed) fails e and e.message == for_label
+    expect plan_of(editor, id) == Plan {}
   })
 }
 

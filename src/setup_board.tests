@@ -56,8 +56,15 @@ test "an editor's mistakes are explained" {
     tab.type("New name", "old town")
     tab.click("Add")
     expect tab.is_visible("That name is already on the list.")
+    tab.type("New name", "Two\u{2028}lines")
+    tab.click("Add")
+    expect tab.is_visible("A name can't have a line break.")
     tab.type("Columns", "8")
     tab.click("Resize")
     expect tab.is_visible("Station, at I2, would be off the map. Remove it first.")
+    tab.click("B3")
+    tab.type("Label", "\u{2800}")
+    tab.click("Save landmark")
+    expect tab.is_visible("Enter a label.")
   })
 }
