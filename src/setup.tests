@@ -65,13 +65,18 @@ test "a name or a label that's blank, or has a line break, is refused with the r
   })
 }
 
+// No property of Unicode's says that these are invisible. The first five are all the others below
+// U+1F000 that Chromium drew with no ink, and the last is a blank in musical fonts.
+const blanks = "\u{2800}\u{fff9}\u{fffa}\u{fffb}\u{fffc}\u{1d159}"
+
 test "nothing that's invisible makes a new name, or is enough for a name or a label" {
   play(() => {
     (editor, id) = new_draft()
     editor.send(Server.setup.add_name(id, "Old Town"))
-    for code in 0..0x10000 {
+    for code in 0..0x20000 {
       unseen = Char.of(code) else continue
-      if not (code < 32 or unseen.is_space() or unicode.is_default_ignorable(unseen)) { continue }
+      is_blank = unseen.is_space() or blanks.contains("{unseen}")
+      if not (code < 32 or is_blank or unicode.is_default_ignorable(unseen)) { continue }
       typed: List<Text> = ["Old{unseen}Town", "Old Town{unseen}", "{unseen}"]
       for name in typed.filter_map(it => PlaceName.of(it)) {
         expect editor.send(Server.setup.add_name(id, name)) fails e and e.kind is :invalid
@@ -85,6 +90,27 @@ test "nothing that's invisible makes a new name, or is enough for a name or a la
     distinct: List<PlaceName> = ["Öld Town", "Old-Town", "旧市街", "کوچه\u{200c}باغ", "🏘"]
     for name in distinct { editor.send(Server.setup.add_name(id, name)) }
     expect plan_of(editor, id).names[1..] == distinct
+  })
+}
+
+test "no kind of line break is accepted anywhere in a name or a label, but a space is" {
+  play(() => {
+    (editor, id) = new_draft()
+    for break_line in ["\n", "\u{b}", "\u{c}", "\r", "\r\n", "\u{85}", "\u{2028}", "\u{2029}"] {
+      for at in 0..=3 {
+        typed: Text = "{"Inn"[..at]}{break_line}{"Inn"[at..]}"
+        (some(name), some(label)) =
+          (PlaceName.of(typed), plan.Label.of(typed)) else panic("it fits")
+        expect editor.send(Server.setup.add_name(id, name)) fails e
+          and e.message.contains("line break")
+        expect add_landmark(editor, id, square("A1"), label) fails e
+          and e.message.contains("line break")
+      }
+    }
+
+    expect plan_of(editor, id) == Plan {}
+    editor.send(Server.setup.add_name(id, "Two lines"))
+    add_landmark(editor, id, square("A1"), "Two\u{a0}lines")
   })
 }
 
