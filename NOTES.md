@@ -60,7 +60,7 @@ Copies:
 - On the People screen, an address is shown whole, in a frame under the name. It runs from left to right, even if it has Hebrew or Arabic letters, and is marked "has unusual characters" if any is outside ASCII. A name runs in its own direction.
 - A grid has 3 to 12 columns and 3 to 12 rows, so that a finger can hit a square on a phone.
 - A survey has up to 12 names and 20 landmarks, with at most one landmark on a square. It needs a name and a landmark to open.
-- Two names that differ only in case, spacing or invisible characters are the same name. A name or a label has to have something visible.
+- A new name or label has to have something visible, and no line break, even at its end. The blank braille cell counts as invisible. A landmark that keeps an old label can still be given another symbol.
 - Every name shows whole in its tab, with its mark, even on a phone 360 pixels wide. A long one wraps.
 - Parks and water only help people find their way. They can be ticked like any other square, and then look as they do in a core. Every tick has a check mark, unless it's cut off, when it has stripes that the ground shows through.
 - A landmark stays inside its square, on every map. Its icon shrinks to make room for a count, and a label that doesn't fit whole is left to the key, which always shows under a large map.
@@ -91,7 +91,7 @@ Copies:
 - Under a copy's title, at every stage, "Copied from" has the original's present title as a link. A resident gets that line only once the original has opened, and nothing is compared until it has closed. There's no such line, and no comparison, if the original has been deleted or the copy was made before copies remembered theirs.
 - In a copy's results, a name's tab says how many core squares were kept, gained and lost since the original: those in both cores, only in the copy's, and only in the original's. With rival meanings, it's still the name's own cores that are compared.
 - A name has no comparison unless someone drew it in each survey, and no name has one if the grids differ in columns or rows.
-- Names match across the two surveys if they're the same name, as above. An old survey may list one name in two such spellings. The one that's spelled exactly alike is then compared, or else the first.
+- Names match across the two surveys if they're the same name, as README.md defines that. An old survey may list one name in two such spellings. The one that's spelled exactly alike is then compared, or else the first.
 - "Outline the earlier core" is off whenever a name's tab is opened, and isn't there if the earlier core is empty. Its line is on the large diagram only, and can be told from the core's and from "Outline my answer", even where all three run together.
 - Each of those two switches has a sample of its line beside it, whether it's on or off.
 - While a meaning is shown alone, the comparison, its switch and its line are hidden. They come back as they were.

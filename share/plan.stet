@@ -59,6 +59,13 @@ fn is_invisible(character: Char) -> Bool {
   character.is_space()
     or unicode.category(character) is :control
     or unicode.is_default_ignorable(character)
+    // These are drawn blank too: an empty braille cell, marks for notes and objects, and a
+    // notehead.
+    or character is '\u{2800}' | '\u{fff9}'..='\u{fffc}' | '\u{1d159}'
+}
+
+pub fn has_line_break(text: Str) -> Bool {
+  text.chars.any(it => it is '\n'..='\r' | '\u{85}' | '\u{2028}' | '\u{2029}')
 }
 
 const dot_above = '\u{307}'

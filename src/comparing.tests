@@ -206,11 +206,13 @@ test "a name that's retyped is still compared, unless it loses an accent" {
 }
 
 const old_names: List<PlaceName> = ["Kadıköy", "KADIKÖY", "\u{2800}", "Two\nlines"]
+const old_landmark = plan.Landmark { label: "Two\nlines" }
 
 // Saves an open survey as a release that accepted all those names would have.
 fn save_old_survey() {
   heading = survey.Heading { title: "Millbrook 2026" }
-  town = plan.Plan { ..example.town(), names: old_names }
+  var town = plan.Plan { ..example.town(), names: old_names }
+  town.landmarks[grid.square("J7")] = old_landmark
   with saved_state.Store = database.open(state.store_options) {
     if database.state().surveys.has("old") { return }  // This runs at each restart too.
     http.as_staff(roles.Role.editor.rank(), editor => {
@@ -239,6 +241,20 @@ test "an old survey keeps names that would now be refused, and so does its copy"
         expect town.editor.send(Server.results.findings(survey_id)).map(it => copy it.name)
           == old_names
       }
+    },
+  )
+}
+
+test "a copy's landmark can be given another symbol, though its old label would now be refused" {
+  play_after(
+    () => save_old_survey(),
+    () => {
+      editor = signed_in("admin")
+      changed = some(plan.Landmark { ..old_landmark, symbol: :cafe })
+      change = Edit.of(some(old_landmark), changed)
+      expect editor.send(
+        Server.setup.set_landmark(copy_of(editor, "old"), grid.square("J7"), change)
+      ) == changed
     },
   )
 }

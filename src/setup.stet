@@ -3,7 +3,9 @@
 import calls { Edit, Seen }
 import server/backend { Staff }
 import ../share/grid { Grid, Square }
-import ../share/plan { Ground, Landmark, max_landmarks, max_names, Plan, PlaceName, visible_key }
+import ../share/plan {
+  Ground, has_line_break, Landmark, max_landmarks, max_names, Plan, PlaceName, visible_key,
+}
 import ./access
 import ./state { State }
 
@@ -11,6 +13,10 @@ export mutation add_name(editor: Staff, edit db: State, id: Text, name: PlaceNam
   var draft = access.draft(db, editor, id)
   names = draft.plan.names
   if visible_key(name).is_empty() { fail calls.invalid("Enter a name.", field: "name") }
+  if has_line_break(name) {
+    fail calls.invalid("A name can't have a line break.", field: "name")
+  }
+
   if names.any(other => visible_key(other) == visible_key(name)) {
     fail calls.invalid("That name is already on the list.", field: "name")
   }
@@ -72,9 +78,10 @@ export mutation set_landmark(
 ) -> Landmark? {
   var draft = access.draft(db, editor, id)
   check_on_map(draft.plan, square)
-  landmark = change.over(draft.plan.landmarks.swap_remove(square))
+  saved = draft.plan.landmarks.swap_remove(square)
+  landmark = change.over(saved)
   if landmark is some(placed) {
-    if visible_key(placed.label).is_empty() { fail calls.invalid("Enter a label.") }
+    if saved?.label != placed.label { check_new_label(placed.label) }
     if draft.plan.landmarks.size >= max_landmarks {
       fail calls.invalid("A map can have up to {max_landmarks} landmarks.")
     }
@@ -96,6 +103,11 @@ export mutation remove_landmark(
   var draft = access.draft(db, editor, id)
   seen.check_unchanged(draft.plan.landmarks.swap_remove(square))
   db.surveys.put(id, draft)
+}
+
+fn check_new_label(label: Str) {
+  if visible_key(label).is_empty() { fail calls.invalid("Enter a label.") }
+  if has_line_break(label) { fail calls.invalid("A label can't have a line break.") }
 }
 
 fn check_on_map(current: Plan, square: Square) {
