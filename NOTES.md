@@ -87,12 +87,12 @@ Copies:
 - The legend's sample for the core has the core's line. It's left unshaded while all the rivals show, or if no block is in the core. Whenever hearts are marked, the legend has "Heart", with the rim of meaning 1 or of the one that's shown alone.
 - A name with one meaning has one color for its blocks, no marked heart and no buttons, and doesn't say whose answers belong to it.
 - "Download the meanings (CSV)" has a row for each square that each meaning's people chose, even for a name's only meaning. Rows go by name as listed, then meaning, then reading order, and their counts and zones are the meaning's own.
-- In both downloads, a name or a label that a spreadsheet would run or change, such as =1+1 or 7-11, has an apostrophe before it. A square never does.
+- In both downloads, a name or a label that a spreadsheet would run or change, such as =1+1 or 7-11, has an apostrophe before it, unless it's a date or a time in words. A square never does.
 - Under a copy's title, at every stage, "Copied from" has the original's present title as a link. A resident gets that line only once the original has opened, and nothing is compared until it has closed. There's no such line, and no comparison, if the original has been deleted or the copy was made before copies remembered theirs.
 - In a copy's results, a name's tab says how many core squares were kept, gained and lost since the original: those in both cores, only in the copy's, and only in the original's. With rival meanings, it's still the name's own cores that are compared.
 - A name has no comparison unless someone drew it in each survey, and no name has one if the grids differ in columns or rows.
 - Names match across the two surveys if they're the same name, as README.md defines that. An old survey may list one name in two such spellings. The one that's spelled exactly alike is then compared, or else the first.
-- "Outline the earlier core" is off whenever a name's tab is opened, and isn't there if the earlier core is empty. Its line is on the large diagram only, and can be told from the core's and from "Outline my answer", even where all three run together.
+- "Outline the earlier core" is off whenever a name's tab is chosen, and isn't there if the earlier core is empty. Its line is on the large diagram only, and can be told from the core's and from "Outline my answer", even where all three run together.
 - Each of those two switches has a sample of its line beside it, whether it's on or off.
 - While a meaning is shown alone, the comparison, its switch and its line are hidden. They come back as they were.
 - A closed survey's page doesn't follow changes, so it shows that its original has since been retitled, closed or deleted only when it's next loaded or returned to.

@@ -28,20 +28,28 @@ Answers left at the end belong to no meaning. The meanings are numbered from 1, 
 Case, spacing and invisible characters make no new name, in one draft or between a copy and its original. The app can't know a name's language, so I, ı, İ and i all count as the same letter, and KADIKÖY is Kadıköy. A different accent or apostrophe still makes a different name, so Côte isn't Cote, and Anne's isn't Anne’s.
 
 ## Its limits
-- **Someone with two mailboxes can still answer twice.** A mailbox can join only once, so ann+2@ is refused if ann@ has an account, unless an editor invites it. No other alias is noticed, accounts that already share a mailbox keep their answers, and nothing checks where anyone lives.
+- **Someone with two mailboxes can still answer twice.** A mailbox can join only once, so ann+2@ is refused if ann@ has an account, unless an editor invites it. No other alias is noticed, not even münchen.example for xn--mnchen-3ya.example, or a full-width letter for a plain one. Accounts that already share a mailbox keep their answers, and nothing checks where anyone lives.
+- **An editor can outvote residents,** by inviting their own "+" addresses. The results don't mention such accounts.
 - **One address can still look like another.** The People screen marks an address that has any character outside ASCII. Other look-alikes, such as rn for m, aren't noticed, and nobody checks a name.
 - **Results can give a patch away.** A lone answer's totals are that person's squares, and so are those of a patch that stands apart. Residents are told so beside the map.
-- **An answer in no meaning may be worked out from the totals,** by taking the meanings' counts away from the name's.
+- **An answer in no meaning may be worked out from the totals,** by taking the meanings' counts away from the name's, even if it overlaps others. Residents aren't warned of that case.
 - **A meaning held by under a tenth goes unnamed,** and so does one person's, unless it's the first to be found.
-- **A few scattered answers can look like rivals.** With 20 answers or fewer, two that share a square can be enough.
+- **A few scattered answers can look like rivals.** With 20 answers or fewer, two that share a square can be enough, and so can take away "Agreed core".
 - **One answer can bring or remove the warning** of groups that share no square. That's separate from the badge.
 - **Disabling an account leaves its answers in,** since nobody may remove another's answer.
 - **A core can rest on few people,** since only those who drew a name count toward its half.
 - **With many meanings, some of their colors are close,** since green and blue are kept for parks and water. The large diagram numbers them, but a card doesn't.
 - **A copy's squares match its original's by their place on the grid,** even if landmarks have moved. If the map was redrawn, the comparison may show a move where there was none. Grids that differ in columns or rows aren't compared.
+- **A comparison doesn't say how few people the earlier core rests on, and a missing one is never explained.** Nothing warns an editor that a change to a copy's grid or names will lose it.
 - **A copy that was made before copies remembered their originals has no comparison,** and can't be given one.
 - **A patch can't cross a corner.** Its squares have to join side to side.
-- **Unsaved squares don't outlast a reload.** The browser asks first, though a phone may not.
+- **Unsaved squares don't outlast a reload.** The browser asks first, though a phone may not. "Copy as a new draft" drops them without asking.
+- **A swipe on the answering map ticks squares, and doesn't scroll.** On a phone held sideways, that leaves only a strip at each side to scroll by.
+- **On a slow first visit, the map shows before it works,** and clicks on it are dropped until then.
+- **"Outline the earlier core" can stay on after Back or a reload.**
+- **A download can fail under a very long title,** with no file and no message. It takes about 78 Chinese or Japanese characters, or fewer emoji. Shortening the title mends it.
+- **A spreadsheet may turn a name such as May 1 or 9 AM into a date or a time,** since the downloads put no apostrophe before those.
+- **Long lists are slow.** The People screen took 10 seconds with 20,000 accounts, and the first screen 9 with 1,000 surveys.
 
 ## What's proved, and what's only tested
 Four gaps go for every rule below:
@@ -57,6 +65,7 @@ Four gaps go for every rule below:
 | Residents can't see drafts | Their list has just the surveys that have opened. Asking about a draft is like asking about a survey that doesn't exist, and a copy doesn't reveal that its original is one | That the details in their list don't hint at a draft |
 | One mailbox is one resident | | All of it, including two joins at once, and that only someone with the mailed code learns whether a mailbox has an account |
 | The People screen shows each account's own address | | All of it, in Chromium, with names that turn text round or draw outside their line |
+| A new name or label is visible, on one line, and not a name that's already listed | | All of it, and that a survey which was saved with other names keeps them and can be copied |
 | An answer is one connected patch | The check, which runs on every answer, accepts just the patches that join side to side. Every saved answer is on its survey's grid, and for one of its names | |
 | An answer is saved as it was given | An open survey accepts any answer that fits it, if it comes with the one that it replaces. It saves just that, and changes nothing else | |
 | No answer is replaced unawares | The server refuses a save that doesn't come with the answer that it replaces. When the page hears of another device's answer, it keeps the squares that it knows are unsaved | That the page knows which those are, sends the answer that the resident saw, and warns when it should |
