@@ -1,7 +1,7 @@
 # Notes
 
 ## Open questions about the spec
-There are none.
+- Should an address be one account whichever way its domain is spelled? Chromium's email field sends a domain that isn't ASCII in its xn-- form. So someone who joins there is listed by that form, unmarked, and an account that was saved with the letters themselves can't sign in from there. For now the two spellings stay separate accounts.
 
 ## Rules that always hold
 Who may do what:
