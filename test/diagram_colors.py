@@ -144,6 +144,12 @@ def high_contrast():
             assert [name for name in drawn if drawn[name]["zone"] == "core"] == "C2 D2 C3 D3 C4 D4".split()
             assert [name for name in drawn if drawn[name]["heart"]] == "C2 D2 C3 D3 C4 D4 H6 I6 H7 I7".split()
             assert sum(it["zone"] == "fringe" for it in drawn.values()) == 22
+        if "diagram" in where:
+            tab.scroll_to(".legend")
+            [sample] = tab.colors(tab.boxes(".legend [data-zone=fringe]"))
+            tab.scroll_to("figure .squares")
+            if math.dist(oklab(sample), oklab(drawn["E1"]["color"])) > 0.04:
+                faults.append(f"{where}: the legend's fringe isn't shaded as the fringe is")
         if tab.run("() => [...document.querySelectorAll('.heart')].some(it => getComputedStyle(it, '::after').boxShadow == 'none')"):
             faults.append(f"{where}: a heart has no rim")
         else:
