@@ -49,30 +49,30 @@ class Tab:
         assert "exceptionDetails" not in reply, reply
         return reply["result"].get("value")
 
-    def wait_for(self, selector):
+    def wait_until(self, function, *arguments):
         deadline = time.monotonic() + 60
-        while not self.run("selector => !!document.querySelector(selector)", selector):
-            assert time.monotonic() < deadline, f"the page never showed {selector}"
+        while not self.run(function, *arguments):
+            assert time.monotonic() < deadline, f"this never held: {function} for {arguments}"
             time.sleep(0.05)
+
+    def wait_for(self, selector):
+        self.wait_until("selector => !!document.querySelector(selector)", selector)
 
     def turn_on_switches(self):
-        """The server draws the first screen, whose switches don't move until the page's script has come."""
-        deadline = time.monotonic() + 60
-        while self.run("() => [...document.querySelectorAll('[role=switch]:not(:checked)')].map(it => it.click()).length"):
-            assert time.monotonic() < deadline, "a switch never turned on"
-            time.sleep(0.05)
+        self.run("() => document.querySelectorAll('[role=switch]:not(:checked)').forEach(it => it.click())")
+        self.wait_for("body:not(:has([role=switch]:not(:checked)))")
 
     def tick(self, names):
-        """A click does nothing until the page's script has come."""
-        deadline = time.monotonic() + 60
         for name in names.split():
-            while self.run("selector => [...document.querySelectorAll(selector)].map(it => it.click()).length", f"#square-{name}[aria-checked=false]"):
-                assert time.monotonic() < deadline, f"{name} was never ticked"
-                time.sleep(0.05)
+            self.run("name => document.querySelector(`#square-${name}[aria-checked=false]`).click()", name)
+            self.wait_for(f"#square-{name}[aria-checked=true]")
 
     def visit(self, path, showing):
+        """The server draws the first screen. Until the page's script takes that over, a click may be lost and an edit is undone."""
         self.run("() => document.body.replaceChildren()")
         self.send("Page.navigate", url=f"http://127.0.0.1:{PORT}{path}")
+        self.wait_for(showing)
+        self.wait_until("() => document.readyState == 'complete' && !document.querySelector('#first-draw, body[aria-busy]')")
         self.wait_for(showing)
 
     def set_device(self, width, look, height=1000, forced_colors=False):
