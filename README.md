@@ -29,9 +29,10 @@ Case, spacing and invisible characters make no new name, in one draft or between
 
 ## Its limits
 - **Someone with two mailboxes can still answer twice.** A mailbox can join only once, so ann+2@ is refused if ann@ has an account, unless an editor invites it. No other alias is noticed, not even münchen.example for xn--mnchen-3ya.example, or a full-width letter for a plain one. Accounts that already share a mailbox keep their answers, and nothing checks where anyone lives.
+- **Two spellings of a domain are separate accounts.** Chromium's email field sends a domain that isn't ASCII in its xn-- form. So an account that was saved with the letters themselves can't sign in from there, and someone who joins there is listed on the People screen by the xn-- form, with no mark.
 - **An editor can outvote residents,** by inviting their own "+" addresses. The results don't mention such accounts.
-- **One address can still look like another.** The People screen marks an address that has any character outside ASCII. Other look-alikes, such as rn for m, aren't noticed, and nobody checks a name.
-- **Results can give a patch away.** A lone answer's totals are that person's squares, and so are those of a patch that stands apart. Residents are told so beside the map.
+- **One address can still look like another.** The People screen says "has unusual characters" beside an address that has any character outside ASCII. Other look-alikes, such as rn for m, aren't noticed, and nobody checks a name.
+- **Results can give a patch away,** since they're shown however few answered. A lone answer's totals are that person's squares, and so are those of a patch that stands apart. Residents are told so beside the map.
 - **An answer in no meaning may be worked out from the totals,** by taking the meanings' counts away from the name's, even if it overlaps others. Residents aren't warned of that case.
 - **A meaning held by under a tenth goes unnamed,** and so does one person's, unless it's the first to be found.
 - **A few scattered answers can look like rivals.** With 20 answers or fewer, two that share a square can be enough, and so can take away "Agreed core".
