@@ -1,18 +1,5 @@
-import ./finding { Counter }
 import ./grid { squares }
-import ./sheet { Sheet }
-import ./tally { patches }
-
-fn finding_for(name: PlaceName, answers: [Str]) -> Finding {
-  var counter = Counter(name)
-  for drawn in patches(answers) {
-    var filled = Sheet {}
-    filled.replies[name] = :drawn(drawn)
-    counter.add(filled)
-  }
-
-  counter.finding()
-}
+import ./helpers { finding_for }
 
 test "names match if they differ only in case, spacing or invisible characters" {
   original = [finding_for("Riverside", ["J7"]), finding_for("Old Café", ["C3"])]

@@ -1,6 +1,6 @@
 import random
 import ./grid { squares }
-import ./tally { patches, totals_of }
+import ./helpers { patches, totals_of }
 
 fn sizes(answers: [Str]) -> List<Int> {
   totals_of(patches(answers)).groups().map(it => Int(it.answered))

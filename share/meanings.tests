@@ -1,8 +1,8 @@
 import random
 import ./example
 import ./grid { square, squares }
+import ./helpers { patches }
 import ./patch { Patch }
-import ./tally { patches }
 
 fn found_in(answers: [Patch]) -> List<Meaning> { find(answers.map(it => Packed.of(it))) }
 

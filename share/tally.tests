@@ -1,15 +1,5 @@
-import ./grid { square, squares }
-import ./groups { Totals }
-
-pub fn patches(answers: [Str]) -> List<Patch> {
-  answers.map(names => Patch.of(squares(names)) else panic("that isn't one patch"))
-}
-
-pub fn totals_of(answers: [Patch]) -> Totals {
-  var totals = Totals()
-  for answer in answers { totals.add(answer) }
-  totals
-}
+import ./grid { square }
+import ./helpers { patches, totals_of }
 
 fn tally_of(answers: [Str]) -> Tally { totals_of(patches(answers)).overall() }
 

@@ -4,11 +4,12 @@ import server/access_test { Customer }
 import server/scenarios { TestClient, anonymous }
 import server/two_worlds
 import ../share/grid { square, squares }
+import ../share/helpers { drawn }
 import ../share/plan { Landmark, PlaceName }
 import ../share/sheet { Reply }
 import ../share/survey { Stage }
 import ./account { joined, mailed_code, signed_in }
-import ./answers { answer, drawn }
+import ./answers { answer }
 import ./closing { close_now }
 import ./long_names { open_draft }
 import ./main { play }

@@ -2,8 +2,9 @@
 import test_tabs { BrowserTab, css, open_blank_tab }
 import server/scenarios { TestClient, becomes_true, wait }
 import ../share/grid { Square, square, squares }
+import ../share/helpers { drawn }
 import ./account { joined, sign_in_by_form, signed_in }
-import ./answers { answer, drawn, saved_reply }
+import ./answers { answer, saved_reply }
 import ./closing { close_now }
 import ./main { play }
 import ./surveys { open_example }

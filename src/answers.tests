@@ -1,17 +1,12 @@
 import tasks
 import server/scenarios { TestClient, anonymous, wait }
-import ../share/grid { squares }
-import ../share/patch { Patch }
+import ../share/helpers { drawn }
 import ./account { joined, signed_in }
 import ./closing { close_now }
 import ./main { play }
 import ./surveys { open_example }
 
 with scenarios
-
-pub fn drawn(names: Str) -> Reply {
-  :drawn(Patch.of(squares(names)) else panic("that isn't one patch"))
-}
 
 pub fn saved_reply(resident: TestClient, id: Str, name: PlaceName = "Old Town") -> Reply? {
   copy resident.send(Server.answers.mine(id)).get(name)

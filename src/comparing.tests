@@ -7,10 +7,11 @@ import server/saved_state
 import server/scenarios { TestClient, kill, start, wait }
 import ../share/example
 import ../share/grid { Grid }
+import ../share/helpers { drawn }
 import ../share/plan { PlaceName }
 import ../share/survey { Title }
 import ./account { joined, signed_in }
-import ./answers { answer, drawn }
+import ./answers { answer }
 import ./closing { close_now }
 import ./long_names { open_draft }
 import ./main { play, play_after }

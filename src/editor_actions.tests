@@ -1,8 +1,9 @@
 // An editor opens, closes, copies and deletes surveys through the page.
 import test_tabs { css }
 import server/scenarios { becomes_true, wait }
+import ../share/helpers { drawn }
 import ./account { joined, signed_in }
-import ./answers { answer, drawn }
+import ./answers { answer }
 import ./main { play }
 import ./setup
 import ./surveys { open_example }

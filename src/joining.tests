@@ -6,9 +6,10 @@ import server/rules
 import server/saved_state
 import server/scenarios { Reply, TestClient, anonymous, checkpoint, kill, start, wait }
 import ../share/grid { square }
+import ../share/helpers { drawn }
 import ../share/tally { Tally }
 import ./account { join_by_form, joined, mailed_code_at, signed_in }
-import ./answers { answer, drawn }
+import ./answers { answer }
 import ./closing { close_now }
 import ./main { play, play_after }
 import ./state { database }

@@ -4,10 +4,11 @@ import test_tabs { BrowserTab, BoundingBox, css }
 import server/scenarios { TestClient, wait }
 import ../share/example
 import ../share/grid { square }
+import ../share/helpers { drawn }
 import ../share/plan { Label, Landmark, PlaceName }
 import ./account { joined, signed_in }
 import ./answering { tick }
-import ./answers { answer, drawn }
+import ./answers { answer }
 import ./closing { close_now }
 import ./main { play }
 import ./setup

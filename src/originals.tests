@@ -4,9 +4,10 @@ import test_tabs { BrowserTab, css }
 import server/scenarios { TestClient, becomes_true, kill, start }
 import ../share/example
 import ../share/grid { Grid, squares }
+import ../share/helpers { drawn }
 import ../share/survey { Heading }
 import ./account { joined, signed_in }
-import ./answers { answer, drawn }
+import ./answers { answer }
 import ./closing { close_now }
 import ./long_names { open_draft }
 import ./main { play }

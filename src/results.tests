@@ -3,11 +3,12 @@ import tasks
 import server/private_rows { Private }
 import server/scenarios { anonymous, kill, start }
 import ../share/grid { square }
+import ../share/helpers { drawn }
 import ../share/plan { PlaceName }
 import ../share/sheet { Reply }
 import ../share/survey { Heading, Stage }
 import ./account { joined, signed_in }
-import ./answers { answer, drawn, saved_reply }
+import ./answers { answer, saved_reply }
 import ./closing { close_now }
 import ./main { play }
 import ./originals

@@ -2,8 +2,9 @@
 import test_tabs { BrowserTab, css }
 import server/scenarios { TestClient, kill, start }
 import ../share/example
+import ../share/helpers { drawn }
 import ./account { joined, signed_in }
-import ./answers { answer, drawn }
+import ./answers { answer }
 import ./closing { close_now }
 import ./long_names { is_inside }
 import ./main { play }

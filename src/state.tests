@@ -1,6 +1,7 @@
+import ../share/helpers { drawn }
+
 // These tests break each of State's rules and invariants on purpose. The mutations never do, so
 // nothing else would notice if a rule were weakened or removed.
-import ./answers { drawn }
 
 const noon = Moment.epoch() + 12h
 const editor = Role.editor.rank()

@@ -1,8 +1,9 @@
 // Reads the results back from the page, and compares them with answers worked out by hand.
 import test_tabs { BrowserTab, css }
 import server/scenarios { becomes_true, wait }
+import ../share/helpers { drawn }
 import ./account { joined, signed_in }
-import ./answers { answer, drawn }
+import ./answers { answer }
 import ./closing { close_now }
 import ./main { play }
 import ./surveys { open_example }

@@ -1,9 +1,10 @@
 // Sets up a closed survey on any map, for the tests that read its results.
 import calls { Edit, Seen }
 import server/scenarios { TestClient, wait }
+import ../share/helpers { drawn }
 import ../share/plan { Plan }
 import ./account { joined, signed_in }
-import ./answers { answer, drawn }
+import ./answers { answer }
 import ./closing { close_now }
 import ./rival_meanings { Closed }
 import ./setup

@@ -3,11 +3,12 @@ import test_server { every_time }
 import test_tabs { BrowserTab, css }
 import server/scenarios { TestClient, wait }
 import ../share/grid { Square, square, squares }
+import ../share/helpers { drawn }
 import ../share/patch { Patch }
 import ../share/plan { PlaceName }
 import ../share/sheet { Reply }
 import ./answering { ann_at_a_survey, back_to_old_town, tick }
-import ./answers { answer, drawn, saved_reply }
+import ./answers { answer, saved_reply }
 import ./main { play }
 
 with scenarios, test_tabs

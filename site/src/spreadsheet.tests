@@ -1,9 +1,7 @@
 import ../../share/example
-import ../../share/finding { Counter }
-import ../../share/grid { Square, square }
-import ../../share/patch { Patch }
+import ../../share/grid { square }
+import ../../share/helpers { finding_for }
 import ../../share/plan { Label, Landmark, PlaceName }
-import ../../share/sheet { Sheet }
 
 test "a spreadsheet can't run or convert the label that a meaning is around" {
   label: Label = each("=1+1", "7-11")
@@ -30,7 +28,7 @@ test "on any square, only a name or a label is ever guarded, and it always is if
     for words in Words.all {
       name = PlaceName.of(words.typed) else panic("that's short enough")
       var town = Plan { grid: grid.largest }
-      found = [only_answer(name, at)]
+      found = [finding_for(name, [at.name()])]
       (guarded, plain) = (words.written, at.name())
       expect first_row(counts_csv(town, found))[..3] == [guarded, plain, ""]
       expect first_row(meanings_csv(town, found))[..6] == [guarded, "1", plain, "1", plain, ""]
@@ -41,13 +39,6 @@ test "on any square, only a name or a label is ever guarded, and it always is if
         == [guarded, "1", guarded, "1", plain, guarded]
     }
   }
-}
-
-fn only_answer(name: PlaceName, at: Square) -> Finding {
-  var counter = Counter(name), filled = Sheet {}
-  filled.replies[name] = :drawn(Patch.of(Set.of([at])) else panic("a square is one patch"))
-  counter.add(filled)
-  counter.finding()
 }
 
 fn first_row(file: Str) -> List<Text> { csv.rows(file.lines()[1], ',')[0] }
