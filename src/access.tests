@@ -9,15 +9,16 @@ import ../share/plan { Landmark, PlaceName }
 import ../share/sheet { Reply }
 import ../share/survey { Stage }
 import ./account { joined, mailed_code, signed_in }
-import ./answers { answer }
-import ./closing { close_now }
-import ./long_names { open_draft }
+import ./answers
+import ./closing
+import ./helpers/editors { close_now, open_draft, open_example }
+import ./helpers/residents { answer }
 import ./main { play }
 import ./people { invited }
 import ./reset
 import ./results
-import ./surveys { open_example }
 import ./setup
+import ./surveys
 
 // This fails if a user can see or change what's another's, or use what's only for staff. It finds
 // each export by itself. What the app is meant to share is listed here.

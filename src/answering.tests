@@ -1,25 +1,16 @@
 // A resident answers through the page.
-import test_tabs { BrowserTab, css, open_blank_tab }
+import test_tabs { css, open_blank_tab }
 import server/scenarios { TestClient, becomes_true, wait }
 import ../share/grid { Square, square, squares }
 import ../share/helpers { drawn }
 import ./account { joined, sign_in_by_form, signed_in }
-import ./answers { answer, saved_reply }
-import ./closing { close_now }
+import ./answers
+import ./helpers/editors { close_now, open_example }
+import ./helpers/residents { answer, saved_reply }
+import ./helpers/screens { ann_at_a_survey, back_to_old_town, tick }
 import ./main { play }
-import ./surveys { open_example }
 
 with scenarios, test_tabs
-
-pub fn ann_at_a_survey() -> (TestClient, Text, BrowserTab) {
-  (id, ann) = (open_example(signed_in("admin")), joined("ann"))
-  tab = ann.open_tab("/surveys/{id}")
-  (ann, id, tab)
-}
-
-pub fn tick(tab: BrowserTab, names: Str) {
-  for name in names.words() { tab.click(css("#square-{name}")) }
-}
 
 test "a resident goes through every name, and then takes one back" {
   play(() => {
@@ -162,8 +153,6 @@ test "on a phone the map fits, and a finger can drag and then tap" {
 }
 
 // ## No tick is lost
-
-pub fn back_to_old_town(tab: BrowserTab) { tab.click(css("[role=tab]:first-child")) }
 
 test "squares that are ticked while a slow save is on its way stay ticked" {
   play(() => {

@@ -2,19 +2,12 @@ import tasks
 import server/scenarios { TestClient, anonymous, wait }
 import ../share/helpers { drawn }
 import ./account { joined, signed_in }
-import ./closing { close_now }
+import ./helpers/editors { close_now, open_example }
+import ./helpers/residents { answer, saved_reply }
 import ./main { play }
-import ./surveys { open_example }
+import ./surveys
 
 with scenarios
-
-pub fn saved_reply(resident: TestClient, id: Str, name: PlaceName = "Old Town") -> Reply? {
-  copy resident.send(Server.answers.mine(id)).get(name)
-}
-
-pub fn answer(resident: TestClient, id: Str, reply: Reply?, name: PlaceName = "Old Town") {
-  resident.send(Server.answers.save(id, name, Seen.of(saved_reply(resident, id, name)), reply))
-}
 
 fn participants(client: TestClient, id: Str) -> Int {
   client.send(Server.surveys.get(id)).participants

@@ -1,15 +1,12 @@
 import server/scenarios { TestClient, kill, start, wait }
 import ./account { signed_in }
+import ./helpers/editors { close_now, open_example }
 import ./main { play }
-import ./surveys { open_example }
+import ./surveys
 
 with scenarios
 
 fn stage_of(client: TestClient, id: Str) -> Stage { client.send(Server.surveys.get(id)).stage }
-
-pub fn close_now(editor: TestClient, id: Str) {
-  editor.send(Server.closing.close(id, Seen.of(stage_of(editor, id))))
-}
 
 test "a survey closes at its time, even if the server was down then" {
   play(() => {

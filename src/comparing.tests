@@ -4,46 +4,22 @@ import calls { Edit }
 import test_tabs { BrowserTab, css }
 import server/http
 import server/saved_state
-import server/scenarios { TestClient, kill, start, wait }
+import server/scenarios { kill, start, wait }
 import ../share/example
 import ../share/grid { Grid }
-import ../share/helpers { drawn }
 import ../share/plan { PlaceName }
 import ../share/survey { Title }
-import ./account { joined, signed_in }
-import ./answers { answer }
-import ./closing { close_now }
-import ./long_names { open_draft }
+import ./account { signed_in }
+import ./helpers/editors { copy_of, delete_now, draft_with, open_draft, open_example, retitle }
+import ./helpers/residents { Answers, Town }
+import ./helpers/screens { copied_from, core, lined_sides, squares_with, turn_to }
 import ./main { play, play_after }
-import ./originals { copied_from, copy_of, delete_now, retitle }
 import ./results
-import ./rival_meanings { core, squares_with }
 import ./roles
 import ./setup
 import ./state { database }
-import ./survey_results { lined_sides }
-import ./surveys { open_example }
 
 with scenarios, test_tabs
-
-data Town { editor: TestClient, residents: List<TestClient> }
-
-fn Town.new() -> Town {
-  Town { editor: signed_in("admin"), residents: List.filled_by(7, i => joined("resident{i}")) }
-}
-
-// Each word is another resident's answer to that name, and "?" says that they don't know it.
-type Answers = [(PlaceName, Str)]
-
-fn Town.answer_and_close(self, id: Str, answers: Answers) {
-  for (name, words) in answers {
-    for i, word in words.words().list() {
-      answer(@residents[i], id, if word == "?" { :unknown } else { drawn(word) }, name)
-    }
-  }
-
-  close_now(@editor, id)
-}
 
 fn Town.original(self, answers: Answers, title: Title = "Millbrook 2026") -> Text {
   id = open_example(@editor, title: title)
@@ -69,8 +45,6 @@ fn Town.results(self, id: Str, name: Str = "Old Town") -> BrowserTab {
   turn_to(tab, name)
   tab
 }
-
-fn turn_to(tab: BrowserTab, name: Str) { tab.click(css("[role=tab]", text: name)) }
 
 fn sentence(tab: BrowserTab) -> List<Text> { tab.texts(css(".comparison")) }
 
@@ -178,25 +152,14 @@ test "a name is matched however it's spelled or listed, if someone drew it in ea
   })
 }
 
-// A draft of the example town, with these names in place of the ones that it starts with.
-fn Town.draft_with(self, start: surveys.Start, names: [PlaceName]) -> Text {
-  id = @editor.send(Server.surveys.create(start, "Millbrook 2026"))
-  for name in @editor.send(Server.surveys.get(id)).plan.names {
-    @editor.send(Server.setup.remove_name(id, name))
-  }
-
-  for name in names { @editor.send(Server.setup.add_name(id, name)) }
-  id
-}
-
 test "a name that's retyped is still compared, unless it loses an accent" {
   play(() => {
     town = Town()
     then: List<PlaceName> = ["Kadıköy", "İçerenköy", "Hilltop", "Côte"]
     now: List<PlaceName> = ["KADIKÖY", "içerenköy", "Hilltop\u{2800}", "Cote"]
-    original_id = town.draft_with(:example, then)
+    original_id = draft_with(town.editor, then, title: "Millbrook 2026")
     town.run_draft(original_id, then.map(it => (it, "C3:D3")))
-    id = town.draft_with(:copy_of(original_id), now)
+    id = draft_with(town.editor, now, start: :copy_of(original_id))
     town.run_draft(id, now.map(it => (it, "C3:D3")))
     for name in now[..now.size - 1] {
       expect sentence(town.results(id, name)) == since_2026("2 kept, 0 gained, 0 lost")

@@ -3,12 +3,12 @@
 import test_tabs { BoundingBox, BrowserTab, css }
 import server/scenarios
 import ../share/example
-import ../share/plan { Label, Landmark, Plan }
-import ./long_names { is_inside }
-import ./main { play }
-import ./rival_meanings { core, heart }
-import ./towns { closed_in, flats_answers, old_town_answers, open_town }
 import ../share/grid { Grid, Side }
+import ../share/plan { Label, Landmark, Plan }
+import ./helpers/editors { open_plan }
+import ./helpers/residents { closed_with, flats_answers, old_town_answers }
+import ./helpers/screens { core, heart, is_inside }
+import ./main { play }
 
 with scenarios, test_tabs
 
@@ -54,7 +54,7 @@ fn marks_on(tab: BrowserTab, name: Str) -> List<Text> {
 test "on a phone, counts of 120, 100 and 80 are clear of their landmarks" {
   set_time_limit(5m)
   play(() => {
-    closed = closed_in(example.town(), old_town_answers)
+    closed = closed_with(old_town_answers)
     phone = closed.old_town(closed.editor)
     phone.resize(360, 800)
     expect core(phone) == "C2 D2 C3 D3 C4 D4" and phone.count(css(".shade[data-zone=fringe]")) == 64
@@ -66,7 +66,7 @@ test "on a phone, counts of 120, 100 and 80 are clear of their landmarks" {
 test "a count, a landmark and a heart's number share a square, on a phone and on a desk" {
   set_time_limit(5m)
   play(() => {
-    closed = closed_in(example.town(), flats_answers)
+    closed = closed_with(flats_answers)
     tab = closed.old_town(closed.editor)
     expect core(tab) == "B6" and heart(tab, 1) == "A6 B6 C6 B7" and heart(tab, 2) == "H6 I6"
     expect marks_on(tab, "B6") == ["72", "1"] and marks_on(tab, "H6") == ["48", "2"]
@@ -82,7 +82,7 @@ test "four digits, an icon and a heart's number fit a square of any size" {
   set_time_limit(10m)
   play(() => {
     town = Plan { ..example.town(), grid: grid.largest }
-    closed = closed_in(town, "C3:D4 ".repeat(1_200) + "H6:I6 ".repeat(800))
+    closed = closed_with("C3:D4 ".repeat(1_200) + "H6:I6 ".repeat(800), on: town)
     phone = closed.old_town(closed.editor)
     phone.resize(360, 800)
     expect marks_on(phone, "C3") == ["1200", "1"]
@@ -128,7 +128,7 @@ test "nothing is covered on a grid of any width, in a window of any kind" {
     size = Grid { columns, rows: 15 - columns }
     town = crowded(size)
     starts = size.squares()[..10].map(it => it.name())
-    closed = closed_in(town, "{starts.join(" ")} ".repeat(2))
+    closed = closed_with("{starts.join(" ")} ".repeat(2), on: town)
     tab = closed.old_town(closed.editor)
     expect tab.count(css(".pin")) == 10
 
@@ -136,7 +136,7 @@ test "nothing is covered on a grid of any width, in a window of any kind" {
     for address in [
       tab.address(),
       "/surveys/{closed.id}",
-      "/surveys/{open_town(closed.editor, town)}",
+      "/surveys/{open_plan(closed.editor, town)}",
     ] {
       tab.visit(address)
       for width in [360, 414, 600, 768, 960, 1280] {

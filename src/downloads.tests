@@ -5,15 +5,15 @@ import server/scenarios
 import ../share/example
 import ../share/grid { square }
 import ../share/plan { Landmark, Plan }
+import ./helpers/residents { Closed, closed_with }
+import ./helpers/screens { download }
 import ./main { play }
-import ./rival_meanings { Closed, download }
-import ./towns { closed_in }
 
 with scenarios, test_tabs
 
 // The download's rows, with the heading first.
 fn cells(closed: Closed, what: Str) -> List<List<Text>> {
-  csv.rows(download(closed, what).join("\n"), ',')
+  csv.rows(download(closed.overview(), what).join("\n"), ',')
 }
 
 // A column's cells, with spaces between them.
@@ -26,7 +26,7 @@ const round_e3 = "D3:E3 E3:F3 E3:E4"
 
 test "both downloads write column E's squares as the map names them" {
   play(() => {
-    closed = closed_in(example.town(), round_e3)
+    closed = closed_with(round_e3)
     expect cells(closed, "counts").map(row => row.join(",")) == [
       "Name,Square,Landmark,Chose it,Drew the name,Zone",
       "Old Town,D3,,1,3,fringe",
@@ -43,7 +43,7 @@ test "a label keeps its apostrophe beside a square that has none" {
     var town = example.town()
     town.landmarks[square("E3")] = Landmark { label: "=1+1" }
     town.landmarks[square("D3")] = Landmark { label: "7-11" }
-    closed = closed_in(town, round_e3)
+    closed = closed_with(round_e3, on: town)
     for rows in [cells(closed, "counts"), cells(closed, "meanings")] {
       expect column(rows[..3], "Landmark") == "'7-11 '=1+1"
       expect column(rows[..3], "Square") == "D3 E3"
@@ -57,7 +57,7 @@ test "every square of the largest grid has one name, on the page and in both dow
   play(() => {
     var town = Plan { grid: grid.largest, names: ["Old Town"] }
     town.landmarks[square("E12")] = Landmark { label: "E12" }
-    closed = closed_in(town, "A1:L12")
+    closed = closed_with("A1:L12", on: town)
     letters = "A B C D E F G H I J K L".words().list()
     names = List.filled_by(144, i => Text("{letters[i % 12]}{i / 12 + 1}"))
     for rows in [cells(closed, "counts"), cells(closed, "meanings")] {

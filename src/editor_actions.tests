@@ -3,10 +3,11 @@ import test_tabs { css }
 import server/scenarios { becomes_true, wait }
 import ../share/helpers { drawn }
 import ./account { joined, signed_in }
-import ./answers { answer }
+import ./helpers/editors { open_example }
+import ./helpers/residents { answer }
 import ./main { play }
 import ./setup
-import ./surveys { open_example }
+import ./surveys
 
 with scenarios, test_tabs
 

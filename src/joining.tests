@@ -9,13 +9,12 @@ import ../share/grid { square }
 import ../share/helpers { drawn }
 import ../share/tally { Tally }
 import ./account { join_by_form, joined, mailed_code_at, signed_in }
-import ./answers { answer }
-import ./closing { close_now }
+import ./helpers/editors { close_now, open_example }
+import ./helpers/residents { answer }
 import ./main { play, play_after }
-import ./state { database }
 import ./people { id_of, invited }
 import ./results
-import ./surveys { open_example }
+import ./state { database }
 
 with scenarios
 

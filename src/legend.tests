@@ -1,16 +1,15 @@
 // What the legend lists. test/diagram_colors.py compares its samples with the diagram's pixels.
 import test_tabs { css }
 import server/scenarios
-import ../share/example
+import ./helpers/residents { closed_with, flats_answers, old_town_answers }
 import ./main { play }
-import ./towns { closed_in, flats_answers, old_town_answers }
 
 with scenarios, test_tabs
 
 test "with rival meanings the legend explains a heart, even when one is shown alone" {
   set_time_limit(5m)
   play(() => {
-    closed = closed_in(example.town(), flats_answers)
+    closed = closed_with(flats_answers)
     tab = closed.old_town(closed.editor)
     expect tab.texts(css(".legend dt")) == ["Core", "Fringe", "Heart"]
     expect tab.count(css(".legend dt:first-child .lined:not([data-zone])")) == 1
@@ -25,7 +24,7 @@ test "with rival meanings the legend explains a heart, even when one is shown al
 test "with one meaning the legend's core has its line, and there's no heart" {
   set_time_limit(5m)
   play(() => {
-    closed = closed_in(example.town(), old_town_answers)
+    closed = closed_with(old_town_answers)
     tab = closed.old_town(closed.editor)
     expect tab.texts(css(".legend dt")) == ["Core", "Fringe"]
     expect tab.count(css(".legend dt:first-child .lined[data-meaning='1']")) == 1

@@ -1,42 +1,16 @@
 // The longest names fit a phone.
-import calls { Edit, Seen }
-import test_tabs { BrowserTab, BoundingBox, css }
-import server/scenarios { TestClient, wait }
+import test_tabs { BrowserTab, css }
+import server/scenarios { wait }
 import ../share/example
 import ../share/grid { square }
-import ../share/helpers { drawn }
-import ../share/plan { Label, Landmark, PlaceName }
-import ./account { joined, signed_in }
-import ./answering { tick }
-import ./answers { answer }
-import ./closing { close_now }
+import ../share/plan { Label, Landmark, PlaceName, Plan }
+import ./account { signed_in }
+import ./helpers/editors { close_now, draft_with, open_draft }
+import ./helpers/residents { closed_with }
+import ./helpers/screens { is_inside, tick }
 import ./main { play }
-import ./setup
-import ./surveys
 
 with scenarios, test_tabs
-
-// A draft of the example town, with these names in place of its own.
-fn draft_with(editor: TestClient, names: [PlaceName]) -> Text {
-  id = editor.send(Server.surveys.create(:example, "Millbrook"))
-  for name in editor.send(Server.surveys.get(id)).plan.names {
-    editor.send(Server.setup.remove_name(id, name))
-  }
-
-  for name in names { editor.send(Server.setup.add_name(id, name)) }
-  id
-}
-
-pub fn open_draft(editor: TestClient, id: Str) {
-  editor.send(Server.surveys.open(id, Seen.of(editor.send(Server.surveys.get(id)).plan), none))
-}
-
-pub fn is_inside(inner: BoundingBox, outer: BoundingBox) -> Bool {
-  outer.x <= inner.x
-    and inner.x + inner.width <= outer.x + outer.width
-    and outer.y <= inner.y
-    and inner.y + inner.height <= outer.y + outer.height
-}
 
 // Each tab is on the screen, and holds its name and any mark, which isn't squeezed.
 fn expect_whole_tabs(phone: BrowserTab, names: [Str], has_marks: Bool) {
@@ -120,20 +94,12 @@ test "the most and the widest names fit every screen that shows them, in any scr
 test "ten meanings fit a phone on the largest grid, even around the widest label" {
   set_time_limit(5m)
   play(() => {
-    editor = signed_in("admin")
-    id = draft_with(editor, ["Old Town"])
     label = Label.of(each("W", "﷽").repeat(20)) else panic("that's 20 long")
-    _ = editor.send(Server.setup.resize(id, Edit.of(example.town().grid, grid.largest)))
-    _ = editor.send(
-      Server.setup.set_landmark(id, square("E9"), Edit.of(none, some(Landmark { label })))
-    )
-    open_draft(editor, id)
-    for who, column in "A B C D E F G H I J ".repeat(2).words().list() {
-      answer(joined("resident{who}"), id, drawn("{column}1:{column}12"))
-    }
-
-    close_now(editor, id)
-    phone = editor.open_tab("/surveys/{id}?name=Old%20Town")
+    var town = Plan { ..example.town(), grid: grid.largest, names: ["Old Town"] }
+    town.landmarks[square("E9")] = Landmark { label }
+    columns = "A B C D E F G H I J".words().list().map(it => Text("{it}1:{it}12"))
+    closed = closed_with("{columns.join(" ")} ".repeat(2), on: town)
+    phone = closed.old_town(closed.editor)
     phone.resize(360, 800)
     expect phone.texts(css(".meanings .words"))[4] == "2 people, around {label}"
     expect phone.count(css(".pin")) == 10

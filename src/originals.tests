@@ -1,35 +1,19 @@
 // A copy names the survey that it was copied from, and is sent that one's cores.
-import calls { Edit, Seen }
-import test_tabs { BrowserTab, css }
-import server/scenarios { TestClient, becomes_true, kill, start }
+import calls { Edit }
+import test_tabs { css }
+import server/scenarios { becomes_true, kill, start }
 import ../share/example
 import ../share/grid { Grid, squares }
 import ../share/helpers { drawn }
-import ../share/survey { Heading }
 import ./account { joined, signed_in }
-import ./answers { answer }
-import ./closing { close_now }
-import ./long_names { open_draft }
+import ./helpers/editors { close_now, copy_of, delete_now, open_draft, open_example, retitle }
+import ./helpers/residents { answer }
+import ./helpers/screens { copied_from }
 import ./main { play }
 import ./setup
-import ./surveys { open_example }
+import ./surveys
 
 with scenarios, test_tabs
-
-pub fn copy_of(editor: TestClient, id: Str, title: Title = "Millbrook 2027") -> Text {
-  editor.send(Server.surveys.create(:copy_of(id), title))
-}
-
-pub fn retitle(editor: TestClient, id: Str, title: Title) {
-  heading = editor.send(Server.surveys.get(id)).heading
-  _ = editor.send(Server.surveys.reword(id, Edit.of(heading, Heading { title })))
-}
-
-pub fn delete_now(editor: TestClient, id: Str) {
-  editor.send(Server.surveys.delete(Seen.of(editor.send(Server.surveys.get(id)))))
-}
-
-pub fn copied_from(tab: BrowserTab) -> List<Text> { tab.texts(css(".copied-from")) }
 
 test "a copy links to its original at every stage, and the original says nothing of it" {
   play(() => {

@@ -8,13 +8,14 @@ import ../share/plan { PlaceName }
 import ../share/sheet { Reply }
 import ../share/survey { Heading, Stage }
 import ./account { joined, signed_in }
-import ./answers { answer, saved_reply }
-import ./closing { close_now }
+import ./answers
+import ./closing
+import ./helpers/editors { close_now, open_example }
+import ./helpers/residents { answer, saved_reply }
 import ./main { play }
 import ./originals
 import ./people { invited }
 import ./routes
-import ./surveys { open_example }
 
 with scenarios
 

@@ -1,42 +1,15 @@
 // Reads a name's meanings back from the page, for answers that were worked out by hand.
 import test_tabs { BrowserTab, css }
 import server/scenarios { TestClient, kill, start }
-import ../share/example
 import ../share/helpers { drawn }
 import ./account { joined, signed_in }
-import ./answers { answer }
-import ./closing { close_now }
-import ./long_names { is_inside }
+import ./helpers/editors { close_now, open_example }
+import ./helpers/residents { answer, closed_with }
+import ./helpers/screens { core, download, heart, is_inside, lined_sides, squares_with }
 import ./main { play }
 import ./results
-import ./survey_results { lined_sides }
-import ./surveys { open_example }
 
 with scenarios, test_tabs
-
-// `residents` are in the order of their answers. The editor drew nothing.
-pub data Closed { id: Text, editor: TestClient, residents: List<TestClient> }
-
-// Each word is another resident's answer for Old Town, and "?" says that they don't know the name.
-fn closed_with(answers: Str) -> Closed {
-  editor = signed_in("admin")
-  id = open_example(editor)
-  var residents = List<TestClient>()
-  for word in answers.words() {
-    resident = joined("resident{residents.size}")
-    answer(resident, id, if word == "?" { :unknown } else { drawn(word) })
-    residents.push(resident)
-  }
-
-  close_now(editor, id)
-  Closed { id, editor, residents }
-}
-
-pub fn Closed.overview(self) -> BrowserTab { @editor.open_tab("/surveys/{@id}") }
-
-pub fn Closed.old_town(self, reader: TestClient) -> BrowserTab {
-  reader.open_tab("/surveys/{@id}?name=Old%20Town")
-}
 
 fn badge(overview: BrowserTab) -> Text { overview.texts(css(".cards .badge"))[0] }
 
@@ -46,18 +19,6 @@ fn figures(overview: BrowserTab, row: Int = 1) -> List<Text> {
 }
 
 fn buttons(tab: BrowserTab) -> List<Text> { tab.texts(css(".meanings button .words")) }
-
-// The names of the squares that hold such an element, in reading order.
-pub fn squares_with(tab: BrowserTab, selector: Str) -> Text {
-  names = example.town().grid.squares().map(it => it.name())
-  names.filter(name => tab.count(css("[data-square={name}] {selector}")) > 0).join(" ")
-}
-
-pub fn core(tab: BrowserTab) -> Text { squares_with(tab, ".shade[data-zone=core]") }
-
-pub fn heart(tab: BrowserTab, number: Int) -> Text {
-  squares_with(tab, ".heart[data-meaning='{number}']")
-}
 
 fn said_of(tab: BrowserTab, name: Str) -> Text? {
   tab.attribute(css("[data-square={name}] .shade"), "aria-label")
@@ -238,19 +199,10 @@ test "ten meanings fit a phone, and each heart has its number" {
   })
 }
 
-// The lines of the file that the overview's button downloads.
-pub fn download(closed: Closed, what: Str) -> List<Text> {
-  overview = closed.overview()
-  overview.click("Download the {what} (CSV)")
-  file = copy overview.downloads().last() else panic("nothing was downloaded")
-  expect file.body.starts_with("\u{feff}")  // Reading it as lines drops this.
-  file.text().lines().map(it => Text(it))
-}
-
 test "the second download has each meaning's squares, and the first still has everyone's" {
   play(() => {
     closed = closed_with(green_and_mill)
-    expect download(closed, "meanings") == [
+    expect download(closed.overview(), "meanings") == [
       "Name,Meaning,Around,People,Square,Landmark,Chose it,Zone,Heart",
       "Old Town,1,Old Mill,5,H5,,1,fringe,no",
       "Old Town,1,Old Mill,5,H6,Old Mill,4,core,yes",
@@ -258,7 +210,7 @@ test "the second download has each meaning's squares, and the first still has ev
       "Old Town,1,Old Mill,5,J6,,1,fringe,no",
       "Old Town,2,The Green,4,A1,The Green,4,core,yes",
     ]
-    expect download(closed, "counts") == [
+    expect download(closed.overview(), "counts") == [
       "Name,Square,Landmark,Chose it,Drew the name,Zone",
       "Old Town,A1,The Green,4,10,fringe",
       "Old Town,E1,,1,10,fringe",
@@ -272,14 +224,14 @@ test "the second download has each meaning's squares, and the first still has ev
 
 test "a name's only meaning is downloaded too" {
   play(() => {
-    expect download(closed_with("J7 C3"), "meanings")[1..]
+    expect download(closed_with("J7 C3").overview(), "meanings")[1..]
       == ["Old Town,1,Market,1,C3,Market,1,core,yes"]
   })
 }
 
 test "the download tells a heart from a core, and writes column E's squares plainly" {
   play(() => {
-    expect download(closed_with(heart_beyond_core), "meanings")[1..] == [
+    expect download(closed_with(heart_beyond_core).overview(), "meanings")[1..] == [
       "Old Town,1,Market,8,B3,,4,fringe,yes",
       "Old Town,1,Market,8,C3,Market,6,core,yes",
       "Old Town,1,Market,8,D3,,6,core,yes",

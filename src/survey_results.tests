@@ -3,10 +3,10 @@ import test_tabs { BrowserTab, css }
 import server/scenarios { becomes_true, wait }
 import ../share/helpers { drawn }
 import ./account { joined, signed_in }
-import ./answers { answer }
-import ./closing { close_now }
+import ./helpers/editors { close_now, open_example }
+import ./helpers/residents { answer }
+import ./helpers/screens { lined_sides }
 import ./main { play }
-import ./surveys { open_example }
 
 with scenarios, test_tabs
 
@@ -27,12 +27,6 @@ fn ann_at_the_results() -> BrowserTab {
   answer(editor, id, :unknown)
   close_now(editor, id)
   residents[0].open_tab("/surveys/{id}")
-}
-
-// The sides of a square that have a line of this kind.
-pub fn lined_sides(tab: BrowserTab, name: Str, kind: Str) -> Text {
-  sides = ["north", "east", "south", "west"]
-  sides.filter(side => tab.count(css("[data-square={name}] {kind}.{side}")) == 1).join(" ")
 }
 
 test "the overview sums up each name, and leads to its diagram" {

@@ -1,23 +1,12 @@
 import test_tabs { css, open_tab }
-import server/scenarios { TestClient, anonymous, kill, start }
+import server/scenarios { anonymous, kill, start }
 import ./account { join_by_form, joined, signed_in }
-import ./answers { answer }
-import ./closing { close_now }
+import ./helpers/editors { close_now, open_example }
+import ./helpers/residents { answer }
 import ./main { play }
 import ./setup
 
 with scenarios
-
-// Opens a survey of the example town, and returns its id.
-pub fn open_example(
-  editor: TestClient,
-  closes_at: Moment? = none,
-  title: Title = "Millbrook",
-) -> Text {
-  id = editor.send(Server.surveys.create(:example, title))
-  editor.send(Server.surveys.open(id, Seen.of(example.town()), closes_at))
-  id
-}
 
 test "only an editor can start a survey, or see it while it's a draft" {
   play(() => {

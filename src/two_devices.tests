@@ -7,8 +7,8 @@ import ../share/helpers { drawn }
 import ../share/patch { Patch }
 import ../share/plan { PlaceName }
 import ../share/sheet { Reply }
-import ./answering { ann_at_a_survey, back_to_old_town, tick }
-import ./answers { answer, saved_reply }
+import ./helpers/residents { answer, saved_reply }
+import ./helpers/screens { ann_at_a_survey, back_to_old_town, tick }
 import ./main { play }
 
 with scenarios, test_tabs
