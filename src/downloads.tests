@@ -1,11 +1,12 @@
-// The two downloads can be matched by square.
+// What the two downloads hold, and that they can be matched by square.
 import csv
-import test_tabs { css }
+import test_tabs { BrowserTab, css }
 import server/scenarios
 import ../share/example
 import ../share/grid { square }
-import ../share/plan { Landmark, Plan }
-import ./helpers/residents { Closed, closed_with }
+import ../share/plan { Landmark, PlaceName, Plan }
+import ./helpers/editors { open_plan }
+import ./helpers/residents { Closed, closed_with, Town }
 import ./helpers/screens { download }
 import ./main { play }
 
@@ -69,5 +70,38 @@ test "every square of the largest grid has one name, on the page and in both dow
       said = tab.attribute(css(".square:nth-child({i + 1}) .shade"), "aria-label") else ""
       expect said.starts_with("{name}:") or said.starts_with("{name},")
     }
+  })
+}
+
+const counts_heading = "Name,Square,Landmark,Chose it,Drew the name,Zone"
+const meanings_heading = "Name,Meaning,Around,People,Square,Landmark,Chose it,Zone,Heart"
+
+// Each file's name and every byte of it. `text()` would drop the byte order mark.
+fn both_files(overview: BrowserTab) -> List<(Text, Text)> {
+  for what in ["counts", "meanings"] { overview.click("Download the {what} (CSV)") }
+  overview.downloads().map(file => (copy file.name, file.body.utf8_lossy()))
+}
+
+test "a name's quotes and comma are escaped, after one byte order mark, and lines end in CR LF" {
+  play(() => {
+    name: PlaceName = `Mill "End", West`
+    town = Town(size: 1)
+    id = open_plan(town.editor, Plan { ..example.town(), names: [name] })
+    town.answer_and_close(id, [(name, "C3")])
+    counts_row = `"Mill ""End"", West",C3,Market,1,1,core`
+    meanings_row = `"Mill ""End"", West",1,Market,1,C3,Market,1,core,yes`
+    expect both_files(town.editor.open_tab("/surveys/{id}")) == [
+      ("Millbrook.csv", "\u{feff}{counts_heading}\r\n{counts_row}\r\n"),
+      ("Millbrook meanings.csv", "\u{feff}{meanings_heading}\r\n{meanings_row}\r\n"),
+    ]
+  })
+}
+
+test "if nobody drew anything, each download has just its heading" {
+  play(() => {
+    expect both_files(closed_with("? ?").overview()) == [
+      ("Millbrook.csv", "\u{feff}{counts_heading}\r\n"),
+      ("Millbrook meanings.csv", "\u{feff}{meanings_heading}\r\n"),
+    ]
   })
 }

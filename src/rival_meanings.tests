@@ -128,6 +128,24 @@ test "whoever drew the name is told which meaning is theirs, or that none is" {
   })
 }
 
+test "the reader's answer stays outlined, and is still placed, while another meaning is shown alone" {
+  play(() => {
+    closed = closed_with("H6:I6 H6:I6 C3:D3 C3:D3")
+    tab = closed.old_town(closed.residents[0])
+    expect buttons(tab) == ["2 people, around Market", "2 people, around Old Mill"]
+    tab.click("Outline my answer")
+    tab.click("Meaning 1: 2 people, around Market")
+    expect squares_with(tab, ".shade") == "C3 D3"
+    for (line, west, east) in [(".outline:not(.dashed)", "C3", "D3"), (".dashed", "H6", "I6")] {
+      expect squares_with(tab, line) == "{west} {east}"
+      expect [west, east].map(it => lined_sides(tab, it, line))
+        == ["north south west", "north east south"]
+    }
+
+    expect tab.texts(css(".belonging")) == ["Your answer belongs to meaning 2."]
+  })
+}
+
 test "a meaning isn't named after a landmark that only one of its four chose" {
   play(() => {
     closed = closed_with("I6:J7 I6:J7 I6:J7 I2:I6 A7 A7")

@@ -1,11 +1,13 @@
 // Reads the results back from the page, and compares them with answers worked out by hand.
 import test_tabs { BrowserTab, css }
 import server/scenarios { becomes_true, wait }
+import ../share/example
 import ../share/helpers { drawn }
+import ../share/plan { PlaceName, Plan }
 import ./account { joined, signed_in }
-import ./helpers/editors { close_now, open_example }
-import ./helpers/residents { answer }
-import ./helpers/screens { lined_sides }
+import ./helpers/editors { close_now, open_example, open_plan }
+import ./helpers/residents { answer, closed_with, Town }
+import ./helpers/screens { core, lined_sides, turn_to }
 import ./main { play }
 
 with scenarios, test_tabs
@@ -72,7 +74,7 @@ test "the meanings' spreadsheet goes by name as listed" {
 test "the diagram shows each square's count, and exactly half is fringe" {
   play(() => {
     tab = ann_at_the_results()
-    tab.click(css("[role=tab]", text: "Old Town"))
+    turn_to(tab, "Old Town")
     expect tab.texts(css(".turnout")) == ["4 people drew it, and 1 didn't know the name."]
     expect tab.texts(css(".shade[data-zone=core]")) == ["4", "3"]
     expect tab.texts(css(".shade[data-zone=fringe]")) == ["1", "2"]
@@ -92,7 +94,7 @@ test "the diagram shows each square's count, and exactly half is fringe" {
 test "a line goes round the core, and another round the reader's own answer" {
   play(() => {
     tab = ann_at_the_results()
-    tab.click(css("[role=tab]", text: "Old Town"))
+    turn_to(tab, "Old Town")
     expect ["B3", "C3", "D3", "D4"].map(it => lined_sides(tab, it, ".outline"))
       == ["", "north south west", "north east south", ""]
     tab.click("Outline my answer")
@@ -104,13 +106,13 @@ test "a line goes round the core, and another round the reader's own answer" {
 test "groups that don't overlap bring a warning, and none is offered alone" {
   play(() => {
     tab = ann_at_the_results()
-    tab.click(css("[role=tab]", text: "The Flats"))
+    turn_to(tab, "The Flats")
     tab.reload()
     expect tab.texts(css(".alert"))
       == ["The answers fall into 2 groups that don't overlap, of 2 people and 1."]
     expect tab.count(css(".meanings button")) == 0
 
-    tab.click(css("[role=tab]", text: "Riverside"))
+    turn_to(tab, "Riverside")
     expect tab.texts(css(".turnout")) == ["0 people drew it."] and tab.count(css(".shade")) == 0
   })
 }
@@ -124,5 +126,69 @@ test "a page that's left open shows the results when the closing time comes" {
     wait(2m)
     expect becomes_true(5s, () => tab.count(css(".shade")) == 1)
     expect not tab.is_visible("Save answer")
+  })
+}
+
+test "a name that nobody knew has its map, and nothing beside it" {
+  play(() => {
+    closed = closed_with("? ?")
+    tab = closed.old_town(closed.residents[0])
+    expect tab.texts(css(".turnout")) == ["0 people drew it, and 2 didn't know the name."]
+    expect tab.count(css("figure .square")) == 70
+    expect tab.count(css(".legend, [role=switch], [aria-label='Landmarks that were included']"))
+      == 0
+  })
+}
+
+test "the landmarks go by how many chose them, and the legend says when nothing is disputed" {
+  play(() => {
+    closed = closed_with("C2:D4 C2:D4 D4")
+    tab = closed.old_town(closed.editor)
+    expect tab.texts(css(".legend dd"))
+      == ["6 squares, chosen by more than half: at least 2 of 3.", "No square is disputed."]
+    expect tab.texts(css("aside li p, aside li .badge"))
+      == ["Town Hall", "3 of 3", "St. Anne's", "2 of 3", "Market", "2 of 3"]
+  })
+}
+
+test "the figures can be sorted, and the cards keep their order" {
+  play(() => {
+    town = Town(size: 4)
+    id = open_example(town.editor)
+    town.answer_and_close(id, [
+      ("Old Town", "C3 C3 C3"),
+      ("The Flats", "A7"),
+      ("Riverside", "G3 G3 G3 G3"),
+    ])
+    tab = town.editor.open_tab("/surveys/{id}")
+    listed: List<Text> = ["Old Town", "The Flats", "Riverside"]
+    for presses, wanted in [
+      listed,
+      ["The Flats", "Old Town", "Riverside"],
+      ["Riverside", "Old Town", "The Flats"],
+    ] {
+      if presses > 0 { tab.click("Drew it") }
+      expect tab.texts(css("tbody tr > :first-child")) == wanted
+      expect tab.texts(css(".cards h3")) == listed
+    }
+  })
+}
+
+test "a name with signs in it has an address, and a name that isn't listed gets the overview" {
+  play(() => {
+    name: PlaceName = "R&D #1 + 50%"
+    town = Town(size: 1)
+    id = open_plan(town.editor, Plan { ..example.town(), names: ["Old Town", name] })
+    town.answer_and_close(id, [(name, "C3")])
+    tab = town.editor.open_tab("/surveys/{id}")
+    tab.click(css("h3 a", text: name))
+    for shown in [tab, town.editor.open_tab(tab.address())] {
+      expect shown.texts(css("[role=tab][aria-selected=true], h2")) == [name, name]
+      expect core(shown) == "C3"
+    }
+
+    tab.visit("/surveys/{id}?name=Nowhere")
+    expect tab.texts(css("[role=tab][aria-selected=true]")) == ["Overview"]
+    expect tab.texts(css(".cards h3")) == ["Old Town", name]
   })
 }
