@@ -7,7 +7,7 @@ from urllib.parse import quote
 from chromium import tab_with
 from colors import contrast, looks_like, oklab
 from running_server import serving
-from town import Town, squares
+from town import Town
 
 faults = []
 
@@ -116,7 +116,7 @@ def between(first, second):
 
 
 def example_town():
-    id = town.closed_with(town.admin.call("surveys/create", start="example", title="Millbrook"), {
+    id = town.closed_with(town.example(), {
         "Old Town": ["C2:E4"] * 19 + "B2:D4 C2:D5 B3:E4 C1:E3 C3:D4".split() * 20 + ["A1:J7"],
         "The Flats": "A6:B7 A5:C6 B6:C7 H5:I6 H6:J7".split() * 24,
         "Riverside": "E2:H5 F1:H4 D3:G7 E3:G6 F2:J4 E3:G5".split() * 20,
@@ -134,7 +134,7 @@ def example_town():
 
 
 def high_contrast():
-    id = town.closed_with(town.admin.call("surveys/create", start="example", title="Millbrook"), {
+    id = town.closed_with(town.example(), {
         "Old Town": ["C2:D4"] * 6 + ["B1:G4"] * 2 + ["H6:I7"] * 4,
     })
     for where, drawn in views(id, 1, "Old Town", forced_colors=True):
@@ -158,19 +158,13 @@ def high_contrast():
 
 def every_shade_on_every_ground():
     """Each three columns have a block, a park and water, and are chosen by fewer people than the last three."""
-    id = town.admin.call("surveys/create", start="blank", title="Stripes")
-    town.admin.call("setup/resize", id=id, change={"was": {"columns": 8, "rows": 6}, "now": {"columns": 12, "rows": 12}})
-    town.admin.call("setup/paint", id=id, squares=squares("B1:B12 E1:E12 H1:H12 K1:K12"), ground="park")
-    town.admin.call("setup/paint", id=id, squares=squares("C1:D12 I1:J12"), ground="water")
-    for square in squares("A1:I1"):
-        town.admin.call("setup/set_landmark", id=id, square=square, change={"was": None, "now": {"label": "Well"}})
     answers = {
         "Halves": ["A1"] * 59 + ["A1:C2"] + ["A1:F2"] * 59 + ["A1:I2"],
         "All at sea": ["C1:D3"] * 3 + ["I1:J3"] * 2,
         "Ten rows": [f"A{row}:{last}{row}" for row in range(1, 11) for last in "C" * 6 + "F" * 5 + "I"],
     }
-    for name in answers:
-        town.admin.call("setup/add_name", id=id, name=name)
+    ground = {"park": "B1:B12 E1:E12 H1:H12 K1:K12", "water": "C1:D12 I1:J12"}
+    id = town.draft("Stripes", size=(12, 12), ground=ground, landmarks={"A1:I1": "Well"}, names=answers)
     town.closed_with(id, answers)
     for card, name in enumerate(answers, 1):
         for where, drawn in views(id, card, name):
@@ -179,8 +173,8 @@ def every_shade_on_every_ground():
 
 def three_lines():
     """The core is C3:E5, the reader drew C2:E4, and the earlier core is C2:D4."""
-    original = town.closed_with(town.admin.call("surveys/create", start="example", title="W" * 80), {"Old Town": ["C2:D4", "C2:E4", "B2:D4"]})
-    id = town.closed_with(town.admin.call("surveys/create", start={"copy_of": original}, title="Again"), {"Old Town": ["C3:E5", "C3:F5", "C2:E4"]})
+    original = town.closed_with(town.example("W" * 80), {"Old Town": ["C2:D4", "C2:E4", "B2:D4"]})
+    id = town.closed_with(town.copy_of(original), {"Old Town": ["C3:E5", "C3:F5", "C2:E4"]})
     tab.visit(f"/surveys/{id}?name=Old%20Town", showing=".comparison")
     tab.turn_on_switches()
     tab.wait_for(".outline.earlier")

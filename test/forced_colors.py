@@ -42,18 +42,14 @@ def expect_same_pictures(what):
                 faults.append(f"{what}, {look} at {width}: {name} isn't as it ordinarily is")
 
 
-def example(title):
-    return town.admin.call("surveys/create", start="example", title=title)
-
-
 with serving():
     town = Town(residents=12)
-    original = town.closed_with(example("Before"), {"Old Town": ["C2:F4"]})
-    id = town.closed_with(town.admin.call("surveys/create", start={"copy_of": original}, title="Again"), {
+    original = town.closed_with(town.example("Before"), {"Old Town": ["C2:F4"]})
+    id = town.closed_with(town.copy_of(original), {
         "Old Town": ["C2:D4"] * 6 + ["B1:G4"] * 2 + ["H6:I7"] * 4,
         "Riverside": ["E3:J4", "E3:J4", "A1:G5"],
     })
-    draft_id, open_id = example("Draft"), town.opened(example("Open"))
+    draft_id, open_id = town.example("Draft"), town.opened(town.example("Open"))
     with tab_with(town.residents[0].cookie) as tab:
         for what, path in [("the list", "/"), ("the cards", f"/surveys/{id}"), ("one meaning", f"/surveys/{id}?name=Riverside")]:
             tab.visit(path, showing=".squares")

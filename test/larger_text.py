@@ -4,7 +4,7 @@ import itertools
 
 from chromium import tab_with
 from running_server import joined_as, serving
-from town import Town, squares
+from town import Town
 
 faults = []
 
@@ -59,9 +59,7 @@ def expect_unbroken_line(where, first, last):
 
 
 def a_hundred_and_twenty():
-    id = town.admin.call("surveys/create", start="example", title="Millbrook")
-    town.admin.call("setup/resize", id=id, change={"was": {"columns": 10, "rows": 7}, "now": {"columns": 12, "rows": 12}})
-    town.closed_with(id, {"Old Town": ["B6:C7"] * 100 + ["H6:I7"] * 20})
+    id = town.closed_with(town.example(size=(12, 12)), {"Old Town": ["B6:C7"] * 100 + ["H6:I7"] * 20})
     tab.visit(f"/surveys/{id}?name=Old%20Town", showing="figure .squares")
     assert tab.run("""() => Object.fromEntries([...document.querySelectorAll(".square:has(.count)")]
       .map(square => [square.dataset.square, [...square.querySelectorAll(".count, .pin")].map(it => it.textContent)]))""") == {
@@ -92,13 +90,10 @@ def at_every_size(what, selector=None):
 
 def every_map(columns, rows):
     """Ten hearts are side by side, and each has a landmark."""
-    id = town.admin.call("surveys/create", start="blank", title="Millbrook")
-    town.admin.call("setup/resize", id=id, change={"was": {"columns": 8, "rows": 6}, "now": {"columns": columns, "rows": rows}})
-    town.admin.call("setup/add_name", id=id, name="Old Town")
     starts = [f"{chr(65 + i % columns)}{i // columns + 1}" for i in range(10)]
-    for square, label in zip(squares(" ".join(starts)), itertools.cycle(["Inn", "Waterworks", "St. Mary of the Quay", "W" * 20])):
-        town.admin.call("setup/set_landmark", id=id, square=square, change={"was": None, "now": {"label": label}})
-    open_id = town.opened(town.admin.call("surveys/create", start={"copy_of": id}, title="Again"))
+    labels = itertools.cycle(["Inn", "Waterworks", "St. Mary of the Quay", "W" * 20])
+    id = town.draft("Millbrook", size=(columns, rows), landmarks=dict(zip(starts, labels)), names=["Old Town"])
+    open_id = town.opened(town.copy_of(id))
     town.closed_with(id, {"Old Town": starts * 2})
 
     tab.visit(f"/surveys/{id}?name=Old%20Town", showing="figure .pin")
@@ -111,7 +106,7 @@ def every_map(columns, rows):
 
 
 def every_other_screen():
-    draft_id = town.admin.call("surveys/create", start="example", title="Millbrook")
+    draft_id = town.example()
     tab.visit(f"/surveys/{draft_id}", showing="figure .squares")
     at_every_size("a draft", "figure")
     for path, showing in [("/", ".cards"), ("/people", ".list"), ("/account", "form")]:

@@ -111,7 +111,6 @@ def any_name_and_address():
 
 with serving():
     admin = signed_in_admin()
-    admin.connection.close()  # It would be idle for too long, and opens again by itself.
     with tab_with(admin.cookie) as tab:
         four_eds_and_sarah()
         any_name_and_address()

@@ -18,13 +18,15 @@ inboxes = collections.defaultdict(queue.Queue)
 class Browser:
     def __init__(self, address="127.0.0.1"):
         self.connection = http.client.HTTPConnection("127.0.0.1", PORT, timeout=60, source_address=(address, 0))
-        self.cookie = ""
+        self.cookie, self.last_used = "", 0
 
     def call(self, export, **arguments):
+        if time.monotonic() - self.last_used > 1:
+            self.connection.close()  # The server drops one that's idle for long, and it opens again by itself.
         headers = {"content-type": "application/json", "origin": f"http://127.0.0.1:{PORT}", "cookie": self.cookie}
         self.connection.request("POST", f"/_calls/{export}", json.dumps(arguments).encode(), headers)
         reply = self.connection.getresponse()
-        body = reply.read()
+        body, self.last_used = reply.read(), time.monotonic()
         assert reply.status == 200, f"{export} got {reply.status}: {body.decode()}"
         self.cookie = reply.getheader("set-cookie", self.cookie).split(";")[0]
         return json.loads(body)
@@ -42,14 +44,9 @@ def deliver_mail(log):
 
 
 def signed_in_admin():
-    for _ in range(300):
-        try:
-            admin = Browser()
-            admin.call("account/sign_in", email=EMAIL, password=PASSWORD)
-            return admin
-        except OSError:
-            time.sleep(0.1)
-    raise SystemExit("the server didn't start")
+    admin = Browser()
+    admin.call("account/sign_in", email=EMAIL, password=PASSWORD)
+    return admin
 
 
 def joined(number, address="127.0.0.1"):
@@ -64,12 +61,24 @@ def joined_as(name, email, address="127.0.0.1"):
     return resident
 
 
+def wait_until_healthy():
+    for _ in range(300):
+        with contextlib.suppress(OSError), contextlib.closing(Browser().connection) as connection:
+            connection.request("GET", "/healthz")
+            if connection.getresponse().status == 200:
+                return
+        time.sleep(0.1)
+    raise SystemExit("the server didn't start")
+
+
 @contextlib.contextmanager
 def serving():
+    """The server is killed at the end, and a later one starts on the data that it saved."""
     settings = {**os.environ, "ADMIN_EMAIL": EMAIL, "ADMIN_PASSWORD": PASSWORD, "SMTP": "log"}
     server = subprocess.Popen([os.environ["PROGRAM"]], env=settings, stdout=subprocess.PIPE, stderr=subprocess.STDOUT, text=True)
     threading.Thread(target=deliver_mail, args=(server.stdout,), daemon=True).start()
     try:
+        wait_until_healthy()
         yield
     finally:
         server.kill()

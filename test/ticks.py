@@ -6,7 +6,7 @@ import math
 from chromium import tab_with
 from colors import contrast, looks_like, oklab
 from running_server import serving
-from town import Town, squares
+from town import Town
 
 faults = []
 
@@ -35,7 +35,7 @@ def share_unlike(colors, plain):
 
 
 def along_the_river():
-    id = town.opened(town.admin.call("surveys/create", start="example", title="Millbrook"))
+    id = town.opened(town.example())
     tab.visit(f"/surveys/{id}", showing="figure .squares")
     tab.tick("F3 G3 H3 I3 F4 I4 C6")
     for where, width in on_each_device("along the river"):
@@ -58,13 +58,8 @@ def along_the_river():
 
 def every_tick_on_every_ground():
     """Each ground has two columns, and the first has landmarks. Row 1 is ticked, row 3 is cut off, and row 5 is left alone."""
-    id = town.admin.call("surveys/create", start="blank", title="Stripes")
-    town.admin.call("setup/resize", id=id, change={"was": {"columns": 8, "rows": 6}, "now": {"columns": 12, "rows": 6}})
-    town.admin.call("setup/paint", id=id, squares=squares("C1:D6"), ground="park")
-    town.admin.call("setup/paint", id=id, squares=squares("E1:F6"), ground="water")
-    town.admin.call("setup/add_name", id=id, name="Old Town")
-    for square in squares("A1 C1 E1 A3 C3 E3 A5 C5 E5"):
-        town.admin.call("setup/set_landmark", id=id, square=square, change={"was": None, "now": {"label": "Well"}})
+    landmarks = {"A1 C1 E1 A3 C3 E3 A5 C5 E5": "Well"}
+    id = town.draft("Stripes", size=(12, 6), ground={"park": "C1:D6", "water": "E1:F6"}, landmarks=landmarks, names=["Old Town"])
     tab.visit(f"/surveys/{town.opened(id)}", showing="figure .squares")
     tab.tick("A1 B1 C1 D1 E1 F1 G1 A3 B3 C3 D3 E3 F3")
     for where, _ in on_each_device("every tick", sizes=[16, 32]):

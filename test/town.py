@@ -12,15 +12,44 @@ def squares(names):
     return found
 
 
+def answer(resident, id, name, patch, replacing=None):
+    seen = replacing and {"drawn": squares(replacing)}
+    resident.call("answers/save", id=id, name=name, seen=seen, reply={"drawn": squares(patch)})
+
+
 class Town:
-    def __init__(self, residents):
+    """Each method returns its survey's id."""
+
+    def __init__(self, residents=0):
         self.admin, self.residents = signed_in_admin(), [joined(number) for number in range(residents)]
-        for person in [self.admin, *self.residents]:
-            person.connection.close()  # It would be idle for too long, and opens again by itself.
+
+    def draft(self, title, start="blank", size=None, ground={}, landmarks={}, names=()):
+        """Its arguments look like size=(12, 6), ground={"park": "C1:D6"} and landmarks={"A1 C1": "Well"}."""
+        id = self.admin.call("surveys/create", start=start, title=title)
+        if size:
+            was = self.admin.call("surveys/get", id=id)["plan"]["grid"]
+            self.admin.call("setup/resize", id=id, change={"was": was, "now": {"columns": size[0], "rows": size[1]}})
+        for kind, area in ground.items():
+            self.admin.call("setup/paint", id=id, squares=squares(area), ground=kind)
+        for area, label in landmarks.items():
+            for square in squares(area):
+                self.admin.call("setup/set_landmark", id=id, square=square, change={"was": None, "now": {"label": label}})
+        for name in names:
+            self.admin.call("setup/add_name", id=id, name=name)
+        return id
+
+    def example(self, title="Millbrook", size=None):
+        return self.draft(title, start="example", size=size)
+
+    def copy_of(self, id):
+        return self.draft("Again", start={"copy_of": id})
 
     def opened(self, id):
         self.admin.call("surveys/open", id=id, seen=self.admin.call("surveys/get", id=id)["plan"])
-        self.admin.connection.close()
+        return id
+
+    def closed(self, id):
+        self.admin.call("closing/close", id=id, seen={"open": None})
         return id
 
     def closed_with(self, id, answers):
@@ -28,8 +57,5 @@ class Town:
         self.opened(id)
         for name, patches in answers.items():
             for resident, patch in zip(self.residents, patches):
-                resident.call("answers/save", id=id, name=name, seen=None, reply={"drawn": squares(patch)})
-                resident.connection.close()
-        self.admin.call("closing/close", id=id, seen={"open": None})
-        self.admin.connection.close()
-        return id
+                answer(resident, id, name, patch)
+        return self.closed(id)
