@@ -1,11 +1,13 @@
 """Drives Chromium through its debugging pipe, to read the colors that it really draws."""
 import contextlib
+import itertools
 import json
 import os
 import shutil
 import subprocess
 import tempfile
 import time
+import typing
 
 from running_server import PORT, skip
 
@@ -21,6 +23,16 @@ COUNT_COLORS = """async (png, boxes, most) => {
       .map(([pixel, all]) => [[pixel & 255, pixel >> 8 & 255, pixel >> 16 & 255], all.length])
   })
 }"""
+
+
+class Device(typing.NamedTuple):
+    width: int
+    look: str
+    forced_colors: bool
+    font_size: int
+
+    def __str__(self):
+        return f"{self.look}{' and forced' * self.forced_colors}, size {self.font_size} at {self.width}"
 
 
 class Tab:
@@ -84,6 +96,13 @@ class Tab:
         """This is the browser's own setting, and not a zoom."""
         self.send("Page.setFontSizes", fontSizes={"standard": pixels})
         assert self.run("() => getComputedStyle(document.documentElement).fontSize") == f"{pixels}px"
+
+    def on_each_device(self, widths=(360, 1280), forced_colors=(False,), font_sizes=(16,), height=1000):
+        """Sets up each mix of these in turn, light and dark."""
+        for device in itertools.starmap(Device, itertools.product(widths, ["light", "dark"], forced_colors, font_sizes)):
+            self.set_device(device.width, device.look, height, device.forced_colors)
+            self.set_font_size(device.font_size)
+            yield device
 
     def scroll_to(self, selector):
         self.run("selector => document.querySelector(selector).scrollIntoView({ block: 'center', behavior: 'instant' })", selector)

@@ -4,74 +4,53 @@ import itertools
 import math
 from urllib.parse import quote
 
+import faults
 from chromium import tab_with
 from colors import contrast, looks_like, oklab
+from maps import read_map
 from running_server import serving
 from town import Town
 
-faults = []
 
-
-def read_map(selector):
-    """Each square's name, ground, zone and box, the color that it's drawn in, and the ink of its count."""
-    tab.scroll_to(selector)
-    found = tab.run("""selector => [...document.querySelectorAll(selector)].map(it => ({
-      ...it.dataset,
-      zone: it.querySelector(".shade")?.dataset.zone ?? "outside",
-      heart: !!it.querySelector(".heart"),
-      ink: it.querySelector(".count") && getComputedStyle(it.querySelector(".count")).color.match(/\\d+/g).map(Number),
-    }))""", f"{selector} .square")
-    boxes = tab.boxes(f"{selector} .square")
-    colors = tab.colors([middle(box) for box in boxes])
-    return {it["square"]: {**it, "box": box, "color": color} for it, box, color in zip(found, boxes, colors)}
-
-
-def middle(box):
-    """The part of a square that's inside any rim or line."""
-    left, top, side, _ = box
-    return [left + 0.15 * side, top + 0.15 * side, 0.7 * side, 0.7 * side]
-
-
-def views(id, card, name, forced_colors=False):
+def views(tab, id, card, name, forced_colors=False):
     """Shows a name's card, its diagram and each rival meaning alone, light and dark."""
-    def on_each_device(what, selector, widths=(360, 1280)):
-        for width, look in itertools.product(widths, ["light", "dark"]):
-            tab.set_device(width, look, forced_colors=forced_colors)
-            yield f"{name}'s {what}, {look} at {width}", read_map(selector)
+    def maps(what, selector, widths=(360, 1280)):
+        for device in tab.on_each_device(widths, [forced_colors]):
+            yield f"{name}'s {what}, {device}", read_map(tab, selector)
 
     tab.visit(f"/surveys/{id}", showing=".cards .squares")
-    yield from on_each_device("card", f".cards > :nth-child({card}) .squares")
+    yield from maps("card", f".cards > :nth-child({card}) .squares")
     tab.visit(f"/surveys/{id}?name={quote(name)}", showing="figure .squares")
-    yield from on_each_device("diagram", "figure .squares")
+    yield from maps("diagram", "figure .squares")
     for number in range(1, len(tab.boxes(".meanings button")) + 1):
         button = f".meanings button:nth-child({number})"
         tab.run("button => document.querySelector(button).click()", button)
         tab.wait_for(f"{button}[aria-pressed=true]")
-        yield from on_each_device(f"meaning {number}", "figure .squares", widths=[360])
+        yield from maps(f"meaning {number}", "figure .squares", widths=[360])
 
 
 def expect_grounds(where, drawn, **wanted):
     for ground, names in wanted.items():
         for name in names.split():
             if (seen := looks_like(drawn[name]["color"])) != ground:
-                faults.append(f"{where}: {name} is {ground}, but looks like {seen}")
+                faults.note(f"{where}: {name} is {ground}, but looks like {seen}")
 
 
-def expect_readable(where, drawn):
+def expect_readable(tab, where, drawn):
     """What has to hold of any map."""
     for name, it in drawn.items():
         expect_grounds(where, drawn, **{it["ground"]: name})
         if it["ink"] and contrast(it["ink"], it["color"]) < 4.5:
-            faults.append(f"{where}: the count on {name} is too faint to read")
+            faults.note(f"{where}: the count on {name} is too faint to read")
 
     shades = {(it["ground"], it["zone"], tuple(it["color"])) for it in drawn.values()}
     for (ground, zone, color), (other_ground, other_zone, other_color) in itertools.combinations(shades, 2):
         least = 0.08 if "core" in (zone, other_zone) else 0.06
         if ground == other_ground and zone != other_zone and math.dist(oklab(color), oklab(other_color)) < least:
-            faults.append(f"{where}: {ground} looks much the same in {zone} {color} and {other_zone} {other_color}")
+            faults.note(f"{where}: {ground} looks much the same in {zone} {color} and {other_zone} {other_color}")
 
     if tab.boxes(".legend"):
-        expect_true_legend(where, drawn)
+        expect_true_legend(tab, where, drawn)
 
     # No street crosses the river, though the core's line or a heart's rim may.
     river = [it for it in drawn.values() if it["ground"] == "water" and not it["heart"]]
@@ -82,10 +61,10 @@ def expect_readable(where, drawn):
     }
     for pair, color in zip(seams, tab.colors(list(seams.values()))):
         if looks_like(color) != "water":
-            faults.append(f"{where}: the river breaks between {' and '.join(pair)}")
+            faults.note(f"{where}: the river breaks between {' and '.join(pair)}")
 
 
-def expect_true_legend(where, drawn):
+def expect_true_legend(tab, where, drawn):
     """The core's sample has its line, and no color that it lacks. There's a sample of a rim just if the map has one."""
     def style(selector, pseudo, name):
         return tab.run(f"""selector => [...document.querySelectorAll(selector)]
@@ -101,12 +80,12 @@ def expect_true_legend(where, drawn):
 
     core = [it["color"] for it in drawn.values() if it["zone"] == "core"]
     if fill != page and not any(math.dist(oklab(fill), oklab(color)) < 0.06 for color in core):
-        faults.append(f"{where}: the legend's core is {fill}, and no square of the core is")
+        faults.note(f"{where}: the legend's core is {fill}, and no square of the core is")
     if any(line != edges["Core"] for line in style(".outline", "", "borderColor")):
-        faults.append(f"{where}: the legend's core hasn't the core's line")
+        faults.note(f"{where}: the legend's core hasn't the core's line")
     rims = style(".heart", "::after", "boxShadow")
     if edges.get("Heart") not in (rims or [None]):
-        faults.append(f"{where}: the legend's heart doesn't match the hearts that are marked")
+        faults.note(f"{where}: the legend's heart doesn't match the hearts that are marked")
 
 
 def between(first, second):
@@ -115,30 +94,29 @@ def between(first, second):
     return [left, top, 1, side] if left > first[0] else [left, top, side, 1]
 
 
-def example_town():
+def example_town(tab, town):
     id = town.closed_with(town.example(), {
         "Old Town": ["C2:E4"] * 19 + "B2:D4 C2:D5 B3:E4 C1:E3 C3:D4".split() * 20 + ["A1:J7"],
         "The Flats": "A6:B7 A5:C6 B6:C7 H5:I6 H6:J7".split() * 24,
         "Riverside": "E2:H5 F1:H4 D3:G7 E3:G6 F2:J4 E3:G5".split() * 20,
     })
-    for where, drawn in views(id, 1, "Old Town"):
+    for where, drawn in views(tab, id, 1, "Old Town"):
         assert [drawn[name]["zone"] for name in ["A2", "G2", "A3"]] == ["fringe"] * 3
         expect_grounds(where, drawn, park="A2", water="G2", block="A3")
-        expect_readable(where, drawn)
-    for where, drawn in views(id, 3, "Riverside"):
+        expect_readable(tab, where, drawn)
+    for where, drawn in views(tab, id, 3, "Riverside"):
         assert [name for name in drawn if drawn[name]["zone"] == "core"] == "E3 F3 G3 E4 F4 G4 E5 F5 G5".split()
         expect_grounds(where, drawn, water="F3 G3 F4 F5 E5", park="J4", block="E3 E4 G4 G5 J3")
-        expect_readable(where, drawn)
-    for where, drawn in views(id, 2, "The Flats"):
-        expect_readable(where, drawn)
+        expect_readable(tab, where, drawn)
+    for where, drawn in views(tab, id, 2, "The Flats"):
+        expect_readable(tab, where, drawn)
 
 
-def high_contrast():
+def high_contrast(tab, town):
     id = town.closed_with(town.example(), {
         "Old Town": ["C2:D4"] * 6 + ["B1:G4"] * 2 + ["H6:I7"] * 4,
     })
-    for where, drawn in views(id, 1, "Old Town", forced_colors=True):
-        where = f"with forced colors, {where}"
+    for where, drawn in views(tab, id, 1, "Old Town", forced_colors=True):
         expect_grounds(where, drawn, park="B1 A1", water="G1 E5")
         if "meaning" not in where:
             assert [name for name in drawn if drawn[name]["zone"] == "core"] == "C2 D2 C3 D3 C4 D4".split()
@@ -149,14 +127,14 @@ def high_contrast():
             [sample] = tab.colors(tab.boxes(".legend [data-zone=fringe]"))
             tab.scroll_to("figure .squares")
             if math.dist(oklab(sample), oklab(drawn["E1"]["color"])) > 0.04:
-                faults.append(f"{where}: the legend's fringe isn't shaded as the fringe is")
+                faults.note(f"{where}: the legend's fringe isn't shaded as the fringe is")
         if tab.run("() => [...document.querySelectorAll('.heart')].some(it => getComputedStyle(it, '::after').boxShadow == 'none')"):
-            faults.append(f"{where}: a heart has no rim")
+            faults.note(f"{where}: a heart has no rim")
         else:
-            expect_readable(where, drawn)
+            expect_readable(tab, where, drawn)
 
 
-def every_shade_on_every_ground():
+def every_shade_on_every_ground(tab, town):
     """Each three columns have a block, a park and water, and are chosen by fewer people than the last three."""
     answers = {
         "Halves": ["A1"] * 59 + ["A1:C2"] + ["A1:F2"] * 59 + ["A1:I2"],
@@ -167,11 +145,11 @@ def every_shade_on_every_ground():
     id = town.draft("Stripes", size=(12, 12), ground=ground, landmarks={"A1:I1": "Well"}, names=answers)
     town.closed_with(id, answers)
     for card, name in enumerate(answers, 1):
-        for where, drawn in views(id, card, name):
-            expect_readable(where, drawn)
+        for where, drawn in views(tab, id, card, name):
+            expect_readable(tab, where, drawn)
 
 
-def three_lines():
+def three_lines(tab, town):
     """The core is C3:E5, the reader drew C2:E4, and the earlier core is C2:D4."""
     original = town.closed_with(town.example("W" * 80), {"Old Town": ["C2:D4", "C2:E4", "B2:D4"]})
     id = town.closed_with(town.copy_of(original), {"Old Town": ["C3:E5", "C3:F5", "C2:E4"]})
@@ -187,16 +165,15 @@ def three_lines():
         ("E2", "top"): {"own"},
         ("D4", "top"): set(),
     }
-    for width, look, forced_colors in itertools.product([360, 1280], ["light", "dark"], [False, True]):
-        tab.set_device(width, look, forced_colors=forced_colors)
-        where, drawn = f"three lines, {look}{' and forced' * forced_colors} at {width}", read_map("figure .squares")
+    for device in tab.on_each_device(forced_colors=[False, True]):
+        where, drawn = f"three lines, {device}", read_map(tab)
         lines = {kind: tab.run("""selector => {
           const { borderColor, borderStyle } = getComputedStyle(document.querySelector(selector))
           return { color: borderColor.match(/\\d+/g).map(Number), pattern: borderStyle }
         }""", selector) for kind, selector in kinds.items()}
         for first, second in itertools.combinations(lines.values(), 2):
             if first["pattern"] == second["pattern"] or math.dist(oklab(first["color"]), oklab(second["color"])) < 0.15:
-                faults.append(f"{where}: {first} looks like {second}")
+                faults.note(f"{where}: {first} looks like {second}")
 
         # A line shows if its color has half as many pixels as the strip is long.
         strips = [strip(drawn[name]["box"], side) for name, side in lines_along]
@@ -206,11 +183,11 @@ def three_lines():
                 if sum(pixels for color, pixels in counts if color == line["color"]) >= max(box[2:]) / 2
             }
             if shown != wanted:
-                faults.append(f"{where}: {place} shows {shown}, and not {wanted}")
-        expect_samples(where, {"Outline my answer": lines["own"], "Outline the earlier core": lines["earlier"]})
+                faults.note(f"{where}: {place} shows {shown}, and not {wanted}")
+        expect_samples(tab, where, {"Outline my answer": lines["own"], "Outline the earlier core": lines["earlier"]})
 
 
-def expect_samples(where, lines):
+def expect_samples(tab, where, lines):
     """Every switch has a sample, which is drawn in the color and pattern of its line."""
     tab.scroll_to("[role=switch]")
     samples = tab.run("""() => [...document.querySelectorAll("label:has([role=switch])")].map(label => {
@@ -220,7 +197,7 @@ def expect_samples(where, lines):
     assert [words for words, _, _ in samples] == list(lines)
     for words, pattern, box in samples:
         if pattern != lines[words]["pattern"] or sum(pixels for color, pixels in tab.color_counts([box])[0] if color == lines[words]["color"]) < box[2] / 2:
-            faults.append(f"{where}: {words} has no sample of its line")
+            faults.note(f"{where}: {words} has no sample of its line")
 
 
 def strip(box, side):
@@ -229,13 +206,15 @@ def strip(box, side):
     return [left - 6, top + 6, 12, size - 12] if side == "left" else [left + 6, top - 6, size - 12, 12]
 
 
-with serving():
-    town = Town(residents=120)
-    with tab_with(town.admin.cookie) as tab:
-        example_town()
-        high_contrast()
-        every_shade_on_every_ground()
-    with tab_with(town.residents[2].cookie) as tab:
-        three_lines()
+def main():
+    with faults.reported(), serving():
+        town = Town(residents=120)
+        with tab_with(town.admin.cookie) as tab:
+            example_town(tab, town)
+            high_contrast(tab, town)
+            every_shade_on_every_ground(tab, town)
+        with tab_with(town.residents[2].cookie) as tab:
+            three_lines(tab, town)
 
-assert not faults, f"{len(faults)} faults, beginning with:\n" + "\n".join(faults[:20])
+
+main()

@@ -1,12 +1,9 @@
 #!/usr/bin/env python3
 """With forced colors, every square of every map, and every sample of one, has the pixels that it ordinarily has."""
-import itertools
-
+import faults
 from chromium import tab_with
 from running_server import serving
 from town import Town
-
-faults = []
 
 # A border that the mode adds elsewhere may move a map by part of a pixel.
 ALIGN = """() => document.querySelectorAll(".squares, .swatch, .line-sample, .meaning-number").forEach(it => {
@@ -16,7 +13,7 @@ ALIGN = """() => document.querySelectorAll(".squares, .swatch, .line-sample, .me
 })"""
 
 
-def pictures():
+def pictures(tab):
     """The page's color, and then the colors in each square, and across the middle of each sample."""
     tab.run(ALIGN)
     across = [[left + 1, top + height / 2, width - 2, 1] for left, top, width, height in tab.boxes(".swatch, .line-sample, .meaning-number")]
@@ -31,45 +28,46 @@ def has_changed(ordinary, forced, page):
     return sum(abs(pixels - forced.get(color, 0)) for color, pixels in wanted.items()) > max(2, 0.03 * sum(wanted.values()))
 
 
-def expect_same_pictures(what):
+def expect_same_pictures(tab, what):
     names = tab.run("() => [...document.querySelectorAll('.square'), ...document.querySelectorAll('.swatch, .line-sample, .meaning-number')].map(it => it.dataset.square ?? it.className)")
-    for width, look in itertools.product([360, 1280], ["light", "dark"]):
-        tab.set_device(width, look, height=3001)
-        page, *ordinary = pictures()
-        tab.set_device(width, look, height=3001, forced_colors=True)
-        for name, *pair in zip(names, ordinary, pictures()[1:], strict=True):
+    for device in tab.on_each_device(height=3001):
+        page, *ordinary = pictures(tab)
+        tab.set_device(device.width, device.look, height=3001, forced_colors=True)
+        for name, *pair in zip(names, ordinary, pictures(tab)[1:], strict=True):
             if has_changed(*pair, page):
-                faults.append(f"{what}, {look} at {width}: {name} isn't as it ordinarily is")
+                faults.note(f"{what}, {device}: {name} isn't as it ordinarily is")
 
 
-with serving():
-    town = Town(residents=12)
-    original = town.closed_with(town.example("Before"), {"Old Town": ["C2:F4"]})
-    id = town.closed_with(town.copy_of(original), {
-        "Old Town": ["C2:D4"] * 6 + ["B1:G4"] * 2 + ["H6:I7"] * 4,
-        "Riverside": ["E3:J4", "E3:J4", "A1:G5"],
-    })
-    draft_id, open_id = town.example("Draft"), town.opened(town.example("Open"))
-    with tab_with(town.residents[0].cookie) as tab:
-        for what, path in [("the list", "/"), ("the cards", f"/surveys/{id}"), ("one meaning", f"/surveys/{id}?name=Riverside")]:
-            tab.visit(path, showing=".squares")
-            expect_same_pictures(what)
+def main():
+    with faults.reported(), serving():
+        town = Town(residents=12)
+        original = town.closed_with(town.example("Before"), {"Old Town": ["C2:F4"]})
+        id = town.closed_with(town.copy_of(original), {
+            "Old Town": ["C2:D4"] * 6 + ["B1:G4"] * 2 + ["H6:I7"] * 4,
+            "Riverside": ["E3:J4", "E3:J4", "A1:G5"],
+        })
+        draft_id, open_id = town.example("Draft"), town.opened(town.example("Open"))
+        with tab_with(town.residents[0].cookie) as tab:
+            for what, path in [("the list", "/"), ("the cards", f"/surveys/{id}"), ("one meaning", f"/surveys/{id}?name=Riverside")]:
+                tab.visit(path, showing=".squares")
+                expect_same_pictures(tab, what)
 
-        tab.visit(f"/surveys/{id}?name=Old%20Town", showing=".comparison")
-        tab.turn_on_switches()
-        expect_same_pictures("rivals and three lines")
-        tab.run("() => document.querySelector('.meanings button:last-child').click()")
-        tab.wait_for(".meanings [aria-pressed=true]")
-        expect_same_pictures("a rival alone")
+            tab.visit(f"/surveys/{id}?name=Old%20Town", showing=".comparison")
+            tab.turn_on_switches()
+            expect_same_pictures(tab, "rivals and three lines")
+            tab.run("() => document.querySelector('.meanings button:last-child').click()")
+            tab.wait_for(".meanings [aria-pressed=true]")
+            expect_same_pictures(tab, "a rival alone")
 
-        tab.visit(f"/surveys/{open_id}", showing=".squares")
-        tab.tick("F3 G3 H3 I3 F4 I4 I2 C6 A1 E6")
-        expect_same_pictures("the answering map")
-    with tab_with(town.admin.cookie) as tab:
-        tab.visit(f"/surveys/{draft_id}", showing=".squares")
-        expect_same_pictures("a draft")
-        tab.send("Network.clearBrowserCookies")
-        tab.visit("/", showing=".welcome .squares")
-        expect_same_pictures("the welcome")
+            tab.visit(f"/surveys/{open_id}", showing=".squares")
+            tab.tick("F3 G3 H3 I3 F4 I4 I2 C6 A1 E6")
+            expect_same_pictures(tab, "the answering map")
+        with tab_with(town.admin.cookie) as tab:
+            tab.visit(f"/surveys/{draft_id}", showing=".squares")
+            expect_same_pictures(tab, "a draft")
+            tab.send("Network.clearBrowserCookies")
+            tab.visit("/", showing=".welcome .squares")
+            expect_same_pictures(tab, "the welcome")
 
-assert not faults, f"{len(faults)} faults, beginning with:\n" + "\n".join(faults[:20])
+
+main()

@@ -2,11 +2,11 @@
 """Reads the People screen back from where Chromium draws each character, on a phone and on a desk."""
 import random
 
+import faults
 from chromium import tab_with
 from running_server import PASSWORD, Browser, joined_as, serving, signed_in_admin
 
 MARK = "has unusual characters"
-faults = []
 
 # Finds the row whose buttons act on that address, and measures each character of a text in it.
 MEASURE = """(address, text) => {
@@ -43,20 +43,20 @@ def as_drawn(text):
     return "".join(it["letter"] for it in sorted(text["letters"], key=lambda it: (round(it["top"]), it["left"])))
 
 
-def expect_true_row(width, name, address, is_marked):
+def expect_true_row(tab, width, name, address, is_marked):
     where = f"{ascii(name)} at {width}"
     shown, named = tab.run(MEASURE, address, address), tab.run(MEASURE, address, name)
     if as_drawn(shown) != address:
-        faults.append(f"{where}: {address} reads {as_drawn(shown)}")
+        faults.note(f"{where}: {address} reads {as_drawn(shown)}")
     if not all(0 <= it["left"] and it["right"] <= width for it in shown["letters"]):
-        faults.append(f"{where}: the address runs off the screen")
+        faults.note(f"{where}: the address runs off the screen")
     if any(it["bottom"] > shown["letters"][0]["top"] for it in named["letters"]) or named["font"] == shown["font"]:
-        faults.append(f"{where}: the address isn't set apart from the name")
+        faults.note(f"{where}: the address isn't set apart from the name")
     if (MARK in shown["row"]) != is_marked:
-        faults.append(f"{where}: {ascii(address)} is {'not ' * is_marked}marked")
+        faults.note(f"{where}: {ascii(address)} is {'not ' * is_marked}marked")
 
 
-def four_eds_and_sarah():
+def four_eds_and_sarah(tab):
     people = [
         ("Ed Smith", "ed.smith@example.com", False),
         ("Ed Smith \u202e", "moc.elpmaxe@htims.de", False),
@@ -71,9 +71,9 @@ def four_eds_and_sarah():
     for width in [360, 1280]:
         tab.set_device(width, "light")
         for person in people:
-            expect_true_row(width, *person)
+            expect_true_row(tab, width, *person)
         if as_drawn(tab.run(MEASURE, "sarah@example.com", "שרה כהן")) != "שרה כהן"[::-1]:
-            faults.append(f"at {width}: Sarah's name doesn't read from right to left")
+            faults.note(f"at {width}: Sarah's name doesn't read from right to left")
 
 
 def box_round(text):
@@ -82,7 +82,7 @@ def box_round(text):
     return [left, top, right - left, bottom - top]
 
 
-def any_name_and_address():
+def any_name_and_address(tab, admin):
     """Names are made of what can turn text round, break it, stretch it or draw outside its line."""
     pieces = [*"\u202a\u202b\u202c\u202d\u202e\u2066\u2067\u2068\u2069\u200e\u200f\u061c\n\r\x85\u2028\u2029 ()1", "שרה", "سارة", "ed@example.com"]
     stretched = ["W" * 97, "﷽" * 97, "Z" + "\u0316\u0317" * 48, "Z" + "\u0301\u0308" * 48, "ก" + "\u0e49" * 96]
@@ -99,20 +99,22 @@ def any_name_and_address():
         tab.set_device(width, "light", height=14_000)
         tab.visit("/people", showing=".list")
         for person in people:
-            expect_true_row(width, *person)
+            expect_true_row(tab, width, *person)
         boxes = [box_round(tab.run(MEASURE, address, address)) for _, address, _ in people]
         assert max(top + height for _, top, _, height in boxes) < 14_000
         with_names = tab.color_counts(boxes)
         tab.run(HIDE_NAMES, names)
         for (_, address, _), before, after in zip(people, with_names, tab.color_counts(boxes)):
             if before != after:
-                faults.append(f"at {width}: a name is drawn on {address}")
+                faults.note(f"at {width}: a name is drawn on {address}")
 
 
-with serving():
-    admin = signed_in_admin()
-    with tab_with(admin.cookie) as tab:
-        four_eds_and_sarah()
-        any_name_and_address()
+def main():
+    with faults.reported(), serving():
+        admin = signed_in_admin()
+        with tab_with(admin.cookie) as tab:
+            four_eds_and_sarah(tab)
+            any_name_and_address(tab, admin)
 
-assert not faults, f"{len(faults)} faults, beginning with:\n" + "\n".join(faults[:20])
+
+main()
