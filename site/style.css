@@ -3,21 +3,7 @@
 /* The build works out the page's colors from this one. `stet doc PAGE-PARTS.look` has the other settings, and the classes. */
 @palette { color: #b4451f; gray: warm }
 
-/* These color the map. --curb is half the width of a street. */
-:root {
-  --font-heading: "Iowan Old Style", "Palatino Linotype", Palatino, Georgia, serif;
-  --street: light-dark(#fffdf8, #171412);
-  --block: light-dark(#ece7dd, #2e2a26);
-  --park: light-dark(#c6dfb4, #2c4428);
-  --water: light-dark(#b5d9ec, #1f4358);
-  --ink: #b4451f;
-  --own-line: light-dark(#0a84ff, #ffd60a);
-  --earlier-line: light-dark(#d400c8, #00e5c3);
-  --curb: 5%;
-}
-
-/* A map's colors are what it says, so it and its samples keep them in high-contrast mode. */
-.squares, .swatch, .line-sample, .meaning-number { forced-color-adjust: none }
+:root { --font-heading: "Iowan Old Style", "Palatino Linotype", Palatino, Georgia, serif }
 
 h1, h2, h3 { font-family: var(--font-heading) }
 
@@ -69,33 +55,6 @@ h1, h2, h3, [role=tab], .alert, .toast, .copied-from { overflow-wrap: anywhere }
 
 .aside-note { display: flex; gap: .5rem; font-size: .85rem; color: var(--muted-foreground) }
 .aside-note svg { flex: none; margin-top: .15rem }
-
-/* A park or water that's ticked or shaded is a deeper kind of its own color. It has a pattern too, for
-   those who can't tell green from red. */
-[data-ground=block] { --deep: var(--ink) }
-[data-ground=park] { --deep: light-dark(#1d6b1a, #24841f) }
-[data-ground=water] { --deep: light-dark(#0a5aa0, #0a70d1) }
-[data-ground=park] > * { --pattern: radial-gradient(circle, var(--grain) 24%, transparent 30%) 0 0 / 33.33% 33.33% }
-[data-ground=water] > * { --pattern: radial-gradient(circle at top, transparent 52%, var(--grain) 56% 68%, transparent 72%) 0 0 / 50% 33.33% }
-
-.tick { --grain: #0004; position: absolute; inset: var(--curb); border-radius: 9%; background: var(--pattern, none), var(--deep) }
-[data-ground=water] > .tick { inset: 0; border-radius: 0 }
-.tick:not(.stray) ~ .landmark { --halo: var(--deep); color: white }
-
-/* Ticks come in three colors, so each also has a check mark, in the corner that a landmark leaves free. */
-.tick:not(.stray)::after {
-  content: "";
-  position: absolute;
-  top: 7%;
-  left: 12%;
-  width: 10cqw;
-  height: 18cqw;
-  border: solid white;
-  border-width: 0 max(1px, 3cqw) max(1px, 3cqw) 0;
-  rotate: 45deg;
-}
-
-.tick.stray { background: repeating-linear-gradient(135deg, #e8a31799 0 5px, transparent 5px 10px) }
 
 @media print { .no-print { display: none } }
 

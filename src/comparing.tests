@@ -53,7 +53,7 @@ fn since_2026(counts: Str) -> List<Text> { ["Core squares since Millbrook 2026: 
 const switch = "Outline the earlier core"
 
 // The squares that are inside the earlier core's line.
-fn outlined(tab: BrowserTab) -> Text { squares_with(tab, ".earlier") }
+fn outlined(tab: BrowserTab) -> Text { squares_with(tab, "[data-line=earlier_core]") }
 
 fn has_no_comparison(tab: BrowserTab) -> Bool {
   sentence(tab) == [] and not tab.is_visible(switch) and outlined(tab) == ""
@@ -75,8 +75,9 @@ test "a copy says how a name's core has moved, and its original doesn't" {
     expect not tab.is_checked(switch) and outlined(tab) == ""
     tab.click(switch)
     expect outlined(tab) == "C2 D2 C3 D3 C4 D4" and core(tab) == "C3 D3 E3 C4 D4 E4 C5 D5 E5"
-    expect ["C2", "D2", "C3", "D3", "C4", "D4"].map(it => lined_sides(tab, it, ".earlier"))
-      == ["north west", "north east", "west", "east", "south west", "east south"]
+    expect ["C2", "D2", "C3", "D3", "C4", "D4"].map(
+      it => lined_sides(tab, it, "[data-line=earlier_core]")
+    ) == ["north west", "north east", "west", "east", "south west", "east south"]
     turn_to(tab, "Overview")
     expect has_no_comparison(tab)
 
@@ -301,7 +302,7 @@ test "the longest title fits a phone, with both switches on" {
     phone.click(switch)
     expect copied_from(phone) == ["Copied from {title}"]
     expect sentence(phone) == ["Core squares since {title}: 4 kept, 5 gained, 2 lost."]
-    expect squares_with(phone, ".dashed") == "C2 D2 E2 C3 D3 E3 C4 D4 E4"
+    expect squares_with(phone, "[data-line=own_answer]") == "C2 D2 E2 C3 D3 E3 C4 D4 E4"
     expect outlined(phone) == "C2 D2 C3 D3 C4 D4"
     expect not phone.overflows_horizontally(css("html, main, hgroup, .copied-from, .comparison"))
   })

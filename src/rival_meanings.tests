@@ -136,7 +136,9 @@ test "the reader's answer stays outlined, and is still placed, while another mea
     tab.click("Outline my answer")
     tab.click("Meaning 1: 2 people, around Market")
     expect squares_with(tab, ".shade") == "C3 D3"
-    for (line, west, east) in [(".outline:not(.dashed)", "C3", "D3"), (".dashed", "H6", "I6")] {
+    for (line, west, east) in [
+      ("[data-line=core]", "C3", "D3"), ("[data-line=own_answer]", "H6", "I6"),
+    ] {
       expect squares_with(tab, line) == "{west} {east}"
       expect [west, east].map(it => lined_sides(tab, it, line))
         == ["north south west", "north east south"]
@@ -159,7 +161,7 @@ test "the diagram and the card mark each heart in its color, and the diagram num
     (overview, tab) = (closed.overview(), closed.old_town(closed.editor))
     for shown in [overview, tab] {
       expect heart(shown, 1) == "A6 B6 C6 B7" and heart(shown, 2) == "H6 I6 H7"
-      expect shown.count(css(".shade[data-meaning='0']")) == 70 - 7 and core(shown) == "B6 H6"
+      expect shown.count(css(".shade:not([data-meaning])")) == 70 - 7 and core(shown) == "B6 H6"
     }
 
     expect overview.count(css(".pin")) == 0

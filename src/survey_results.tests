@@ -98,7 +98,7 @@ test "a line goes round the core, and another round the reader's own answer" {
     expect ["B3", "C3", "D3", "D4"].map(it => lined_sides(tab, it, ".outline"))
       == ["", "north south west", "north east south", ""]
     tab.click("Outline my answer")
-    expect ["B3", "C3", "D3"].map(it => lined_sides(tab, it, ".dashed"))
+    expect ["B3", "C3", "D3"].map(it => lined_sides(tab, it, "[data-line=own_answer]"))
       == ["north south west", "north east south", ""]
   })
 }

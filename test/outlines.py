@@ -17,8 +17,8 @@ def three_lines(tab, town):
     id = town.closed_with(town.copy_of(original), {"Old Town": ["C3:E5", "C3:F5", "C2:E4"]})
     tab.visit(f"/surveys/{id}?name=Old%20Town", showing=".comparison")
     tab.turn_on_switches()
-    tab.wait_for(".outline.earlier")
-    kinds = {"core": ".outline:not(.dashed, .earlier)", "own": ".outline.dashed", "earlier": ".outline.earlier"}
+    tab.wait_for(".outline[data-line=earlier_core]")
+    kinds = {"core": ".outline[data-line=core]", "own": ".outline[data-line=own_answer]", "earlier": ".outline[data-line=earlier_core]"}
     lines_along = {
         ("C4", "left"): {"core", "own", "earlier"},
         ("C2", "top"): {"own", "earlier"},

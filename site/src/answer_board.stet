@@ -8,7 +8,7 @@ import ../../share/sheet { Reply }
 import ../../src/surveys { Survey }
 import ./picker { Picker }
 import ./sketch { Sketch }
-import ./town_map { Outline }
+import ./square_look { Outline, Tick }
 
 // A reply, or none to take one back, and the one that it's meant to replace.
 pub data Decision { seen: Seen<Reply?>, reply: Reply? }
@@ -47,10 +47,8 @@ pub view AnswerBoard(
       on.pick={on.draw(change(it => it.pick(value)))}
     >
       view layer(square) {
-        if @shown.has(square) {
-          <span class="tick" class.stray={@strays.has(square)}></span>
-        }
-        if not @strays.has(square) { <Outline square={square} area={@shown}/> }
+        if @shown.has(square) { <Tick is_stray={@strays.has(square)}/> }
+        if not @strays.has(square) { <Outline square={square} area={@shown} line={:ticks}/> }
       }
     </Picker>
     <aside class="stack">

@@ -4,8 +4,9 @@ import ../../share/finding { Finding }
 import ../../share/grid { Square }
 import ../../share/meanings { Meaning }
 import ../../share/plan { Plan }
-import ../../share/tally { Tally, Zone }
-import ./town_map { describe, Outline, Thumbnail, TownMap }
+import ../../share/tally { Tally }
+import ./square_look { HeartPin, Outline, Shade }
+import ./town_map { describe, Thumbnail, TownMap }
 
 // `counted` is the finding's overall tally, or else that of the rival meaning at the index `alone`.
 // `own` is the reader's answer, and `earlier` is the core in the survey that this was copied from.
@@ -31,21 +32,20 @@ pub view Diagram(
         <Shade
           counted={counted}
           square={square}
-          heart={heart}
-          base={@base}
+          meaning={heart else @base}
+          is_heart={heart is not none}
+          shows_count={true}
           role="img"
           aria-label={words}
           data-tip={words}
-        >
-          <span class="count">"{count}"</span>
-        </Shade>
+        />
         if heart is some(number) and @rivals[number - 1].start == square {
-          <span class="pin" aria-hidden="true"><MeaningNumber number={number}/></span>
+          <HeartPin number={number}/>
         }
       }
-      <Outline square={square} area={earlier} line={:earlier}/>
-      <Outline square={square} area={@core}/>
-      <Outline square={square} area={own} line={:own}/>
+      <Outline square={square} area={earlier} line={:earlier_core}/>
+      <Outline square={square} area={@core} line={:core}/>
+      <Outline square={square} area={own} line={:own_answer}/>
     }
   </TownMap>
 }
@@ -58,14 +58,15 @@ pub view SmallDiagram(town: Plan, found: Finding) {
   <Thumbnail town={town}>
     view layer(square) {
       if found.overall.count(square) > 0 {
+        heart = heart_at(@rivals, none, square)
         <Shade
           counted={found.overall}
           square={square}
-          heart={heart_at(@rivals, none, square)}
-          base={@base}
+          meaning={heart else @base}
+          is_heart={heart is not none}
         />
       }
-      <Outline square={square} area={@core}/>
+      <Outline square={square} area={@core} line={:core}/>
     }
   </Thumbnail>
 }
@@ -80,36 +81,4 @@ fn heart_at(rivals: [Meaning], alone: Int?, square: Square) -> Int? {
 pub fn base_color(found: Finding, alone: Int?) -> Int? {
   if alone is some(index) { return index + 1 }
   if found.verdict() is :rivals { none } else { 1 }
-}
-
-view Shade(counted: Tally, square: Square, heart: Int?, base: Int?, children: view(), ...span) {
-  <span
-    class="shade"
-    class.heart={heart is not none}
-    data-zone={counted.zone(square).name}
-    data-meaning="{heart else base else 0}"
-    style.--share="{100 * counted.count(square) / max(1, counted.answered)}%"
-    ...
-  >
-    children()
-  </span>
-}
-
-// A sample of a zone's shading. Meanings are numbered from 1, and none is gray.
-pub view Swatch(zone: Zone, meaning: Int? = 1) {
-  <span
-    class="swatch"
-    class.lined={zone is :core}
-    data-zone={zone.name}
-    data-meaning="{meaning else 0}"
-  ></span>
-}
-
-// A sample of the line round the core, with no shading.
-pub view LineSwatch() { <span class="swatch lined"></span> }
-
-pub view RimSwatch(meaning: Int) { <span class="swatch rimmed" data-meaning="{meaning}"></span> }
-
-pub view MeaningNumber(number: Int) {
-  <span class="meaning-number" data-meaning="{number}">"{number}"</span>
 }

@@ -6,8 +6,10 @@ import ../../share/grid { Square }
 import ../../share/meanings
 import ../../share/plan { Plan }
 import ../../share/tally { Tally }
-import ./diagram { base_color, Diagram, LineSwatch, MeaningNumber, RimSwatch, Swatch }
-import ./town_map { LineSample, SymbolIcon }
+import ./diagram { base_color, Diagram }
+import ./square_look {
+  HeartSwatch, LineSample, MeaningNumber, SymbolIcon, UnshadedCoreSwatch, ZoneSwatch,
+}
 
 // `compared` is how its core differs from the original's, and `since` is that survey's title.
 pub view FindingBoard(
@@ -53,13 +55,15 @@ pub view FindingBoard(
         if not own.is_empty() {
           <label>
             <input type="checkbox" role="switch" checked={edit @shows_own}/>
-            <span class="line-name"><LineSample line={:own}/>"Outline my answer"</span>
+            <span class="line-name"><LineSample line={:own_answer}/>"Outline my answer"</span>
           </label>
         }
         if not @earlier.is_empty() {
           <label>
             <input type="checkbox" role="switch" checked={edit @shows_earlier}/>
-            <span class="line-name"><LineSample line={:earlier}/>"Outline the earlier core"</span>
+            <span class="line-name">
+              <LineSample line={:earlier_core}/>"Outline the earlier core"
+            </span>
           </label>
         }
         <LandmarkCounts town={town} counted={@counted}/>
@@ -141,7 +145,11 @@ view Legend(town: Plan, found: Finding, counted: Tally, alone: Int?) {
 
   <dl class="legend">
     <dt>
-      if @core_has_color { <Swatch zone={:core} meaning={@color}/> } else { <LineSwatch/> }
+      if @core_has_color {
+        <ZoneSwatch zone={:core} meaning={@color}/>
+      } else {
+        <UnshadedCoreSwatch/>
+      }
       "Core{@whose}"
     </dt>
     <dd>
@@ -151,7 +159,7 @@ view Legend(town: Plan, found: Finding, counted: Tally, alone: Int?) {
         "{@core.with_noun("square", "squares")}, chosen by more than half: at least {counted.majority()} of {counted.answered}."
       }
     </dd>
-    <dt><Swatch zone={:fringe} meaning={@color}/>"Fringe{@whose}"</dt>
+    <dt><ZoneSwatch zone={:fringe} meaning={@color}/>"Fringe{@whose}"</dt>
     <dd>
       if @fringe == 0 {
         "No square is disputed."
@@ -160,7 +168,7 @@ view Legend(town: Plan, found: Finding, counted: Tally, alone: Int?) {
       }
     </dd>
     if found.verdict() is :rivals {
-      <dt><RimSwatch meaning={@color else 1}/>"Heart"</dt>
+      <dt><HeartSwatch meaning={@color else 1}/>"Heart"</dt>
       <dd>"The squares that a meaning centers on have a rim in its color."</dd>
     }
   </dl>

@@ -7,7 +7,7 @@ import ../../share/grid { Grid, max_side, min_side, Square }
 import ../../share/plan { Landmark, PlaceName, Symbol }
 import ../../src/setup
 import ./layout { DialogButtons, Field }
-import ./town_map { SymbolIcon }
+import ./square_look { SymbolIcon }
 
 pub view GridForm(id: Text, grid: Grid) {
   var draft = Draft.of(grid)

@@ -1,7 +1,7 @@
-// Draws a survey's grid as a town, with streets between its blocks.
-import icons { Icon }
+// Frames a survey's squares as a map: large, with its row and column names and its key, or small.
 import ../../share/grid { column_name, Square }
-import ../../share/plan { Plan, Symbol }
+import ../../share/plan { Plan }
+import ./square_look { Squares, SymbolIcon }
 
 // `layer` is drawn in each square, over its ground and under its landmark.
 pub view TownMap(town: Plan, label: Str, layer: view(Square)) {
@@ -37,71 +37,10 @@ pub view Thumbnail(town: Plan, layer: view(Square)) {
   </div>
 }
 
-view Squares(town: Plan, layer: view(Square)) {
-  <div class="squares">
-    for square in town.grid.squares() key square.name() {
-      <div class="square" data-square={square.name()} data-ground={town.ground_at(square).name}>
-        layer(square)
-        if town.landmarks.get(square) is some(landmark) {
-          <div class="landmark" aria-hidden="true">
-            <SymbolIcon symbol={landmark.symbol}/>
-            <div class="label"><span>{landmark.label}</span></div>
-          </div>
-        }
-      </div>
-    }
-  </div>
-}
-
-// What a line goes round: a core, the reader's own answer, or the core in the original survey.
-pub type Line = solid | own | earlier
-
-// The part of the line round `area` that runs along this square.
-pub view Outline(square: Square, area: Set<Square>, line: Line = :solid) {
-  if not area.has(square) { return }
-  <span
-    class="outline"
-    class.dashed={line is :own}
-    class.earlier={line is :earlier}
-    class.north={ends_at(area, square, 0, -1)}
-    class.east={ends_at(area, square, 1, 0)}
-    class.south={ends_at(area, square, 0, 1)}
-    class.west={ends_at(area, square, -1, 0)}
-  ></span>
-}
-
-// A short piece of that line, to say which is which.
-pub view LineSample(line: Line) {
-  <span class="line-sample" class.dashed={line is :own} class.earlier={line is :earlier}></span>
-}
-
-fn ends_at(area: Set<Square>, square: Square, right: Int, down: Int) -> Bool {
-  next = Square.at(square.column + right, square.row + down) else return true
-  not area.has(next)
-}
-
 // What a screen reader calls a square, such as "C3, Market" or "F4, water".
 pub fn describe(town: Plan, square: Square) -> Text {
   var words: List<Text> = [square.name()]
   if town.landmarks.get(square) is some(landmark) { words.push(landmark.label) }
   if town.ground_at(square) is not :block { words.push(town.ground_at(square).name) }
   words.join(", ")
-}
-
-pub view SymbolIcon(symbol: Symbol) {
-  <Icon
-    name={match symbol {
-      :pin => icons.map_pin
-      :station => icons.train_front
-      :school => icons.graduation_cap
-      :shop => icons.store
-      :cafe => icons.coffee
-      :worship => icons.bell
-      :civic => icons.landmark
-      :hospital => icons.hospital
-      :works => icons.factory
-      :trees => icons.trees
-      :harbor => icons.anchor
-    }}
-  />
 }

@@ -1,7 +1,8 @@
 // What a visitor sees: what the app is for, a made-up result, and the form to sign in.
 import ../../share/example
-import ./diagram { Diagram, Swatch }
+import ./diagram { Diagram }
 import ./sign_in { SignInForm }
+import ./square_look { ZoneSwatch }
 
 pub view Welcome() {
   live found = example.old_town()
@@ -18,8 +19,8 @@ pub view Welcome() {
       <Diagram town={example.town()} found={@found} counted={@found.overall}/>
       <p class="caption">
         <span>"A made-up Old Town, drawn by {@found.overall.answered} people"</span>
-        <span><Swatch zone={:core}/>"Agreed core"</span>
-        <span><Swatch zone={:fringe}/>"Disputed fringe"</span>
+        <span><ZoneSwatch zone={:core}/>"Agreed core"</span>
+        <span><ZoneSwatch zone={:fringe}/>"Disputed fringe"</span>
       </p>
     </div>
   </main>
