@@ -3,7 +3,7 @@ part proofs/finding
 
 import ./grid { Square }
 import ./groups { Totals }
-import ./meanings { Meaning }
+import ./meanings { Meaning, Numbered }
 import ./packed { Packed }
 import ./patch { Patch }
 import ./plan { PlaceName }
@@ -87,9 +87,9 @@ pub fn Finding.verdict(self) -> Verdict {
   if @overall.core().is_empty() { :no_core } else { :agreed }
 }
 
-// The meanings by their numbers, from 1, or none of them unless they're rivals.
-pub fn Finding.rivals(self) -> List<Meaning> {
-  if @verdict() is :rivals { meanings.by_number(@meanings) } else { [] }
+// The meanings with their numbers, or none of them unless they're rivals.
+pub fn Finding.rivals(self) -> List<Numbered> {
+  if @verdict() is :rivals { meanings.numbered(@meanings) } else { [] }
 }
 
 // How many answers belong to no meaning.

@@ -78,6 +78,18 @@ pub fn by_number(found: [Meaning]) -> List<Meaning> {
   found.sorted_by(it => -Int(it.counted.answered))
 }
 
+pub data Numbered { key number: Int, meaning: Meaning }
+
+// The meanings in that order, each with the number that a reader sees.
+pub fn numbered(found: [Meaning]) -> List<Numbered> {
+  var listed = List<Numbered>()
+  for meaning in take by_number(found) {
+    listed.push(Numbered { number: listed.size + 1, meaning })
+  }
+
+  listed
+}
+
 // The number of the meaning that an answer belongs to, if any.
 pub fn number_for(found: [Meaning], answer: Set<Square>) -> Int? {
   claim (result is none) == is_left(answer, found)

@@ -3,10 +3,11 @@ import icons { Icon }
 import ../../share/comparison { Comparison }
 import ../../share/finding { Finding }
 import ../../share/grid { Square }
-import ../../share/meanings
+import ../../share/meanings { Numbered }
 import ../../share/plan { Plan }
 import ../../share/tally { Tally }
-import ./diagram { base_color, Diagram }
+import ./diagram { Diagram }
+import ./showing { Showing }
 import ./square_look {
   HeartSwatch, LineSample, MeaningNumber, SymbolIcon, UnshadedCoreSwatch, ZoneSwatch,
 }
@@ -19,10 +20,10 @@ pub view FindingBoard(
   since: Str,
   compared: Comparison?,
 ) {
-  var alone: Int? = none  // The index of the one rival meaning that's being shown.
+  var alone: Int? = none  // The number of the one rival meaning that's being shown.
   var shows_own = false
   var shows_earlier = false
-  live counted = if @alone is some(index) { found.rivals()[index].counted } else { found.overall }
+  live shown = Showing.of(found, alone: @alone)
   live comparison = if @alone is none { compared } else { none }
   live earlier: Set<Square> = @comparison?.earlier else Set()
 
@@ -43,15 +44,13 @@ pub view FindingBoard(
     </div>
     <Diagram
       town={town}
-      found={found}
-      counted={@counted}
-      alone={@alone}
+      shown={@shown}
       own={if @shows_own { own } else { Set() }}
       earlier={if @shows_earlier { @earlier } else { Set() }}
     />
     if found.overall.answered > 0 {
       <aside class="stack">
-        <Legend town={town} found={found} counted={@counted} alone={@alone}/>
+        <Legend town={town} shown={@shown}/>
         if not own.is_empty() {
           <label>
             <input type="checkbox" role="switch" checked={edit @shows_own}/>
@@ -66,7 +65,7 @@ pub view FindingBoard(
             </span>
           </label>
         }
-        <LandmarkCounts town={town} counted={@counted}/>
+        <LandmarkCounts town={town} counted={@shown.counted}/>
       </aside>
     }
   </div>
@@ -92,14 +91,15 @@ view Rivals(town: Plan, found: Finding, own: Set<Square>, edit alone: Int?) {
     </span>
   </p>
   <div class="meanings" role="group" aria-label="Meanings">
-    for index, meaning in @rivals key index {
+    for rival in @rivals {
+      Numbered { number, meaning } = rival
       words: Text = "{people(meaning.counted.answered)}, around {meaning.around(town)}"
       <button
-        aria-label="Meaning {index + 1}: {words}"
-        aria-pressed={@alone == index}
-        on.click={@alone = if @alone == index { none } else { index }}
+        aria-label="Meaning {number}: {words}"
+        aria-pressed={@alone == number}
+        on.click={@alone = if @alone == number { none } else { number }}
       >
-        <MeaningNumber number={index + 1}/>
+        <MeaningNumber number={number}/>
         <span class="words">{words}</span>
       </button>
     }
@@ -133,20 +133,20 @@ view GroupsWarning(groups: List<Tally>) {
   </p>
 }
 
-view Legend(town: Plan, found: Finding, counted: Tally, alone: Int?) {
-  live color = base_color(found, alone)
-  live whose = if alone is not none { " for this meaning alone" } else { "" }
-  live core = counted.core().size
-  live fringe = counted.fringe().size
+view Legend(town: Plan, shown: Showing) {
+  live meaning = shown.meaning_outside_hearts()
+  live whose = if shown.alone is not none { " for this meaning alone" } else { "" }
+  live core = shown.counted.core().size
+  live fringe = shown.counted.fringe().size
 
   // Rivals can give the core several colors, and parks and water have their own.
   live core_has_color =
-    @color is not none and counted.core().any(it => town.ground_at(it) is :block)
+    @meaning is not none and shown.counted.core().any(it => town.ground_at(it) is :block)
 
   <dl class="legend">
     <dt>
       if @core_has_color {
-        <ZoneSwatch zone={:core} meaning={@color}/>
+        <ZoneSwatch zone={:core} meaning={@meaning}/>
       } else {
         <UnshadedCoreSwatch/>
       }
@@ -156,10 +156,10 @@ view Legend(town: Plan, found: Finding, counted: Tally, alone: Int?) {
       if @core == 0 {
         "No square was chosen by more than half."
       } else {
-        "{@core.with_noun("square", "squares")}, chosen by more than half: at least {counted.majority()} of {counted.answered}."
+        "{@core.with_noun("square", "squares")}, chosen by more than half: at least {shown.counted.majority()} of {shown.counted.answered}."
       }
     </dd>
-    <dt><ZoneSwatch zone={:fringe} meaning={@color}/>"Fringe{@whose}"</dt>
+    <dt><ZoneSwatch zone={:fringe} meaning={@meaning}/>"Fringe{@whose}"</dt>
     <dd>
       if @fringe == 0 {
         "No square is disputed."
@@ -167,8 +167,8 @@ view Legend(town: Plan, found: Finding, counted: Tally, alone: Int?) {
         "{@fringe.with_noun("square", "squares")}, chosen by half or fewer."
       }
     </dd>
-    if found.verdict() is :rivals {
-      <dt><HeartSwatch meaning={@color else 1}/>"Heart"</dt>
+    if shown.marked.first() is some(rival) {
+      <dt><HeartSwatch meaning={rival.number}/>"Heart"</dt>
       <dd>"The squares that a meaning centers on have a rim in its color."</dd>
     }
   </dl>

@@ -3,7 +3,8 @@
 import icons { Icon }
 import ../../share/grid { Square }
 import ../../share/plan { Plan, Symbol }
-import ../../share/tally { Tally, Zone }
+import ../../share/tally { Zone }
+import ./showing { Showing }
 
 // ## Ground and landmarks
 
@@ -43,29 +44,22 @@ pub view SymbolIcon(symbol: Symbol) {
 }
 
 // ## Ticks and shading
-// Meanings are numbered from 1.
 
 // A stray square is cut off from the rest of the answer.
 pub view Tick(is_stray: Bool) { <span class="tick" class.stray={is_stray}></span> }
 
-// A block takes the color of `meaning`, or is gray if that's none.
-pub view Shade(
-  counted: Tally,
-  square: Square,
-  meaning: Int?,
-  is_heart: Bool,
-  shows_count: Bool = false,
-  ...span,
-) {
+pub view Shade(shown: Showing, square: Square, has_count: Bool = false, ...span) {
+  heart = shown.heart_at(square)?.number
+  count = shown.counted.count(square)
   <span
     class="shade"
-    class.heart={is_heart}
-    data-zone={counted.zone(square).name}
-    data-meaning={meaning}
-    style.--share="{100 * counted.count(square) / max(1, counted.answered)}%"
+    class.heart={heart is not none}
+    data-zone={shown.counted.zone(square).name}
+    data-meaning={heart else shown.meaning_outside_hearts()}
+    style.--share="{100 * count / max(1, shown.counted.answered)}%"
     ...
   >
-    if shows_count { <span class="count">"{counted.count(square)}"</span> }
+    if has_count { <span class="count">"{count}"</span> }
   </span>
 }
 
@@ -104,7 +98,7 @@ fn ends_at(area: Set<Square>, square: Square, right: Int, down: Int) -> Bool {
 // ## Samples
 // A swatch is a sample of a square, and a line sample is a short piece of an outline.
 
-// Its color is chosen as a Shade's is, and the core's has the core's line.
+// It has that meaning's color, or is gray for none. The core's has the core's line.
 pub view ZoneSwatch(zone: Zone, meaning: Int? = 1) {
   <span
     class="swatch"

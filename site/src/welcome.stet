@@ -1,11 +1,12 @@
 // What a visitor sees: what the app is for, a made-up result, and the form to sign in.
 import ../../share/example
 import ./diagram { Diagram }
+import ./showing { Showing }
 import ./sign_in { SignInForm }
 import ./square_look { ZoneSwatch }
 
 pub view Welcome() {
-  live found = example.old_town()
+  live shown = Showing.of(example.old_town())
 
   <main class="welcome">
     <hgroup>
@@ -16,9 +17,9 @@ pub view Welcome() {
     </hgroup>
     <div class="entrance"><SignInForm/></div>
     <div>
-      <Diagram town={example.town()} found={@found} counted={@found.overall}/>
+      <Diagram town={example.town()} shown={@shown}/>
       <p class="caption">
-        <span>"A made-up Old Town, drawn by {@found.overall.answered} people"</span>
+        <span>"A made-up Old Town, drawn by {@shown.counted.answered} people"</span>
         <span><ZoneSwatch zone={:core}/>"Agreed core"</span>
         <span><ZoneSwatch zone={:fringe}/>"Disputed fringe"</span>
       </p>
