@@ -1,7 +1,8 @@
 // Compares a name's core in a copy with its core in the survey that was copied.
 import ./finding { Finding }
 import ./grid { Square }
-import ./plan { PlaceName, visible_key }
+import ./naming { current_key }
+import ./plan { PlaceName }
 import ./sheet { Sheet }
 
 // `name` is spelled as in the copy. There are no squares if the original's answers had no core.
@@ -23,14 +24,14 @@ fn earlier_core(name: PlaceName, original: [Finding]) -> EarlierCore? {
 pub fn namesake(name: PlaceName, listed: [PlaceName]) -> Int? {
   claim if result is some(at) {
     0 <= at < listed.size
-      and visible_key(listed[at]) == visible_key(name)
+      and current_key(listed[at]) == current_key(name)
       and (if listed.has(name) { listed[at] == name })
   } else {
-    every other in listed { visible_key(other) != visible_key(name) }
+    every other in listed { current_key(other) != current_key(name) }
   }
 
   if listed.find(name) is some(at) { return at }
-  listed.find_where(it => visible_key(it) == visible_key(name))
+  listed.find_where(it => current_key(it) == current_key(name))
 }
 
 // How many squares are in both cores, only in the copy's, and only in the original's.

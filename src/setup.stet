@@ -3,21 +3,16 @@
 import calls { Edit, Seen }
 import server/backend { Staff }
 import ../share/grid { Grid, Square }
-import ../share/plan {
-  Ground, has_line_break, Landmark, max_landmarks, max_names, Plan, PlaceName, visible_key,
-}
+import ../share/naming { current_key }
+import ../share/plan { Ground, Landmark, max_landmarks, max_names, Plan, PlaceName }
 import ./access
 import ./state { State }
 
 export mutation add_name(editor: Staff, edit db: State, id: Text, name: PlaceName) {
   var draft = access.draft(db, editor, id)
   names = draft.plan.names
-  if visible_key(name).is_empty() { fail calls.invalid("Enter a name.", field: "name") }
-  if has_line_break(name) {
-    fail calls.invalid("A name can't have a line break.", field: "name")
-  }
-
-  if names.any(other => visible_key(other) == visible_key(name)) {
+  check_new_wording(name, "name", field: "name")
+  if names.any(other => current_key(other) == current_key(name)) {
     fail calls.invalid("That name is already on the list.", field: "name")
   }
 
@@ -81,7 +76,7 @@ export mutation set_landmark(
   saved = draft.plan.landmarks.swap_remove(square)
   landmark = change.over(saved)
   if landmark is some(placed) {
-    if saved?.label != placed.label { check_new_label(placed.label) }
+    if saved?.label != placed.label { check_new_wording(placed.label, "label") }
     if draft.plan.landmarks.size >= max_landmarks {
       fail calls.invalid("A map can have up to {max_landmarks} landmarks.")
     }
@@ -105,9 +100,8 @@ export mutation remove_landmark(
   db.surveys.put(id, draft)
 }
 
-fn check_new_label(label: Str) {
-  if visible_key(label).is_empty() { fail calls.invalid("Enter a label.") }
-  if has_line_break(label) { fail calls.invalid("A label can't have a line break.") }
+fn check_new_wording(text: Str, noun: Str, field: Str? = none) {
+  if naming.refusal(text, noun) is some(reason) { fail calls.invalid(reason, field: field) }
 }
 
 fn check_on_map(current: Plan, square: Square) {

@@ -4,7 +4,7 @@ test "no letter of any script makes a new name by its case" {
   for code in 0..0x20000 {
     letter = Char.of(code) else continue
     for other in [unicode.upper("{letter}"), unicode.lower("{letter}")] {
-      expect visible_key("a{other}z") == visible_key("a{letter}z")
+      expect current_key("a{other}z") == current_key("a{letter}z")
     }
   }
 }
@@ -40,8 +40,8 @@ test "two names are the same just when they have the same letters" (
 ) {
   plain = name.map(it => Typed { letter: it.letter, way: 0 })
   for letter in Letter.all {
-    first = visible_key(written(name + [last]))
-    second = visible_key(written(plain + [Typed { letter, way: 0 }]))
+    first = current_key(written(name + [last]))
+    second = current_key(written(plain + [Typed { letter, way: 0 }]))
     expect (first == second) == (letter == last.letter)
   }
 }
