@@ -14,8 +14,8 @@ pub data Finding {
   key name: PlaceName,
   overall: Tally,
   meanings: List<Meaning>,  // in the order found
-  groups: List<Tally>,
-  unknown: Int,  // how many people said that they don't know the name
+  groups: List<Tally>,      // largest first. The page shows only their sizes.
+  unknown: Int,             // how many people said that they don't know the name
 }
 
 // Works out one name's finding a sheet at a time, since a town's sheets don't fit in memory at

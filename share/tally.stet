@@ -1,4 +1,5 @@
-// How many people chose each square for one name, and which are its core and its fringe.
+// How many people chose each square, for a name or one of its meanings or groups, and which are its
+// core and its fringe.
 import ./grid { Square }
 import ./patch { Patch }
 
@@ -46,7 +47,7 @@ pub fn Tally.zone(self, square: Square) -> Zone {
 pub fn Tally.core(self) -> List<Square> { @counts.keys().filter(it => @zone(it) is :core) }
 pub fn Tally.fringe(self) -> List<Square> { @counts.keys().filter(it => @zone(it) is :fringe) }
 
-// This goes for a name's overall tally, and for each group's.
+// This goes for a name's overall tally, and for each meaning's.
 pub proof fn core_is_what_more_than_half_chose(tally: Tally, patches: [Patch], square: Square) {
   require tally.adds_up(patches)
 

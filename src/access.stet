@@ -63,7 +63,7 @@ pub fn check_is_open(saved: Survey, now: Moment) {
 pub fn participants(db: State, survey_id: Str) -> Int { db.sheets.count_under(survey_id) }
 
 // ## Answers
-// main.stet claims that only the functions below can look inside a sheet.
+// main.stet claims that only the functions below, and State.invariants, can look inside a sheet.
 
 // It's blank if the user hasn't taken part.
 pub fn own_sheet(db: State, user: User, survey_id: Str) -> Sheet {

@@ -1,4 +1,4 @@
-// Listing surveys, and taking one from a draft to its opening.
+// Listing surveys, and starting, rewording, opening or deleting one.
 import calls { Edit, Seen }
 import server/backend { Staff, Tx, User }
 import ../share/example
