@@ -41,7 +41,7 @@ Maps and downloads:
 ## Other rules that a user would notice
 Accounts:
 - A refused join says that the mailbox already has an account, and that someone who shares it can ask an editor for an invitation. It doesn't name the other address.
-- An invited address, or ADMIN_EMAIL, may share a mailbox with another account. Each signs in and gets mail by its own address, with its "+".
+- An invited address, or ADMIN_EMAIL, may share a mailbox with another account. Each signs in and gets mail by its own address, with its "+", and all their answers count.
 - On the People screen, an address is shown whole, in a frame under the name. It runs from left to right, even if it has Hebrew or Arabic letters, while a name runs in its own direction.
 
 Setting up:
@@ -49,7 +49,7 @@ Setting up:
 - A survey has up to 12 names and 20 landmarks, with at most one landmark on a square. It needs a name and a landmark to open.
 - A new name or label has to have something visible, and no line break, even at its end. The blank braille cell counts as invisible. A landmark that keeps an old label can still be given another symbol.
 - The title and the introduction can be corrected at any time.
-- A closing time is optional, has to be in the future, and can be moved or removed until it comes.
+- A closing time has to be in the future, and can be moved or removed until it comes.
 
 Answering:
 - Everyone can see how many people have taken part in an open survey, but not who.
@@ -64,7 +64,7 @@ Answering on two devices:
 - With no unsaved squares, a change that arrives while that name is showing can stop a press in the same way. This window's own saves never do, nor does a change to another name, and one that was undone before this window heard of it needn't.
 
 Results:
-- In the results, a chosen park is a deeper green with dots, and chosen water a deeper blue with waves and no streets, whichever meaning it's in.
+- A chosen park is a deeper green with dots, and chosen water a deeper blue with waves and no streets, whichever meaning it's in.
 - The warning of groups gives their sizes, largest first. A group can't be shown alone.
 - The figures count each name's meanings and its groups, in separate columns. Sorting them leaves the cards in the order listed.
 - A name that nobody drew has its map, but no legend, switch or list of chosen landmarks.
@@ -77,7 +77,7 @@ Results:
 - In both downloads, a name or a label that a spreadsheet would run or change, such as =1+1 or 7-11, has an apostrophe before it, unless it's a date or a time in words.
 
 Copies:
-- Under a copy's title, at every stage, "Copied from" has the original's present title as a link, unless the original has been deleted.
+- Under a copy's title, at every stage, "Copied from" has the original's present title as a link, unless the original has been deleted or the copy was made before copies remembered theirs.
 - In a copy's results, a name's tab says how many core squares were kept, gained and lost since the original: those in both cores, only in the copy's, and only in the original's. It's the name's own cores that are compared, even with rival meanings.
 - A name has no comparison unless someone drew it in each survey, and the original has closed and hasn't been deleted.
 - An old original may list one name in two spellings that now count as the same. The one that's spelled exactly alike is then compared, or else the first.
